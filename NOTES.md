@@ -1,0 +1,19 @@
+# Notes
+
+## Open questions
+- **Does "space that depends only on installed memory" cover the lists of tasks and segments?** It's
+  taken to mean the page table. A task, a segment and an attachment each need a small record as
+  well, whose size doesn't depend on how many pages it spans or uses.
+- **What happens when memory is full?** The call is refused, and the caller chooses a frame to evict.
+  The package has no swap space, so evicting by itself would lose data.
+- **May a segment be destroyed while it's attached?** No. That's refused until it's detached everywhere.
+
+## Rules that must always hold
+1. The frame table never grows, however scattered the addresses are.
+2. Tasks attached to the same segment reach the same frame for the same offset.
+3. A segment's number is reused only after all of its old entries are gone.
+4. A task never reaches memory that it hasn't attached, or sees what a frame held for an earlier page.
+5. A page keeps its frame and its bytes until I evict it or destroy its segment, and every free frame
+   can be used.
+6. Lookups take few probes, even when memory is full.
+7. A call that's refused changes nothing.
