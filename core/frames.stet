@@ -17,16 +17,28 @@ pub type PageNumber = u64 where it < 1 << 52
 // Four of these fit in a cache line. `next` continues the hash chain, or else the free list.
 type Entry { page: u64, segment: u32, next: u32 }
 
+// A frame's neighbors in its segment's list. Lookups don't read these, so they aren't in Entry.
+type Siblings { previous: u32 = no_frame, next: u32 = no_frame }
+
+// Heads the list of the frames that a segment holds. With it, removing a segment's entries takes
+// time for those alone, and not for the whole table or for each page that the segment spans.
+pub type Residents { pub readonly segment: u32, first: u32 }
+
+pub fn Residents.new(segment: u32) -> Residents { Residents { segment, first: no_frame } }
+
 pub type FrameTable {
   seed: u64,
   anchors: List<u32>,
   entries: List<Entry>,
+  siblings: List<Siblings>,
   first_free: u32,
   pub readonly free_count: Size,
 }
   // The table never grows.
   claim every method {
-    @entries.size == old @entries.size and @anchors.size == old @anchors.size
+    @entries.size == old @entries.size
+      and @anchors.size == old @anchors.size
+      and @siblings.size == old @siblings.size
   }
 
 pub fn FrameTable.new(frame_count: FrameCount, seed: u64) -> FrameTable {
@@ -36,12 +48,26 @@ pub fn FrameTable.new(frame_count: FrameCount, seed: u64) -> FrameTable {
     entries: List.filled_by(frame_count, frame => {
       free_entry(if frame + 1 < frame_count { u32(frame + 1) } else { no_frame })
     }),
+    siblings: List.filled(frame_count, Siblings {}),
     first_free: 0,
     free_count: frame_count,
   }
 }
 
 fn free_entry(next: u32) -> Entry { Entry { page: no_page, segment: 0, next } }
+
+pub fn FrameTable.frame_count(self) -> Size { @entries.size }
+
+// Returns the segment and the page that a frame holds, or none if it's free.
+pub fn FrameTable.occupant(self, frame: u32) -> (u32, PageNumber)? {
+  entry = @entries[frame]
+  if entry.page == no_page { none } else { (entry.segment, entry.page) }
+}
+
+// Whether any frame holds a page of this segment. It reads the whole table, so it's for checks.
+pub fn FrameTable.has_entries_of(self, segment: u32) -> Bool {
+  @entries.any(entry => entry.page != no_page and entry.segment == segment)
+}
 
 // Returns the frame that holds a segment's page.
 pub fn FrameTable.find(self, segment: u32, page: PageNumber) -> u32? {
@@ -60,9 +86,10 @@ pub fn FrameTable.find(self, segment: u32, page: PageNumber) -> u32? {
 }
 
 // Returns the page's frame, and gives it a free one if it has none. Returns none if none is free.
-pub fn FrameTable.find_or_insert(edit self, segment: u32, page: PageNumber) -> u32? {
+pub fn FrameTable.find_or_insert(edit self, edit residents: Residents, page: PageNumber) -> u32? {
   claim never allocates
 
+  segment = residents.segment
   if @find(segment, page) is some(found) { return found }
   frame = @first_free
   if frame == no_frame { return none }
@@ -72,13 +99,40 @@ pub fn FrameTable.find_or_insert(edit self, segment: u32, page: PageNumber) -> u
   anchor = @anchor_of(segment, page)
   @entries[frame] = Entry { page, segment, next: @anchors[anchor] }
   @anchors[anchor] = frame
+
+  @siblings[frame] = Siblings { next: residents.first }
+  if residents.first != no_frame { @siblings[residents.first].previous = frame }
+  residents.first = frame
   frame
 }
 
-// Frees a frame that's in use.
-pub fn FrameTable.remove(edit self, frame: u32) {
+// Frees one of a segment's frames.
+pub fn FrameTable.remove(edit self, edit residents: Residents, frame: u32) {
+  require @occupant(frame) is some((segment, _)) and segment == residents.segment
+
   claim never allocates
 
+  @leave_chain(frame)
+
+  Siblings { previous, next } = @siblings[frame]
+  if previous == no_frame { residents.first = next } else { @siblings[previous].next = next }
+  if next != no_frame { @siblings[next].previous = previous }
+
+  @entries[frame] = free_entry(@first_free)
+  @first_free = frame
+  @free_count += 1
+}
+
+// Frees all of a segment's frames, and passes each one to on_free.
+pub fn FrameTable.remove_all(edit self, edit residents: Residents, on_free: fn(u32)) {
+  while residents.first != no_frame {
+    frame = residents.first
+    @remove(edit residents, frame)
+    on_free(frame)
+  }
+}
+
+fn FrameTable.leave_chain(edit self, frame: u32) {
   Entry { page, segment, next } = @entries[frame]
   anchor = @anchor_of(segment, page)
   if @anchors[anchor] == frame {
@@ -88,10 +142,6 @@ pub fn FrameTable.remove(edit self, frame: u32) {
     while @entries[previous].next != frame { previous = @entries[previous].next }
     @entries[previous].next = next
   }
-
-  @entries[frame] = free_entry(@first_free)
-  @first_free = frame
-  @free_count += 1
 }
 
 // The classic hash, segment xor page, piles up pages that are a power of two apart, and segments

@@ -1,24 +1,27 @@
 test "a page is found in its own segment, and in no other" {
-  var frames = FrameTable.new(4, 0)
-  frame = frames.find_or_insert(1, 7)
+  var frames = FrameTable.new(4, 0), residents = Residents.new(1)
+  frame = frames.find_or_insert(edit residents, 7)
   expect frame is not none and frames.find(1, 7) == frame
   expect frames.find(2, 7) is none and frames.find(1, 8) is none
 }
 
 test "a full table refuses only new pages" {
-  var frames = FrameTable.new(1, 0)
-  expect frames.find_or_insert(0, 0) == 0
-  expect frames.find_or_insert(0, 1) is none
-  expect frames.find_or_insert(0, 0) == 0
-  frames.remove(0)
-  expect frames.find_or_insert(0, 1) == 0 and frames.find(0, 0) is none
+  var frames = FrameTable.new(1, 0), residents = Residents.new(0)
+  expect frames.find_or_insert(edit residents, 0) == 0
+  expect frames.find_or_insert(edit residents, 1) is none
+  expect frames.find_or_insert(edit residents, 0) == 0
+  frames.remove(edit residents, 0)
+  expect frames.find_or_insert(edit residents, 1) == 0 and frames.find(0, 0) is none
 }
 
-// Returns a full table whose pages, all of segment 0, are on one chain.
-fn one_chain(length: FrameCount) -> FrameTable {
+// Returns a full table whose pages are all on one chain.
+fn one_chain(edit residents: Residents, length: FrameCount) -> FrameTable {
   var frames = FrameTable.new(length, 0), page: u64 = 0
   while frames.free_count > 0 {
-    if frames.anchor_of(0, page) == 0 { _ = frames.find_or_insert(0, page) }
+    if frames.anchor_of(residents.segment, page) == 0 {
+      _ = frames.find_or_insert(edit residents, page)
+    }
+
     page += 1
   }
 
@@ -26,11 +29,61 @@ fn one_chain(length: FrameCount) -> FrameTable {
 }
 
 test "removing any entry of a chain keeps the others" {
-  var frames = one_chain(4)
+  var residents = Residents.new(0)
+  var frames = one_chain(edit residents, 4)
   pages = frames.entries.map(entry => entry.page)
   removed = each(0..4)
-  frames.remove(u32(removed))
+  frames.remove(edit residents, u32(removed))
   for frame, page in pages {
     expect frames.find(0, page) == if frame == removed { none } else { u32(frame) }
+  }
+}
+
+test "the same page of two segments is told apart on one chain" {
+  var frames = FrameTable.new(2, 0), rival: u32 = 1
+  while frames.anchor_of(rival, 7) != frames.anchor_of(0, 7) { rival += 1 }
+  var first = Residents.new(0), second = Residents.new(rival)
+  expect frames.find_or_insert(edit first, 7) == 0
+  expect frames.find_or_insert(edit second, 7) == 1
+  expect frames.find(0, 7) == 0 and frames.find(rival, 7) == 1
+}
+
+type Few = Int where 0 <= it < 3
+type Step = insert(Few, u8) | remove(u8) | remove_all(Few)
+
+// The plain version of find.
+fn scan(frames: FrameTable, segment: u32, page: u64) -> u32? {
+  u32(try frames.entries.find_where(entry => entry.segment == segment and entry.page == page))
+}
+
+test "the chains and lists agree with a scan of the entries" (seed: u64, steps: List<Step>) {
+  var frames = FrameTable.new(6, seed)
+  var segments = List.filled_by(3, number => Residents.new(u32(number)))
+  for step in steps {
+    match step {
+      :insert(number, page) => _ = frames.find_or_insert(edit segments[number], u64(page % 5))
+      :remove(pick) => if frames.occupant(pick % 6) is some((number, _)) {
+        frames.remove(edit segments[number], pick % 6)
+        expect frames.occupant(pick % 6) is none
+      }
+      :remove_all(number) => {
+        var held = List<u32>(), freed = List<u32>()
+        for page in 0..5 {
+          if scan(frames, u32(number), u64(page)) is some(frame) { held.push(frame) }
+        }
+
+        frames.remove_all(edit segments[number], frame => freed.push(frame))
+        expect not frames.has_entries_of(u32(number))
+        expect freed.sorted() == held.sorted()
+      }
+    }
+
+    expect frames.free_count == frames.entries.count(entry => entry.page == no_page)
+    for residents in segments {
+      for page in 0..5 {
+        expect frames.find(residents.segment, u64(page))
+          == scan(frames, residents.segment, u64(page))
+      }
+    }
   }
 }
