@@ -1,6 +1,8 @@
 // The inverted page table itself. Entry n says which page frame n holds, and a page is found by
 // hashing it to an anchor and following a chain that runs through the entries.
 
+import ./report { Report }
+
 // Ends a list of frames. Links are 32 bits wide, so this is also the most frames that a table has.
 const no_frame: u32 = 0xffff_ffff
 
@@ -11,6 +13,8 @@ const anchors_per_frame = 2
 // Marks a free frame's entry. A real page number has at most 52 bits.
 const no_page: u64 = 0xffff_ffff_ffff_ffff
 
+const golden_ratio: u64 = 0x9e37_79b9_7f4a_7c15
+
 pub type FrameCount = Int where 1 <= it <= 0xffff_ffff
 pub type PageNumber = u64 where it < 1 << 52
 
@@ -19,6 +23,11 @@ type Entry { page: u64, segment: u32, next: u32 }
 
 // A frame's neighbors in its segment's list. Lookups don't read these, so they aren't in Entry.
 type Siblings { previous: u32 = no_frame, next: u32 = no_frame }
+
+// The sizes of the types above, which a test compares with what a table really allocates.
+const anchor_bytes = 4
+const entry_bytes = 16
+const siblings_bytes = 8
 
 // Heads the list of the frames that a segment holds. With it, removing a segment's entries takes
 // time for those alone, and not for the whole table or for each page that the segment spans.
@@ -132,6 +141,26 @@ pub fn FrameTable.remove_all(edit self, edit residents: Residents, on_free: fn(u
   }
 }
 
+// Walks every chain.
+pub fn FrameTable.report(self) -> Report {
+  var chains_by_length: List<Int> = [0]
+  for first in @anchors {
+    var length = 0, frame = first
+    while frame != no_frame {
+      length += 1
+      frame = @entries[frame].next
+    }
+
+    chains_by_length.grow_to(length + 1, 0)
+    chains_by_length[length] += 1
+  }
+
+  table_bytes =
+    @anchors.size * anchor_bytes + @entries.size * entry_bytes + @siblings.size * siblings_bytes
+
+  Report.new(@entries.size, table_bytes, chains_by_length)
+}
+
 fn FrameTable.leave_chain(edit self, frame: u32) {
   Entry { page, segment, next } = @entries[frame]
   anchor = @anchor_of(segment, page)
@@ -145,10 +174,11 @@ fn FrameTable.leave_chain(edit self, frame: u32) {
 }
 
 // The classic hash, segment xor page, piles up pages that are a power of two apart, and segments
-// that are laid out alike. Two rounds of multiplying spread those as well as chance would.
+// that are laid out alike. This one spreads those as well as chance would. Without its last
+// multiplication, runs of pages in neighboring segments collide measurably more often.
 fn FrameTable.anchor_of(self, segment: u32, page: u64) -> Int {
-  mixed_page = folded_product(page ^ @seed, 0x9e37_79b9_7f4a_7c15)
-  hash = folded_product(mixed_page ^ u64(segment), 0xd6e8_feb8_6659_fd93)
+  key = folded_product(page ^ @seed, golden_ratio) ^ (u64(segment) *% 0xa076_1d64_78bd_642f)
+  hash = folded_product(key, 0xd6e8_feb8_6659_fd93) *% golden_ratio
 
   // This scales the hash to any number of anchors, with no division.
   Int(hash.mul_high(u64(@anchors.size)))

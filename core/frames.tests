@@ -1,3 +1,5 @@
+import sim
+
 test "a page is found in its own segment, and in no other" {
   var frames = FrameTable.new(4, 0), residents = Residents.new(1)
   frame = frames.find_or_insert(edit residents, 7)
@@ -86,4 +88,33 @@ test "the chains and lists agree with a scan of the entries" (seed: u64, steps: 
       }
     }
   }
+}
+
+test "the report finds the real chains" {
+  var residents = Residents.new(0)
+  expect one_chain(edit residents, 3).report().chains_by_length == [5, 0, 0, 1]
+}
+
+test "the reported bytes are the ones that were allocated" {
+  var frames = FrameTable.new(1, 0)
+  allocated = sim.bytes_allocated(() => { frames = FrameTable.new(1000, 0) })
+  expect allocated == 32_000
+  expect frames.report().table_bytes == allocated
+}
+
+test "chains stay short in a full table, however far apart the pages are" {
+  stride_bits = each(0, 1, 9, 12, 18, 27, 32, 41)
+  segment_count = each(1, 32, 2048)
+  var frames = FrameTable.new(2048, 0)
+  for number in 0..segment_count {
+    var residents = Residents.new(u32(number))
+    for n in 0..2048 / segment_count {
+      _ = frames.find_or_insert(edit residents, u64(n) << stride_bits)
+    }
+  }
+
+  report = frames.report()
+  expect report.frames_in_use() == 2048 and report.table_bytes == 32 * 2048
+  expect report.probes_per_hit() is some(mean) and mean < 1.35
+  expect report.longest_chain() <= 8
 }
