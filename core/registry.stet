@@ -1,0 +1,42 @@
+// Numbers the things that come and go, which are tasks and segments. A number is reused, so an Id
+// also has a serial that never is, and an old Id can't reach whatever took over its number.
+
+pub type Id<T> { pub readonly number: u32, serial: Int }
+
+pub Id is Equal
+
+type Slot<T: Owned> { serial: Int, value: T? }
+
+pub type Registry<T: Owned> { slots: List<Slot<T>>, free_numbers: List<u32>, next_serial: Int }
+
+pub fn Registry.new() -> Registry<T> { Registry { slots: [], free_numbers: [], next_serial: 0 } }
+
+// Picks a number, and stores what `make` returns for it. Returns none if all 2^32 are in use.
+pub fn Registry.add(edit self, make: fn(u32) -> T) -> Id<T>? {
+  number = @free_numbers.pop() else try u32.of(@slots.size)
+  id = Id<T> { number, serial: @next_serial }
+  @next_serial += 1
+  slot = Slot<T> { serial: id.serial, value: make(number) }
+  if number == @slots.size { @slots.push(slot) } else { @slots[number] = slot }
+  id
+}
+
+pub fn Registry.get(self, id: Id<T>) -> edit T? {
+  edit slot = try @slots.get(id.number)
+  if slot.serial == id.serial { try slot.value } else { none }
+}
+
+// Returns the Id that has a number now.
+pub fn Registry.id_of(self, number: u32) -> Id<T> {
+  require number < @slots.size and @slots[number].value is not none
+
+  Id { number, serial: @slots[number].serial }
+}
+
+// Drops a value, and lets its number be reused.
+pub fn Registry.remove(edit self, id: Id<T>) {
+  require @get(id) is not none
+
+  @slots[id.number].value = none
+  @free_numbers.push(id.number)
+}
