@@ -26,6 +26,11 @@ pub fn Registry.get(self, id: Id<T>) -> edit T? {
   if slot.serial == id.serial { try slot.value } else { none }
 }
 
+// Returns the value that has a number now.
+pub fn Registry.numbered(self, number: u32) -> edit T {
+  @slots[number].value else panic("a number isn't kept after its value is removed")
+}
+
 // Returns the Id that has a number now.
 pub fn Registry.id_of(self, number: u32) -> Id<T> {
   require number < @slots.size and @slots[number].value is not none

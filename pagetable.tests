@@ -1,0 +1,80 @@
+const last_page: u64 = 0xffff_ffff_ffff_f000
+
+// Returns a new task that has a new segment at an address.
+fn task_with(edit memory: Memory, name: Str, page_count: u64, address: u64) -> (Task, Segment) {
+  task = memory.create_task()
+  segment = memory.create_segment(name, page_count)
+  memory.attach(task, segment, address)
+  (task, segment)
+}
+
+test "tasks reach the same frame of a segment from different addresses" {
+  var memory = Memory.new(4)
+  (ann, board) = task_with(edit memory, "board", 8, 0x1000)
+  bo = memory.create_task()
+  expect memory.find_segment("board") == board
+  memory.attach(bo, board, 0x7000_0000_0000)
+  expect memory.translate(bo, 0x7000_0000_2345) is none
+
+  location = memory.touch(ann, 0x3345)
+  expect location.offset == 0x345 and memory.translate(bo, 0x7000_0000_2345) == location
+  expect memory.free_frames() == 3
+}
+
+test "the same address in different segments is different memory" {
+  var memory = Memory.new(2)
+  (ann, _) = task_with(edit memory, "ann", 2, 0)
+  (bo, _) = task_with(edit memory, "bo", 2, 0)
+  expect memory.touch(ann, 0) != memory.touch(bo, 0)
+  expect memory.touch(ann, 0x1000) fails :out_of_frames
+  expect memory.touch(ann, 0x2000) fails :not_attached
+}
+
+test "a segment that reuses a number starts with no pages" {
+  var memory = Memory.new(4)
+  (task, first) = task_with(edit memory, "heap", 4, 0)
+  for page in 0..4 { _ = memory.touch(task, u64(page) * page_size) }
+  expect memory.destroy_segment(first) fails :still_attached
+  memory.detach(task, 0)
+  memory.destroy_segment(first)
+  expect memory.free_frames() == 4 and memory.find_segment("heap") is none
+
+  second = memory.create_segment("heap", 4)
+  expect second.number() == first.number() and second != first
+  expect memory.attach(task, first, 0) fails :no_such_segment
+  expect memory.destroy_segment(first) fails :no_such_segment
+  memory.attach(task, second, 0)
+  for page in 0..4 { expect memory.translate(task, u64(page) * page_size) is none }
+}
+
+test "ending a task detaches everything, and its handle doesn't reach the next task" {
+  var memory = Memory.new(4)
+  (ended, segment) = task_with(edit memory, "twice", 1, 0)
+  memory.attach(ended, segment, 0x1000)
+  memory.end_task(ended)
+  _ = task_with(edit memory, "next", 1, 0)
+  expect memory.touch(ended, 0) fails :no_such_task
+  expect memory.end_task(ended) fails :no_such_task
+  memory.destroy_segment(segment)
+}
+
+test "one segment can fill a whole address space" {
+  var memory = Memory.new(2)
+  (task, _) = task_with(edit memory, "all", 1 << 52, 0)
+  expect memory.touch(task, 0) == Location { frame: 0, offset: 0 }
+  expect memory.touch(task, u64.max_value()) == Location { frame: 1, offset: 4095 }
+}
+
+test "bad segments and attachments are refused" {
+  var memory = Memory.new(1)
+  (task, segment) = task_with(edit memory, "pair", 2, 0x2000)
+  expect memory.create_segment("pair", 1) fails :name_taken
+  expect memory.create_segment("empty", 0) fails :bad_size
+  expect memory.create_segment("huge", (1 << 52) + 1) fails :bad_size
+  expect memory.attach(task, segment, 0x8001) fails :misaligned
+  expect memory.attach(task, segment, 0x1000) fails :overlap
+  expect memory.attach(task, segment, last_page) fails :past_end
+  expect memory.detach(task, 0x2001) fails :misaligned
+  expect memory.detach(task, 0x3000) fails :not_attached
+  expect "{Refusal.still_attached}" == "the segment is still attached"
+}
