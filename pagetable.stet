@@ -7,11 +7,12 @@
 pub module
 
 import ./core/frames { FrameTable, PageNumber, Residents }
+import ./core/ram { Ram, frame_size }
 import ./core/registry { Id, Registry }
 import ./core/report
 import ./core/space { AddressSpace, Attachment, space_pages }
 
-pub const page_size = 4096
+pub const page_size = frame_size
 
 pub type FrameCount = frames.FrameCount
 pub type Report = report.Report
@@ -27,7 +28,7 @@ pub Segment is Equal
 pub fn Segment.number(self) -> Int { @id.number }
 
 // A byte of physical memory.
-pub data Location { frame: Int, offset: Int }
+pub data Location { frame: u32, offset: Int }
 
 pub table Refusal | message: Str {
   no_such_task    | "the task has ended"
@@ -51,6 +52,7 @@ type SegmentState { name: Text, page_count: u64, residents: Residents, attachmen
 
 pub type Memory {
   table: FrameTable,
+  ram: Ram,
   tasks: Registry<AddressSpace>,
   segments: Registry<SegmentState>,
   segments_by_name: Map<Text, Segment>,
@@ -61,6 +63,7 @@ pub type Memory {
 pub fn Memory.new(frame_count: FrameCount, seed: u64 = 0) -> Memory {
   Memory {
     table: FrameTable.new(frame_count, seed),
+    ram: Ram.new(frame_count),
     tasks: Registry.new(),
     segments: Registry.new(),
     segments_by_name: Map(),
@@ -95,7 +98,7 @@ pub fn Memory.destroy_segment(edit self, segment: Segment) fails Refusal {
   if state.attachment_count > 0 { fail :still_attached }
 
   // An entry that outlived the number would become a page of the next segment to get it.
-  @table.remove_all(edit state.residents, _ => {})
+  @table.remove_all(edit state.residents, frame => @ram.wipe(frame))
   _ = @segments_by_name.swap_remove(state.name)
   @segments.remove(segment.id)
 }
@@ -151,6 +154,56 @@ pub fn Memory.touch(edit self, task: Task, address: u64) -> Location fails Refus
     @table.find_or_insert(edit @segments.numbered(number).residents, page) else fail :out_of_frames
 
   location_in(frame, address)
+}
+
+// Fills a buffer from a task's memory. A page that has no frame reads as zeros, and isn't given
+// one.
+pub fn Memory.read(self, task: Task, address: u64, edit buffer: [u8]) fails Refusal {
+  // A refusal has to come before the buffer is changed.
+  each_piece(address, buffer.size, (at, _, _) => { _ = @resolve(task, at) })
+
+  each_piece(address, buffer.size, (at, from, to) => {
+    if @translate(task, at) is some(Location { frame, offset }) {
+      buffer[from..to].copy_from(@ram.bytes(frame)[offset..offset + to - from])
+    } else {
+      buffer[from..to].fill(0)
+    }
+  })
+}
+
+// Stores bytes in a task's memory, and gives frames to the pages that need them. If any of those
+// pages is refused, nothing is written.
+pub fn Memory.write(edit self, task: Task, address: u64, bytes: [u8]) fails Refusal {
+  if @frames_needed(task, address, bytes.size) > @table.free_count { fail :out_of_frames }
+  each_piece(address, bytes.size, (at, from, to) => {
+    Location { frame, offset } = @touch(task, at)
+    @ram.write(frame, offset, bytes[from..to])
+  })
+}
+
+fn Memory.frames_needed(self, task: Task, address: u64, size: Size) -> Size fails Refusal {
+  // It's a set because a range can meet a page twice, if its segment is attached twice.
+  var missing = Set<(u32, u64)>()
+  each_piece(address, size, (at, _, _) => {
+    (number, page) = @resolve(task, at)
+    if @table.find(number, page) is none { missing.add((number, page)) }
+  })
+
+  missing.size
+}
+
+// Cuts a range of addresses at page boundaries. Each piece's address is passed to `visit`, with
+// where the piece starts and ends within the range.
+fn each_piece(address: u64, size: Size, visit: fn(u64, Int, Int) fails Refusal) fails Refusal {
+  var from = 0
+  while from < size {
+    decreases size - from
+
+    at = address.checked_add(u64(from)) else fail :not_attached  // Addresses don't wrap around.
+    to = min(size, from + page_size - Int(at % page_size))
+    visit(at, from, to)
+    from = to
+  }
 }
 
 // Returns the segment number and the page that a task has at an address.
