@@ -30,6 +30,9 @@ pub fn Segment.number(self) -> Int { @id.number }
 // A byte of physical memory.
 pub data Location { frame: u32, offset: Int }
 
+// One of a segment's pages, counted from 0.
+pub data Page { segment: Segment, index: u64 }
+
 pub table Refusal | message: Str {
   no_such_task    | "the task has ended"
   no_such_segment | "the segment has been destroyed"
@@ -179,6 +182,32 @@ pub fn Memory.write(edit self, task: Task, address: u64, bytes: [u8]) fails Refu
     Location { frame, offset } = @touch(task, at)
     @ram.write(frame, offset, bytes[from..to])
   })
+}
+
+// Returns the page that a frame holds, or none if it's free.
+pub fn Memory.occupant(self, frame: u32) -> Page? {
+  require frame < @frame_count()
+
+  (number, index) = try @table.occupant(frame)
+  Page { segment: Segment { id: @segments.id_of(number) }, index }
+}
+
+// Lends all of a frame's bytes, which a pager can save before it evicts the frame.
+pub fn Memory.frame_bytes(self, frame: u32) -> [u8] {
+  require frame < @frame_count()
+
+  @ram.bytes(frame)
+}
+
+// Frees a frame and discards its bytes, for all tasks at once. Returns the page that it held, or
+// none if it was already free.
+pub fn Memory.evict(edit self, frame: u32) -> Page? {
+  require frame < @frame_count()
+
+  page = try @occupant(frame)
+  @table.remove(edit @segments.numbered(page.segment.id.number).residents, frame)
+  @ram.wipe(frame)
+  page
 }
 
 fn Memory.frames_needed(self, task: Task, address: u64, size: Size) -> Size fails Refusal {
