@@ -1,2 +1,46 @@
 # pagetable
 An inverted page table: one hashed table with an entry for each frame of simulated physical memory.
+It takes 32 bytes a frame, however many tasks there are and however they scatter their 4 KiB pages
+over their 64-bit address spaces.
+
+All memory belongs to *segments*, which are named runs of pages. Tasks share one by attaching it,
+each at an address of its choice. Private memory is a segment that only one task attaches.
+
+Add the package with `stet add DIR local/pagetable`, and then:
+
+```stet
+import local/pagetable { Memory }
+
+fn main() {
+  var memory = Memory.new(1024)  // frames
+  board = memory.create_segment("board", 16)  // pages
+  ann = memory.create_task()
+  bo = memory.create_task()
+  memory.attach(ann, board, 0x1000)
+  memory.attach(bo, board, 0x7000_0000_0000)
+
+  memory.write(ann, 0x1000, "hello")
+  var seen = [u8(0); 5]
+  memory.read(bo, 0x7000_0000_0000, edit seen)
+  Console.print(seen.utf8_lossy())  // hello
+  Console.print("{memory.report()}")
+}
+```
+
+demo/main.stet does this with 4,000 tasks: `stet build demo/main.stet -o tmp/demo && tmp/demo`.
+
+| Call | What it does |
+|-|-|
+| `Memory.new(frames, seed = 0)` | Allocates the whole table. Pass a random seed if tasks might aim for collisions |
+| `create_segment(name, pages)`, `find_segment(name)` | Makes a segment that holds no frames yet, or finds one |
+| `destroy_segment(segment)` | Frees its frames, and then its number. It has to be detached everywhere |
+| `create_task()`, `end_task(task)` | Ending a task detaches its segments, which keep their pages |
+| `attach(task, segment, address)`, `detach(task, address)` | Puts a segment into a task's address space, or takes it out |
+| `translate(task, address)` | Returns the frame and offset, or none if the page has no frame |
+| `touch(task, address)` | The same, but gives the page a frame of zeros if it needs one |
+| `read(task, address, edit buffer)`, `write(task, address, bytes)` | Copies bytes, across pages too. A page with no frame reads as zeros |
+| `occupant(frame)`, `frame_bytes(frame)`, `evict(frame)` | For a pager of your own. Evicting discards the bytes |
+| `report()`, `frame_count()`, `free_frames()` | The report has chain lengths, probes and table bytes, as numbers or text |
+
+A call that's refused fails with a `Refusal`, such as `:not_attached` or `:out_of_frames`. A frame
+number that isn't installed is a panic. Use a Task or a Segment only with the Memory that made it.
