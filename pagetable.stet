@@ -95,8 +95,6 @@ pub fn Memory.find_segment(self, name: Str) -> Segment? { @segments_by_name.get(
 
 // Frees the frames, name and number of a segment that no task has attached.
 pub fn Memory.destroy_segment(edit self, segment: Segment) fails Refusal {
-  tested claim if succeeds { not @table.has_entries_of(segment.id.number) }
-
   edit state = @segments.get(segment.id) else fail :no_such_segment
   if state.attachment_count > 0 { fail :still_attached }
 

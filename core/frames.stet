@@ -73,11 +73,6 @@ pub fn FrameTable.occupant(self, frame: u32) -> (u32, PageNumber)? {
   if entry.page == no_page { none } else { (entry.segment, entry.page) }
 }
 
-// Whether any frame holds a page of this segment. It reads the whole table, so it's for checks.
-pub fn FrameTable.has_entries_of(self, segment: u32) -> Bool {
-  @entries.any(entry => entry.page != no_page and entry.segment == segment)
-}
-
 // Returns the frame that holds a segment's page.
 pub fn FrameTable.find(self, segment: u32, page: PageNumber) -> u32? {
   claim if result is some(found) {

@@ -75,7 +75,7 @@ test "the chains and lists agree with a scan of the entries" (seed: u64, steps: 
         }
 
         frames.remove_all(edit segments[number], frame => freed.push(frame))
-        expect not frames.has_entries_of(u32(number))
+        expect frames.entries.all(entry => entry.page == no_page or entry.segment != number)
         expect freed.sorted() == held.sorted()
       }
     }
