@@ -60,6 +60,8 @@ pub type Memory {
   segments: Registry<SegmentState>,
   segments_by_name: Map<Text, Segment>,
 }
+  // The frame table never grows.
+  claim every pub method { @table.bytes() == (old self).table.bytes() }
 
 // The whole table is allocated here. If tasks might pick addresses that collide on purpose, pass a
 // random seed for the hash.
@@ -82,6 +84,8 @@ pub fn Memory.report(self) -> Report { @table.report() }
 
 // A new segment holds no frames, however large it is.
 pub fn Memory.create_segment(edit self, name: Str, page_count: u64) -> Segment fails Refusal {
+  claim if fails { identical(self, old self) }
+
   if not 1 <= page_count <= space_pages { fail :bad_size }
   if @segments_by_name.has(name) { fail :name_taken }
   id = @segments.add(number => SegmentState { name, page_count, residents: Residents.new(number) })
@@ -95,6 +99,8 @@ pub fn Memory.find_segment(self, name: Str) -> Segment? { @segments_by_name.get(
 
 // Frees the frames, name and number of a segment that no task has attached.
 pub fn Memory.destroy_segment(edit self, segment: Segment) fails Refusal {
+  claim if fails { identical(self, old self) }
+
   edit state = @segments.get(segment.id) else fail :no_such_segment
   if state.attachment_count > 0 { fail :still_attached }
 
@@ -106,12 +112,16 @@ pub fn Memory.destroy_segment(edit self, segment: Segment) fails Refusal {
 
 // A new task has nothing attached.
 pub fn Memory.create_task(edit self) -> Task fails Refusal {
+  claim if fails { identical(self, old self) }
+
   id = @tasks.add(_ => AddressSpace.new()) else fail :out_of_numbers
   Task { id }
 }
 
 // Detaches all of a task's segments, which keep their pages until they're destroyed.
 pub fn Memory.end_task(edit self, task: Task) fails Refusal {
+  claim if fails { identical(self, old self) }
+
   addresses = @tasks.get(task.id) else fail :no_such_task
   for attached in addresses.attachments {
     @segments.numbered(attached.segment).attachment_count -= 1
@@ -122,6 +132,8 @@ pub fn Memory.end_task(edit self, task: Task) fails Refusal {
 
 // Makes a whole segment appear in a task, starting at an address. It may appear at several.
 pub fn Memory.attach(edit self, task: Task, segment: Segment, address: u64) fails Refusal {
+  claim if fails { identical(self, old self) }
+
   edit addresses = @tasks.get(task.id) else fail :no_such_task
   edit state = @segments.get(segment.id) else fail :no_such_segment
   start = page_starting_at(address)
@@ -133,6 +145,8 @@ pub fn Memory.attach(edit self, task: Task, segment: Segment, address: u64) fail
 
 // Undoes the attach that was given this address. The segment keeps its pages.
 pub fn Memory.detach(edit self, task: Task, address: u64) fails Refusal {
+  claim if fails { identical(self, old self) }
+
   edit addresses = @tasks.get(task.id) else fail :no_such_task
   number = addresses.detach(page_starting_at(address)) else fail :not_attached
   @segments.numbered(number).attachment_count -= 1
@@ -140,6 +154,17 @@ pub fn Memory.detach(edit self, task: Task, address: u64) fails Refusal {
 
 // Returns none for a page fault, where the address is attached but its page has no frame.
 pub fn Memory.translate(self, task: Task, address: u64) -> Location? fails Refusal {
+  // A task reaches only what it has attached, and only in a frame that holds that very page.
+  claim succeeds
+    == (@tasks.get(task.id) is some(addresses)
+      and addresses.attachments.any(
+        attached => attached.start <= address / page_size < attached.end
+      ))
+
+  claim if succeeds and result is some(location) {
+    @table.occupant(location.frame) == @resolve(task, address) and location.offset == address % 4096
+  }
+
   claim never allocates
 
   (number, page) = @resolve(task, address)
@@ -148,6 +173,7 @@ pub fn Memory.translate(self, task: Task, address: u64) -> Location? fails Refus
 
 // Translates an address, and first gives its page a free frame if it has none.
 pub fn Memory.touch(edit self, task: Task, address: u64) -> Location fails Refusal {
+  claim if fails { identical(self, old self) }
   claim never allocates
 
   (number, page) = @resolve(task, address)
@@ -246,4 +272,19 @@ fn page_starting_at(address: u64) -> PageNumber fails Refusal {
 
 fn location_in(frame: u32, address: u64) -> Location {
   Location { frame, offset: Int(address % page_size) }
+}
+
+// Whether one of a task's addresses is this many bytes into an attachment of the segment.
+internal spec fn Memory.has_attached(
+  self,
+  task: Task,
+  address: u64,
+  segment: Segment,
+  offset: u64,
+) -> Bool {
+  @tasks.get(task.id) is some(addresses) and any attached in addresses.attachments {
+    attached.segment == segment.id.number
+      and address == attached.start * page_size + offset
+      and address < attached.end * page_size
+  }
 }

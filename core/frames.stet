@@ -51,6 +51,8 @@ pub type FrameTable {
   }
 
 pub fn FrameTable.new(frame_count: FrameCount, seed: u64) -> FrameTable {
+  claim result.frame_count() == frame_count and result.bytes() == 32 * frame_count
+
   FrameTable {
     seed,
     anchors: List.filled(frame_count * anchors_per_frame, no_frame),
@@ -66,6 +68,10 @@ pub fn FrameTable.new(frame_count: FrameCount, seed: u64) -> FrameTable {
 fn free_entry(next: u32) -> Entry { Entry { page: no_page, segment: 0, next } }
 
 pub fn FrameTable.frame_count(self) -> Size { @entries.size }
+
+pub fn FrameTable.bytes(self) -> Int {
+  @anchors.size * anchor_bytes + @entries.size * entry_bytes + @siblings.size * siblings_bytes
+}
 
 // Returns the segment and the page that a frame holds, or none if it's free.
 pub fn FrameTable.occupant(self, frame: u32) -> (u32, PageNumber)? {
@@ -150,10 +156,7 @@ pub fn FrameTable.report(self) -> Report {
     chains_by_length[length] += 1
   }
 
-  table_bytes =
-    @anchors.size * anchor_bytes + @entries.size * entry_bytes + @siblings.size * siblings_bytes
-
-  Report.new(@entries.size, table_bytes, chains_by_length)
+  Report.new(@entries.size, @bytes(), chains_by_length)
 }
 
 fn FrameTable.leave_chain(edit self, frame: u32) {
