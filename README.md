@@ -44,3 +44,21 @@ demo/main.stet does this with 4,000 tasks: `stet build demo/main.stet -o tmp/dem
 
 A call that's refused fails with a `Refusal`, such as `:not_attached` or `:out_of_frames`. A frame
 number that isn't installed is a panic. Use a Task or a Segment only with the Memory that made it.
+
+## How it works
+A task has only a sorted list of its attachments, which turns an address into a segment's number and
+a page of it. That pair is hashed to one of two anchors per frame, and a chain runs from the anchor
+through the frames' entries (core/frames.stet). A shared page so has one entry, whoever maps it. In
+full memory, a lookup reads 1.25 entries on average if it hits, and 0.5 if it misses.
+
+The report's bytes are the table's alone. Each task, segment and attachment also has a small record,
+and each frame has a pointer to its contents, which are allocated when they're first written.
+
+bench/main.stet fills memory from 10,000 tasks at random addresses, and looks them up in random order.
+One run gave:
+
+| Simulated memory | Table | Longest chain | A hit | A miss |
+|-|-|-|-|-|
+| 64 MiB | 512 KiB | 5 | 7 ns | 9 ns |
+| 4 GiB | 32 MiB | 7 | 51 ns | 35 ns |
+| 64 GiB | 512 MiB | 8 | 144 ns | 86 ns |

@@ -1,0 +1,5 @@
+#!/bin/sh
+# Fills 4 GiB of simulated memory from 10,000 tasks. The benchmark checks its own answers.
+set -e
+stet build bench/main.stet -o tmp/bench
+tmp/bench 1048576
