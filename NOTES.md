@@ -17,3 +17,12 @@
    can be used.
 6. Lookups take few probes, even when memory is full.
 7. A call that's refused changes nothing.
+
+## Other rules
+- A Memory has from 1 to 2^32 - 1 frames. A segment has from 1 to 2^52 pages, and can't be resized.
+- No two live segments have the same name. Names are compared exactly, and a destroyed one's is free.
+- A segment is attached whole, at the start of a page, and a task may attach it more than once.
+- `detach` takes the address that `attach` was given, and no other in the segment.
+- Every attachment may be read and written.
+- Addresses don't wrap around, so an attachment, a read or a write that runs past the last is refused.
+- Reading or writing no bytes always succeeds, whatever the task and the address.
