@@ -47,9 +47,9 @@ number that isn't installed is a panic. Use a Task or a Segment only with the Me
 
 ## How it works
 A task has only a sorted list of its attachments, which turns an address into a segment's number and
-a page of it. That pair is hashed to an anchor (there are twice as many as frames), and a chain runs from it
-through the frames' entries (core/frames.stet). So a shared page has one entry, whoever maps it. In
-full memory, a lookup reads 1.25 entries on average if it hits, and 0.5 if it misses.
+a page of it. That pair is hashed to an anchor (there are twice as many as frames), and a chain
+runs from it through the frames' entries (core/frames.stet). So a shared page has one entry, whoever
+maps it. In full memory, a lookup reads 1.25 entries on average if it hits, and 0.5 if it misses.
 
 The report's bytes are the table's alone. Each task, segment and attachment also has a small record,
 and each frame has a pointer to its contents, which are allocated when they're first written.
@@ -65,18 +65,20 @@ One run gave:
 
 ## What's proved, and what's tested
 These are proved, for calls that return:
-- A table is made with 32 bytes a frame, and no call changes its size. `translate` and `touch` never
-  allocate.
+- A table's size depends only on its number of frames, and no call changes it. `translate` and
+  `touch` never allocate.
 - Tasks that have a segment attached get the same answer from `translate` for the same offset.
 - `translate` refuses exactly the addresses outside a live task's attachments, which never overlap.
   If it returns a frame, that frame's entry is for the page that's attached there.
 - A refused call changes nothing. For `write`, and for the buffer of `read`, that's only tested.
 
 The upkeep of the table's linked lists is only tested, against a scan of the table and against an
-ordinary page table for each task (tests/model.tests). So these are tested, and not proved:
+ordinary page table for each task (tests/model.tests). These are tested, and not proved:
 - A segment's number is reused only after all of its entries and attachments are gone, and old
   handles are refused.
 - A resident page is always found, and keeps its frame and bytes until it's evicted or destroyed.
+- `attach` and `detach` change just the addresses that they should.
+- The report is accurate, and the table really takes 32 bytes a frame.
 - No frame is lost, and none shows what it held before.
 - Lookups take few probes, for random addresses and for regular strides. That's an average, and
   not a bound on every input.

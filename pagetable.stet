@@ -261,6 +261,14 @@ fn each_piece(address: u64, size: Size, visit: fn(u64, Int, Int) fails Refusal) 
 
 // Returns the segment number and the page that a task has at an address.
 fn Memory.resolve(self, task: Task, address: u64) -> (u32, PageNumber) fails Refusal {
+  claim if succeeds and @tasks.get(task.id) is some(own) {
+    every attached in own.attachments {
+      if attached.start <= address / 4096 < attached.end {
+        result.0 == attached.segment and result.1 == address / 4096 - attached.start
+      }
+    }
+  }
+
   addresses = @tasks.get(task.id) else fail :no_such_task
   addresses.resolve(address / page_size) else fail :not_attached
 }
