@@ -6,6 +6,7 @@
 
 pub module
 
+import hint
 import ./core/frames { FrameTable, PageNumber, Residents }
 import ./core/ram { Ram, frame_size }
 import ./core/registry { Id, Registry }
@@ -186,26 +187,44 @@ pub fn Memory.touch(edit self, task: Task, address: u64) -> Location fails Refus
 // Fills a buffer from a task's memory. A page that has no frame reads as zeros, and isn't given
 // one.
 pub fn Memory.read(self, task: Task, address: u64, edit buffer: [u8]) fails Refusal {
+  if not is_in_one_page(address, buffer.size) { return @read_pages(task, address, edit buffer) }
+  @read_in_page(task, address, edit buffer)
+}
+
+inline fn Memory.read_in_page(self, task: Task, address: u64, edit buffer: [u8]) fails Refusal {
+  if @translate(task, address) is some(Location { frame, offset }) {
+    @ram.read(frame, offset, edit buffer)
+  } else {
+    buffer.fill(0)
+  }
+}
+
+fn Memory.read_pages(self, task: Task, address: u64, edit buffer: [u8]) fails Refusal {
+  hint.no_inline()
+
   // A refusal has to come before the buffer is changed.
   each_piece(address, buffer.size, (at, _, _) => { _ = @resolve(task, at) })
 
-  each_piece(address, buffer.size, (at, from, to) => {
-    if @translate(task, at) is some(Location { frame, offset }) {
-      buffer[from..to].copy_from(@ram.bytes(frame)[offset..offset + to - from])
-    } else {
-      buffer[from..to].fill(0)
-    }
-  })
+  each_piece(address, buffer.size, (at, from, to) => @read_in_page(task, at, edit buffer[from..to]))
 }
 
 // Stores bytes in a task's memory, and gives frames to the pages that need them. If any of those
 // pages is refused, nothing is written.
 pub fn Memory.write(edit self, task: Task, address: u64, bytes: [u8]) fails Refusal {
+  if not is_in_one_page(address, bytes.size) { return @write_pages(task, address, bytes) }
+  @write_in_page(task, address, bytes)
+}
+
+inline fn Memory.write_in_page(edit self, task: Task, address: u64, bytes: [u8]) fails Refusal {
+  Location { frame, offset } = @touch(task, address)
+  @ram.write(frame, offset, bytes)
+}
+
+fn Memory.write_pages(edit self, task: Task, address: u64, bytes: [u8]) fails Refusal {
+  hint.no_inline()
+
   if @frames_needed(task, address, bytes.size) > @table.free_count { fail :out_of_frames }
-  each_piece(address, bytes.size, (at, from, to) => {
-    Location { frame, offset } = @touch(task, at)
-    @ram.write(frame, offset, bytes[from..to])
-  })
+  each_piece(address, bytes.size, (at, from, to) => @write_in_page(task, at, bytes[from..to]))
 }
 
 // Returns the page that a frame holds, or none if it's free.
@@ -243,6 +262,10 @@ fn Memory.frames_needed(self, task: Task, address: u64, size: Size) -> Size fail
   })
 
   missing.size
+}
+
+fn is_in_one_page(address: u64, size: Size) -> Bool {
+  1 <= size <= page_size - Int(address % page_size)
 }
 
 // Cuts a range of addresses at page boundaries. Each piece's address is passed to `visit`, with
