@@ -154,7 +154,7 @@ pub fn Memory.detach(edit self, task: Task, address: u64) fails Refusal {
 }
 
 // Returns none for a page fault, where the address is attached but its page has no frame.
-pub fn Memory.translate(self, task: Task, address: u64) -> Location? fails Refusal {
+pub inline fn Memory.translate(self, task: Task, address: u64) -> Location? fails Refusal {
   // A task reaches only what it has attached, and only in a frame that holds that very page.
   claim succeeds
     == (@tasks.get(task.id) is some(addresses)
@@ -173,15 +173,21 @@ pub fn Memory.translate(self, task: Task, address: u64) -> Location? fails Refus
 }
 
 // Translates an address, and first gives its page a free frame if it has none.
-pub fn Memory.touch(edit self, task: Task, address: u64) -> Location fails Refusal {
+pub inline fn Memory.touch(edit self, task: Task, address: u64) -> Location fails Refusal {
   claim if fails { identical(self, old self) }
   claim never allocates
 
   (number, page) = @resolve(task, address)
-  frame =
-    @table.find_or_insert(edit @segments.numbered(number).residents, page) else fail :out_of_frames
+  location_in(@table.find(number, page) else @give_frame(number, page), address)
+}
 
-  location_in(frame, address)
+// This is apart from touch so that a hit doesn't wait for the segment's record.
+fn Memory.give_frame(edit self, number: u32, page: PageNumber) -> u32 fails Refusal {
+  claim if fails { identical(self, old self) }
+  claim @table.bytes() == (old self).table.bytes()
+
+  hint.no_inline()
+  @table.find_or_insert(edit @segments.numbered(number).residents, page) else fail :out_of_frames
 }
 
 // Fills a buffer from a task's memory. A page that has no frame reads as zeros, and isn't given
@@ -283,7 +289,7 @@ fn each_piece(address: u64, size: Size, visit: fn(u64, Int, Int) fails Refusal) 
 }
 
 // Returns the segment number and the page that a task has at an address.
-fn Memory.resolve(self, task: Task, address: u64) -> (u32, PageNumber) fails Refusal {
+inline fn Memory.resolve(self, task: Task, address: u64) -> (u32, PageNumber) fails Refusal {
   claim if succeeds and @tasks.get(task.id) is some(own) {
     every attached in own.attachments {
       if attached.start <= address / 4096 < attached.end {
