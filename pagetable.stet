@@ -80,7 +80,7 @@ pub fn Memory.frame_count(self) -> Size { @table.frame_count() }
 
 pub fn Memory.free_frames(self) -> Size { @table.free_count }
 
-// Measures the table, which takes time in proportion to the number of frames.
+// Measures the table. That's quick, unless a chain has 16 entries or more, when all are walked.
 pub fn Memory.report(self) -> Report { @table.report() }
 
 // A new segment holds no frames, however large it is.

@@ -13,6 +13,9 @@ const anchors_per_frame = 2
 // Marks a free frame's entry. A real page number has at most 52 bits.
 const no_page: u64 = 0xffff_ffff_ffff_ffff
 
+// Chains are counted as they change, up to this length. Chance alone seldom makes one half as long.
+const counted_length = 16
+
 const golden_ratio: u64 = 0x9e37_79b9_7f4a_7c15
 
 pub type FrameCount = Int where 1 <= it <= 0xffff_ffff
@@ -40,6 +43,8 @@ pub type FrameTable {
   anchors: List<u32>,
   entries: List<Entry>,
   siblings: List<Siblings>,
+  // Item n is the number of chains that have more than n entries.
+  chains_over: [Int; counted_length],
   first_free: u32,
   pub readonly free_count: Size,
 }
@@ -60,6 +65,7 @@ pub fn FrameTable.new(frame_count: FrameCount, seed: u64) -> FrameTable {
       free_entry(if frame + 1 < frame_count { u32(frame + 1) } else { no_frame })
     }),
     siblings: List.filled(frame_count, Siblings {}),
+    chains_over: [0; counted_length],
     first_free: 0,
     free_count: frame_count,
   }
@@ -101,11 +107,12 @@ pub fn FrameTable.find_or_insert(edit self, edit residents: Residents, page: Pag
 
   segment = residents.segment
   anchor = @anchor_of(segment, page)
-  var last = no_frame, frame = @anchors[anchor]
+  var length = 0, last = no_frame, frame = @anchors[anchor]
   while frame != no_frame {
     entry = @entries[frame]
     if entry.page == page and entry.segment == segment { return frame }
     (last, frame) = (frame, entry.next)
+    length += 1
   }
 
   frame = @first_free
@@ -116,6 +123,7 @@ pub fn FrameTable.find_or_insert(edit self, edit residents: Residents, page: Pag
   // A new page goes last, so that long-lived pages, such as shared ones, take a single probe.
   @entries[frame] = Entry { page, segment, next: no_frame }
   if last == no_frame { @anchors[anchor] = frame } else { @entries[last].next = frame }
+  if length < counted_length { @chains_over[length] += 1 }
 
   @siblings[frame] = Siblings { next: residents.first }
   if residents.first != no_frame { @siblings[residents.first].previous = frame }
@@ -149,8 +157,20 @@ pub fn FrameTable.remove_all(edit self, edit residents: Residents, on_free: fn(u
   }
 }
 
-// Walks every chain.
 pub fn FrameTable.report(self) -> Report {
+  Report.new(@entries.size, @bytes(), @counted_chains() else @walked_chains())
+}
+
+// Returns the number of chains of each length, or none if one is too long to have been counted.
+fn FrameTable.counted_chains(self) -> List<Int>? {
+  longest = try @chains_over.find(0)
+  List.filled_by(longest + 1, length => {
+    at_least = if length == 0 { @anchors.size } else { @chains_over[length - 1] }
+    at_least - @chains_over[length]
+  })
+}
+
+fn FrameTable.walked_chains(self) -> List<Int> {
   var chains_by_length: List<Int> = [0]
   for first in @anchors {
     var length = 0, frame = first
@@ -163,19 +183,22 @@ pub fn FrameTable.report(self) -> Report {
     chains_by_length[length] += 1
   }
 
-  Report.new(@entries.size, @bytes(), chains_by_length)
+  chains_by_length
 }
 
 fn FrameTable.leave_chain(edit self, frame: u32) {
   Entry { page, segment, next } = @entries[frame]
   anchor = @anchor_of(segment, page)
-  if @anchors[anchor] == frame {
-    @anchors[anchor] = next
-  } else {
-    var previous = @anchors[anchor]
-    while @entries[previous].next != frame { previous = @entries[previous].next }
-    @entries[previous].next = next
+  if @anchors[anchor] == frame { @anchors[anchor] = next }
+
+  var length = 0, other = @anchors[anchor]
+  while other != no_frame {
+    if @entries[other].next == frame { @entries[other].next = next }
+    other = @entries[other].next
+    length += 1
   }
+
+  if length < counted_length { @chains_over[length] -= 1 }
 }
 
 // The classic hash, segment xor page, piles up pages that are a power of two apart, and segments

@@ -80,6 +80,7 @@ test "the chains and lists agree with a scan of the entries" (seed: u64, steps: 
       }
     }
 
+    expect frames.counted_chains() == frames.walked_chains()
     expect frames.free_count == frames.entries.count(entry => entry.page == no_page)
     for residents in segments {
       for page in 0..5 {
@@ -93,6 +94,16 @@ test "the chains and lists agree with a scan of the entries" (seed: u64, steps: 
 test "the report finds the real chains" {
   var residents = Residents.new(0)
   expect one_chain(edit residents, 3).report().chains_by_length == [5, 0, 0, 1]
+}
+
+test "the report stays right as a chain outgrows the counts, and shrinks again" {
+  var residents = Residents.new(0)
+  var frames = one_chain(edit residents, counted_length + 3)
+  for removed in 0..frames.frame_count() {
+    expect frames.report().longest_chain() == frames.frame_count() - removed
+    frames.remove(edit residents, u32(removed * 7 % frames.frame_count()))
+    expect frames.report().chains_by_length == frames.walked_chains()
+  }
 }
 
 test "the reported bytes are the ones that were allocated" {
