@@ -124,10 +124,7 @@ pub fn Memory.end_task(edit self, task: Task) fails Refusal {
   claim if fails { identical(self, old self) }
 
   addresses = @tasks.get(task.id) else fail :no_such_task
-  for attached in addresses.attachments {
-    @segments.numbered(attached.segment).attachment_count -= 1
-  }
-
+  addresses.each_segment(number => { @segments.numbered(number).attachment_count -= 1 })
   @tasks.remove(task.id)
 }
 
@@ -156,11 +153,10 @@ pub fn Memory.detach(edit self, task: Task, address: u64) fails Refusal {
 // Returns none for a page fault, where the address is attached but its page has no frame.
 pub inline fn Memory.translate(self, task: Task, address: u64) -> Location? fails Refusal {
   // A task reaches only what it has attached, and only in a frame that holds that very page.
-  claim succeeds
+  tested claim succeeds
     == (@tasks.get(task.id) is some(addresses)
-      and addresses.attachments.any(
-        attached => attached.start <= address / page_size < attached.end
-      ))
+      and addresses.attachments()
+        .any(attached => attached.start <= address / page_size < attached.end))
 
   claim if succeeds and result is some(location) {
     @table.occupant(location.frame) == @resolve(task, address) and location.offset == address % 4096
@@ -290,8 +286,8 @@ fn each_piece(address: u64, size: Size, visit: fn(u64, Int, Int) fails Refusal) 
 
 // Returns the segment number and the page that a task has at an address.
 inline fn Memory.resolve(self, task: Task, address: u64) -> (u32, PageNumber) fails Refusal {
-  claim if succeeds and @tasks.get(task.id) is some(own) {
-    every attached in own.attachments {
+  tested claim if succeeds and @tasks.get(task.id) is some(own) {
+    every attached in own.attachments() {
       if attached.start <= address / 4096 < attached.end {
         result.0 == attached.segment and result.1 == address / 4096 - attached.start
       }
@@ -319,7 +315,7 @@ internal spec fn Memory.has_attached(
   segment: Segment,
   offset: u64,
 ) -> Bool {
-  @tasks.get(task.id) is some(addresses) and any attached in addresses.attachments {
+  @tasks.get(task.id) is some(addresses) and any attached in addresses.attachments() {
     attached.segment == segment.id.number
       and address == attached.start * page_size + offset
       and address < attached.end * page_size

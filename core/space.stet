@@ -1,7 +1,10 @@
 // A task's address space. It records only where segments are attached, so its size doesn't depend
 // on how large they are or on which of their pages are in memory.
 
+import hint
 import ./frames { PageNumber }
+import ./front { Front }
+import ./overflow { Overflow }
 
 // The number of pages in an address space.
 pub const space_pages: u64 = 1 << 52
@@ -9,17 +12,18 @@ pub const space_pages: u64 = 1 << 52
 // A segment that's attached at the task's pages from `start` up to, but not including, `end`.
 pub data Attachment { start: u64, end: u64, segment: u32 } where start < end <= space_pages
 
-pub type AddressSpace { pub readonly attachments: List<Attachment> }
-  // They're in order, and no page is in two of them.
-  claim every j in 0..@attachments.size {
-    every i in 0..j { @attachments[i].end <= @attachments[j].start }
-  }
+// An attachment goes in the front if there's room, and stays where it was put.
+pub type AddressSpace { front: Front, overflow: Overflow }
+  // No page is in both.
+  claim every other in @overflow.attachments { not @front.overlaps(other) }
 
-pub fn AddressSpace.new() -> AddressSpace { AddressSpace { attachments: [] } }
+pub fn AddressSpace.new() -> AddressSpace {
+  AddressSpace { front: Front.new(), overflow: Overflow.new() }
+}
 
 // Returns the segment that's attached at one of the task's pages, and which of its pages that is.
-pub fn AddressSpace.resolve(self, page: u64) -> (u32, PageNumber)? {
-  claim every attached in @attachments {
+pub inline fn AddressSpace.resolve(self, page: PageNumber) -> (u32, PageNumber)? {
+  tested claim every attached in @attachments() {
     if attached.start <= page < attached.end {
       result is some((segment, offset))
         and segment == attached.segment
@@ -27,33 +31,39 @@ pub fn AddressSpace.resolve(self, page: u64) -> (u32, PageNumber)? {
     }
   }
 
-  claim if result is not none {
-    @attachments.any(attached => attached.start <= page < attached.end)
+  tested claim if result is not none {
+    @attachments().any(attached => attached.start <= page < attached.end)
   }
 
-  nearest = try @attachments.get(@first_ending_after(page))
-  if nearest.start <= page { (nearest.segment, page - nearest.start) } else { none }
+  if @front.resolve(page) is some(found) { return found }
+  hint.cold_path()
+  @overflow.resolve(page)
 }
 
 // Returns false if any of its pages is taken.
 pub fn AddressSpace.attach(edit self, added: Attachment) -> Bool {
-  claim result
-    == (old @attachments).all(other => other.end <= added.start or added.end <= other.start)
-  claim if result { @attachments.has(added) } else { @attachments == old @attachments }
+  tested claim result
+    == (old self).attachments().all(other => other.end <= added.start or added.end <= other.start)
+  tested claim if result { @attachments().has(added) } else { identical(self, old self) }
 
-  at = @first_ending_after(added.start)
-  if @attachments.get(at) is some(next) and next.start < added.end { return false }
-  @attachments.insert(at, added)
+  if @front.overlaps(added) { return false }
+  if @front.is_full() { return @overflow.attach(added) }
+  if @overflow.overlaps(added) { return false }
+  @front.add(added)
   true
 }
 
 // Removes the attachment that starts at a page, and returns its segment.
-pub fn AddressSpace.detach(edit self, start: u64) -> u32? {
-  at = @first_ending_after(start)
-  if (try @attachments.get(at)).start != start { return none }
-  @attachments.remove(at).segment
+pub fn AddressSpace.detach(edit self, start: PageNumber) -> u32? {
+  @front.remove(start) else @overflow.detach(start)
 }
 
-fn AddressSpace.first_ending_after(self, page: u64) -> Int {
-  @attachments.partition_point(attached => attached.end <= page)
+// Passes each attachment's segment to `visit`.
+pub fn AddressSpace.each_segment(self, visit: fn(u32)) {
+  @front.each_segment(visit)
+  for attached in @overflow.attachments { visit(attached.segment) }
+}
+
+pub spec fn AddressSpace.attachments(self) -> [Attachment] {
+  @front.attachments() + @overflow.attachments
 }

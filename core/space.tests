@@ -22,3 +22,41 @@ test "an attachment is detached by its first page" {
   expect space.detach(2) is none and space.detach(4) is none and space.detach(6) is none
   expect space.detach(3) == 1 and space.resolve(3) is none
 }
+
+// Attachment n has pages 3n and 3n + 1, and they're attached out of order.
+fn spaced(count: Int) -> AddressSpace {
+  var space = AddressSpace.new()
+  for turn in 0..count {
+    n = turn * 37 % count
+    expect space.attach(Attachment { start: u64(3 * n), end: u64(3 * n + 2), segment: u32(n) })
+  }
+
+  space
+}
+
+test "every attachment is found and kept apart, however many there are" {
+  count = each(0..30)
+  var space = spaced(count), segments = List<u32>()
+  for page in 0..u64(3 * count + 3) {
+    if page % 3 < 2 and page / 3 < count {
+      expect space.resolve(page) == (u32(page / 3), page % 3)
+      expect not space.attach(Attachment { start: page, end: page + 1, segment: 99 })
+    } else {
+      expect space.resolve(page) is none
+    }
+  }
+
+  space.each_segment(segment => segments.push(segment))
+  expect segments.sorted() == List.filled_by(count, n => u32(n))
+}
+
+test "a place that's freed in the front can't take what overlaps the overflow" {
+  var space = spaced(30)
+  freed = u64(each(0..30))
+  expect space.detach(3 * freed) == u32(freed) and space.resolve(3 * freed) is none
+  for later in 1..=30 {
+    n = (freed + u64(later)) % 30
+    expect space.attach(Attachment { start: 3 * n + 1, end: 3 * n + 3, segment: 99 })
+      == (n == freed)
+  }
+}
