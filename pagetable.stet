@@ -2,7 +2,7 @@
 //
 // An address is translated in two steps. The task's attachments turn it into a page of a global
 // segment, and the one inverted page table finds that page's frame. The table knows nothing of
-// tasks, so a shared page needs only one entry.
+// tasks, so a shared page needs only one entry. A small TLB keeps some of its answers.
 
 pub module
 
@@ -12,6 +12,7 @@ import ./core/ram { Ram, frame_size }
 import ./core/registry { Id, Registry }
 import ./core/report
 import ./core/space { AddressSpace, Attachment, space_pages }
+import ./core/tlb { Tlb }
 
 pub const page_size = frame_size
 
@@ -56,6 +57,7 @@ type SegmentState { name: Text, page_count: u64, residents: Residents, attachmen
 
 pub type Memory {
   table: FrameTable,
+  tlb: Tlb,
   ram: Ram,
   tasks: Registry<AddressSpace>,
   segments: Registry<SegmentState>,
@@ -69,6 +71,7 @@ pub type Memory {
 pub fn Memory.new(frame_count: FrameCount, seed: u64 = 0) -> Memory {
   Memory {
     table: FrameTable.new(frame_count, seed),
+    tlb: Tlb.new(frame_count),
     ram: Ram.new(frame_count),
     tasks: Registry.new(),
     segments: Registry.new(),
@@ -106,7 +109,11 @@ pub fn Memory.destroy_segment(edit self, segment: Segment) fails Refusal {
   if state.attachment_count > 0 { fail :still_attached }
 
   // An entry that outlived the number would become a page of the next segment to get it.
-  @table.remove_all(edit state.residents, frame => @ram.wipe(frame))
+  @table.remove_all(edit state.residents, (frame, page) => {
+    @tlb.forget(segment.id.number, page)
+    @ram.wipe(frame)
+  })
+
   _ = @segments_by_name.swap_remove(state.name)
   @segments.remove(segment.id)
 }
@@ -158,14 +165,14 @@ pub inline fn Memory.translate(self, task: Task, address: u64) -> Location? fail
       and addresses.attachments()
         .any(attached => attached.start <= address / page_size < attached.end))
 
-  claim if succeeds and result is some(location) {
+  tested claim if succeeds and result is some(location) {
     @table.occupant(location.frame) == @resolve(task, address) and location.offset == address % 4096
   }
 
   claim never allocates
 
   (number, page) = @resolve(task, address)
-  location_in(try @table.find(number, page), address)
+  location_in(@tlb.find(number, page) else try @table.find(number, page), address)
 }
 
 // Translates an address, and first gives its page a free frame if it has none.
@@ -174,7 +181,10 @@ pub inline fn Memory.touch(edit self, task: Task, address: u64) -> Location fail
   claim never allocates
 
   (number, page) = @resolve(task, address)
-  location_in(@table.find(number, page) else @give_frame(number, page), address)
+  if @tlb.find(number, page) is some(known) { return location_in(known, address) }
+  frame = @table.find(number, page) else @give_frame(number, page)
+  @tlb.remember(number, page, frame)
+  location_in(frame, address)
 }
 
 // This is apart from touch so that a hit doesn't wait for the segment's record.
@@ -251,6 +261,7 @@ pub fn Memory.evict(edit self, frame: u32) -> Page? {
 
   page = try @occupant(frame)
   @table.remove(edit @segments.numbered(page.segment.id.number).residents, frame)
+  @tlb.forget(page.segment.id.number, page.index)
   @ram.wipe(frame)
   page
 }

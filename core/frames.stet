@@ -4,7 +4,7 @@
 import ./report { Report }
 
 // Ends a list of frames. Links are 32 bits wide, so this is also the most frames that a table has.
-const no_frame: u32 = 0xffff_ffff
+pub const no_frame: u32 = 0xffff_ffff
 
 // With two, a lookup in a full table reads 1.25 entries on average if it hits, and 0.5 if it
 // misses.
@@ -148,12 +148,13 @@ pub fn FrameTable.remove(edit self, edit residents: Residents, frame: u32) {
   @free_count += 1
 }
 
-// Frees all of a segment's frames, and passes each one to on_free.
-pub fn FrameTable.remove_all(edit self, edit residents: Residents, on_free: fn(u32)) {
+// Frees all of a segment's frames, and passes each one to on_free with the page that it held.
+pub fn FrameTable.remove_all(edit self, edit residents: Residents, on_free: fn(u32, PageNumber)) {
   while residents.first != no_frame {
     frame = residents.first
+    page = @entries[frame].page
     @remove(edit residents, frame)
-    on_free(frame)
+    on_free(frame, page)
   }
 }
 

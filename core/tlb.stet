@@ -1,0 +1,43 @@
+// A translation lookaside buffer: a direct-mapped cache of the frame table's answers. The table's
+// hash scatters a segment's anchors, so each page costs a cache line there. Here neighboring pages
+// have neighboring slots, and all of a small, busy segment stays in the processor's cache.
+
+import ./frames { FrameCount, PageNumber, no_frame }
+
+// A slot needn't say which page it's for, since no two pages of a segment have the same slot.
+type Slot { segment: u32, frame: u32 }
+
+const empty = Slot { segment: 0, frame: no_frame }
+
+// `spacing` is the distance between the slots of segments whose numbers are neighbors.
+pub type Tlb { slots: List<Slot>, spacing: u32 } where slots.size.is_power_of_two()
+
+// There's at most one slot for every two frames, except that there's always one.
+pub fn Tlb.new(frame_count: FrameCount) -> Tlb {
+  size = 1 << u64(frame_count / 4).bit_width()
+
+  // Steps of the golden ratio spread any run of segment numbers evenly.
+  Tlb { slots: List.filled(size, empty), spacing: u32(size * 618_033_989 / 1_000_000_000) | 1 }
+}
+
+pub inline fn Tlb.find(self, segment: u32, page: PageNumber) -> u32? {
+  slot = @slots[try @position(segment, page)]
+  if slot.segment == segment and slot.frame != no_frame { slot.frame } else { none }
+}
+
+pub inline fn Tlb.remember(edit self, segment: u32, page: PageNumber, frame: u32) {
+  if @position(segment, page) is some(at) { @slots[at] = Slot { segment, frame } }
+}
+
+// This has to be called whenever a page loses its frame.
+pub fn Tlb.forget(edit self, segment: u32, page: PageNumber) {
+  if @position(segment, page) is some(at) and @slots[at].segment == segment { @slots[at] = empty }
+}
+
+// Pages that are far into a segment have no slot. They're likely to be scattered, and would push
+// others out for no gain.
+inline fn Tlb.position(self, segment: u32, page: PageNumber) -> Int? {
+  size = u64(@slots.size)
+  if page >= size { return none }
+  Int((page + u64(segment) * u64(@spacing)) & (size - 1))
+}
