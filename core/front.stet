@@ -86,15 +86,9 @@ pub fn Front.each_segment(self, visit: fn(u32)) {
 
 // Returns the last place that starts at or before a page, or else the first.
 inline fn Front.nearest(self, page: PageNumber) -> Place {
-  var at = 0
-
-  // A task with only a few attachments has no need to load the later starts.
-  if @starts[4] != space_pages {
-    at = if @starts[8] <= page { 8 } else { at }
-    at = if @starts[16] <= page { 16 } else { at }
-    at = if @starts[at + 4] <= page { at + 4 } else { at }
-  }
-
+  var at = if @starts[8] <= page { 8 } else { 0 }
+  at = if @starts[16] <= page { 16 } else { at }
+  at = if @starts[at + 4] <= page { at + 4 } else { at }
   at = if @starts[at + 2] <= page { at + 2 } else { at }
   at + Int(@starts[at + 1] <= page)
 }

@@ -33,20 +33,14 @@ pub fn Overflow.overlaps(self, other: Attachment) -> Bool {
   @attachments.get(@first_ending_after(other.start)) is some(next) and next.start < other.end
 }
 
-// Returns false if any of its pages is taken.
-pub fn Overflow.attach(edit self, added: Attachment) -> Bool {
-  claim result
-    == (old @attachments).all(other => other.end <= added.start or added.end <= other.start)
-  claim if result { @attachments.has(added) } else { @attachments == old @attachments }
+pub fn Overflow.add(edit self, added: Attachment) {
+  require not @overlaps(added)
 
-  at = @first_ending_after(added.start)
-  if @attachments.get(at) is some(next) and next.start < added.end { return false }
-  @attachments.insert(at, added)
-  true
+  @attachments.insert(@first_ending_after(added.start), added)
 }
 
 // Removes the attachment that starts at a page, and returns its segment.
-pub fn Overflow.detach(edit self, start: u64) -> u32? {
+pub fn Overflow.remove(edit self, start: u64) -> u32? {
   at = @first_ending_after(start)
   if (try @attachments.get(at)).start != start { return none }
   @attachments.remove(at).segment

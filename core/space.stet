@@ -12,13 +12,21 @@ pub const space_pages: u64 = 1 << 52
 // A segment that's attached at the task's pages from `start` up to, but not including, `end`.
 pub data Attachment { start: u64, end: u64, segment: u32 } where start < end <= space_pages
 
+fn Attachment.size(self) -> u64 { @end - @start }
+
 // An attachment goes in the front if there's room, and stays where it was put.
-pub type AddressSpace { front: Front, overflow: Overflow }
+pub type AddressSpace {
+  front: Front,
+  overflow: Overflow,
+  // A copy of the largest attachment, which is likely to be the busiest and is tried first. If it's
+  // detached, the largest of those that are attached later takes over.
+  favorite: Attachment?,
+}
   // No page is in both.
   claim every other in @overflow.attachments { not @front.overlaps(other) }
 
 pub fn AddressSpace.new() -> AddressSpace {
-  AddressSpace { front: Front.new(), overflow: Overflow.new() }
+  AddressSpace { front: Front.new(), overflow: Overflow.new(), favorite: none }
 }
 
 // Returns the segment that's attached at one of the task's pages, and which of its pages that is.
@@ -35,6 +43,10 @@ pub inline fn AddressSpace.resolve(self, page: PageNumber) -> (u32, PageNumber)?
     @attachments().any(attached => attached.start <= page < attached.end)
   }
 
+  if @favorite is some(likely) and likely.start <= page < likely.end {
+    return (likely.segment, page - likely.start)
+  }
+
   if @front.resolve(page) is some(found) { return found }
   hint.cold_path()
   @overflow.resolve(page)
@@ -46,16 +58,16 @@ pub fn AddressSpace.attach(edit self, added: Attachment) -> Bool {
     == (old self).attachments().all(other => other.end <= added.start or added.end <= other.start)
   tested claim if result { @attachments().has(added) } else { identical(self, old self) }
 
-  if @front.overlaps(added) { return false }
-  if @front.is_full() { return @overflow.attach(added) }
-  if @overflow.overlaps(added) { return false }
-  @front.add(added)
+  if @front.overlaps(added) or @overflow.overlaps(added) { return false }
+  if @front.is_full() { @overflow.add(added) } else { @front.add(added) }
+  if added.size() > (@favorite?.size() else 0) { @favorite = added }
   true
 }
 
 // Removes the attachment that starts at a page, and returns its segment.
 pub fn AddressSpace.detach(edit self, start: PageNumber) -> u32? {
-  @front.remove(start) else @overflow.detach(start)
+  if @favorite?.start == start { @favorite = none }
+  @front.remove(start) else @overflow.remove(start)
 }
 
 // Passes each attachment's segment to `visit`.
