@@ -1,17 +1,25 @@
 // The bytes of simulated physical memory. A frame takes real memory only once it's written to, so
 // a simulation can install far more than its host has.
 
+import hint
+
 pub const frame_size = 4096
 
-const zeros = [u8(0); frame_size]
+// The block that stands for every frame that hasn't been written, so that a read needs no branch.
+const zero_block: u32 = 0
 
-pub type Ram { frames: List<Box<[u8; frame_size]>?> }
+// Spare blocks aren't worth returning to the host until there are this many, which is 1 MiB.
+const few_blocks = 256
 
-pub fn Ram.new(frame_count: Size) -> Ram { Ram { frames: List.filled(frame_count, none) } }
+// A frame has a block's number, which takes half the cache that a pointer would. `spare` lists the
+// blocks that no frame has, which still hold their old bytes.
+pub type Ram { block_of: List<u32>, blocks: List<[u8; frame_size]>, spare: List<u32> }
 
-pub fn Ram.bytes(self, frame: u32) -> [u8] {
-  if @frames[frame] is some(written) { written.value[..] } else { zeros[..] }
+pub fn Ram.new(frame_count: Size) -> Ram {
+  Ram { block_of: List.filled(frame_count, zero_block), blocks: [[0; frame_size]], spare: [] }
 }
+
+pub fn Ram.bytes(self, frame: u32) -> [u8] { @blocks[@block_of[frame]][..] }
 
 pub inline fn Ram.read(self, frame: u32, offset: Int, edit buffer: [u8]) {
   copy_bytes(@bytes(frame)[offset..offset + buffer.size], edit buffer)
@@ -20,12 +28,52 @@ pub inline fn Ram.read(self, frame: u32, offset: Int, edit buffer: [u8]) {
 pub inline fn Ram.write(edit self, frame: u32, offset: Int, bytes: [u8]) {
   require 0 <= offset <= frame_size - bytes.size
 
-  if @frames[frame] is none { @frames[frame] = Box.of(zeros) }
-  edit contents = @frames[frame] else panic("it was just allocated")
-  copy_bytes(bytes, edit contents.value[offset..offset + bytes.size])
+  var block = @block_of[frame]
+  if block == zero_block { block = @give_block(frame) }
+  copy_bytes(bytes, edit @blocks[block][offset..offset + bytes.size])
 }
 
-pub fn Ram.wipe(edit self, frame: u32) { @frames[frame] = none }
+pub fn Ram.wipe(edit self, frame: u32) {
+  block = @block_of[frame]
+  if block == zero_block { return }
+  @block_of[frame] = zero_block
+  @spare.push(block)
+
+  // Compacting scans every frame, so it waits until there's a spare block for each 1,024 of them.
+  if @spare.size > max(@blocks.size / 2, few_blocks + @block_of.size / 1024) { @compact() }
+}
+
+fn Ram.give_block(edit self, frame: u32) -> u32 {
+  hint.no_inline()
+
+  if @spare.pop() is some(block) {
+    @blocks[block].fill(0)
+    @block_of[frame] = block
+  } else {
+    @block_of[frame] = u32(@blocks.size)
+    @blocks.push([0; frame_size])
+  }
+
+  @block_of[frame]
+}
+
+// Moves the last blocks into the spare ones, and frees the rest.
+fn Ram.compact(edit self) {
+  hint.no_inline()
+
+  kept = @blocks.size - @spare.size
+  var gaps = @spare.take().into_filtered(block => block < kept)
+  for edit block in @block_of {
+    if block >= kept {
+      gap = gaps.pop() else panic("there's a gap for each block that's past the end")
+      @blocks[gap] = @blocks[block]
+      block = gap
+    }
+  }
+
+  @blocks.truncate(kept)
+  @blocks.shrink_to_fit()
+}
 
 // Most copies are of a word or less, which takes a few overlapping moves and no call.
 inline fn copy_bytes(from: [u8], edit to: [u8]) {
