@@ -65,6 +65,8 @@ pub type Memory {
 }
   // The frame table never grows.
   claim every pub method { @table.bytes() == (old self).table.bytes() }
+  // The TLB is never stale.
+  claim is_fresh(@tlb, @table)
 
 // The whole table is allocated here. If tasks might pick addresses that collide on purpose, pass a
 // random seed for the hash.
@@ -109,10 +111,12 @@ pub fn Memory.destroy_segment(edit self, segment: Segment) fails Refusal {
   if state.attachment_count > 0 { fail :still_attached }
 
   // An entry that outlived the number would become a page of the next segment to get it.
-  @table.remove_all(edit state.residents, (frame, page) => {
-    @tlb.forget(segment.id.number, page)
+  while state.residents.newest() is some(frame) {
+    invariant is_fresh(@tlb, @table)
+
+    release(edit @table, edit @tlb, edit state.residents, frame)
     @ram.wipe(frame)
-  })
+  }
 
   _ = @segments_by_name.swap_remove(state.name)
   @segments.remove(segment.id)
@@ -160,12 +164,12 @@ pub fn Memory.detach(edit self, task: Task, address: u64) fails Refusal {
 // Returns none for a page fault, where the address is attached but its page has no frame.
 pub inline fn Memory.translate(self, task: Task, address: u64) -> Location? fails Refusal {
   // A task reaches only what it has attached, and only in a frame that holds that very page.
-  tested claim succeeds
-    == (@tasks.get(task.id) is some(addresses)
-      and addresses.attachments()
-        .any(attached => attached.start <= address / page_size < attached.end))
+  claim succeeds
+    == (@tasks.get(task.id) is some(addresses) and any attached: Attachment {
+      addresses.has(attached) and attached.start <= address / page_size < attached.end
+    })
 
-  tested claim if succeeds and result is some(location) {
+  claim if succeeds and result is some(location) {
     @table.occupant(location.frame) == @resolve(task, address) and location.offset == address % 4096
   }
 
@@ -191,9 +195,12 @@ pub inline fn Memory.touch(edit self, task: Task, address: u64) -> Location fail
 fn Memory.give_frame(edit self, number: u32, page: PageNumber) -> u32 fails Refusal {
   claim if fails { identical(self, old self) }
   claim @table.bytes() == (old self).table.bytes()
+  claim if succeeds { @table.holds(result, number, page) }
 
   hint.no_inline()
-  @table.find_or_insert(edit @segments.numbered(number).residents, page) else fail :out_of_frames
+  edit residents = @segments.numbered(number).residents
+  if residents.segment != number { panic("a segment's list has its number") }
+  @table.find_or_insert(edit residents, page) else fail :out_of_frames
 }
 
 // Fills a buffer from a task's memory. A page that has no frame reads as zeros, and isn't given
@@ -260,10 +267,26 @@ pub fn Memory.evict(edit self, frame: u32) -> Page? {
   require frame < @frame_count()
 
   page = try @occupant(frame)
-  @table.remove(edit @segments.numbered(page.segment.id.number).residents, frame)
-  @tlb.forget(page.segment.id.number, page.index)
+  release(edit @table, edit @tlb, edit @segments.numbered(page.segment.id.number).residents, frame)
   @ram.wipe(frame)
   page
+}
+
+// Takes a frame's page out of the table and the TLB.
+fn release(edit frame_table: FrameTable, edit cache: Tlb, edit residents: Residents, frame: u32) {
+  claim if is_fresh(old cache, old frame_table) { is_fresh(cache, frame_table) }
+
+  (number, page) = frame_table.occupant(frame) else panic("a segment's frames are in use")
+  cache.forget(number, page)
+  frame_table.remove(edit residents, frame)
+}
+
+spec fn is_fresh(cache: Tlb, frame_table: FrameTable) -> Bool {
+  every number: u32 {
+    every page: PageNumber {
+      if cache.find(number, page) is some(frame) { frame_table.holds(frame, number, page) }
+    }
+  }
 }
 
 fn Memory.frames_needed(self, task: Task, address: u64, size: Size) -> Size fails Refusal {
@@ -297,9 +320,9 @@ fn each_piece(address: u64, size: Size, visit: fn(u64, Int, Int) fails Refusal) 
 
 // Returns the segment number and the page that a task has at an address.
 inline fn Memory.resolve(self, task: Task, address: u64) -> (u32, PageNumber) fails Refusal {
-  tested claim if succeeds and @tasks.get(task.id) is some(own) {
-    every attached in own.attachments() {
-      if attached.start <= address / 4096 < attached.end {
+  claim if succeeds and @tasks.get(task.id) is some(own) {
+    every attached: Attachment {
+      if own.has(attached) and attached.start <= address / 4096 < attached.end {
         result.0 == attached.segment and result.1 == address / 4096 - attached.start
       }
     }
@@ -326,8 +349,9 @@ internal spec fn Memory.has_attached(
   segment: Segment,
   offset: u64,
 ) -> Bool {
-  @tasks.get(task.id) is some(addresses) and any attached in addresses.attachments() {
-    attached.segment == segment.id.number
+  @tasks.get(task.id) is some(addresses) and any attached: Attachment {
+    addresses.has(attached)
+      and attached.segment == segment.id.number
       and address == attached.start * page_size + offset
       and address < attached.end * page_size
   }

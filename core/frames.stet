@@ -38,6 +38,11 @@ pub type Residents { pub readonly segment: u32, first: u32 }
 
 pub fn Residents.new(segment: u32) -> Residents { Residents { segment, first: no_frame } }
 
+// Returns the frame that the segment was given last, of those that it still has.
+pub fn Residents.newest(self) -> u32? {
+  if @first == no_frame { none } else { @first }
+}
+
 pub type FrameTable {
   seed: u64,
   anchors: List<u32>,
@@ -85,11 +90,23 @@ pub fn FrameTable.occupant(self, frame: u32) -> (u32, PageNumber)? {
   if entry.page == no_page { none } else { (entry.segment, entry.page) }
 }
 
+pub spec fn FrameTable.holds(self, frame: u32, segment: u32, page: PageNumber) -> Bool {
+  frame < @entries.size and @entries[frame].segment == segment and @entries[frame].page == page
+}
+
+// Whether every page of an earlier table is in the same frame now, apart from the one in `freed`.
+spec fn FrameTable.keeps_pages(self, earlier: FrameTable, freed: u32?) -> Bool {
+  @entries.size == earlier.entries.size and every frame in 0..@entries.size {
+    if earlier.entries[frame].page != no_page and not (freed is some(gone) and gone == frame) {
+      @entries[frame].page == earlier.entries[frame].page
+        and @entries[frame].segment == earlier.entries[frame].segment
+    }
+  }
+}
+
 // Returns the frame that holds a segment's page.
 pub fn FrameTable.find(self, segment: u32, page: PageNumber) -> u32? {
-  claim if result is some(found) {
-    @entries[found].segment == segment and @entries[found].page == page
-  }
+  claim if result is some(found) { @holds(found, segment, page) }
 
   var frame = @anchors[@anchor_of(segment, page)]
   while frame != no_frame {
@@ -103,6 +120,8 @@ pub fn FrameTable.find(self, segment: u32, page: PageNumber) -> u32? {
 
 // Returns the page's frame, and gives it a free one if it has none. Returns none if none is free.
 pub fn FrameTable.find_or_insert(edit self, edit residents: Residents, page: PageNumber) -> u32? {
+  claim if result is some(found) { @holds(found, residents.segment, page) }
+  claim @keeps_pages(old self, none)
   claim never allocates
 
   segment = residents.segment
@@ -117,6 +136,7 @@ pub fn FrameTable.find_or_insert(edit self, edit residents: Residents, page: Pag
 
   frame = @first_free
   if frame == no_frame { return none }
+  if @entries[frame].page != no_page { panic("the free list has only free frames") }
   @first_free = @entries[frame].next
   @free_count -= 1
 
@@ -135,6 +155,7 @@ pub fn FrameTable.find_or_insert(edit self, edit residents: Residents, page: Pag
 pub fn FrameTable.remove(edit self, edit residents: Residents, frame: u32) {
   require @occupant(frame) is some((segment, _)) and segment == residents.segment
 
+  claim @keeps_pages(old self, frame)
   claim never allocates
 
   @leave_chain(frame)
@@ -146,16 +167,6 @@ pub fn FrameTable.remove(edit self, edit residents: Residents, frame: u32) {
   @entries[frame] = free_entry(@first_free)
   @first_free = frame
   @free_count += 1
-}
-
-// Frees all of a segment's frames, and passes each one to on_free with the page that it held.
-pub fn FrameTable.remove_all(edit self, edit residents: Residents, on_free: fn(u32, PageNumber)) {
-  while residents.first != no_frame {
-    frame = residents.first
-    page = @entries[frame].page
-    @remove(edit residents, frame)
-    on_free(frame, page)
-  }
 }
 
 pub fn FrameTable.report(self) -> Report {
@@ -194,6 +205,8 @@ fn FrameTable.leave_chain(edit self, frame: u32) {
 
   var length = 0, other = @anchors[anchor]
   while other != no_frame {
+    invariant @keeps_pages(old self, none)
+
     if @entries[other].next == frame { @entries[other].next = next }
     other = @entries[other].next
     length += 1

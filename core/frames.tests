@@ -74,7 +74,11 @@ test "the chains and lists agree with a scan of the entries" (seed: u64, steps: 
           if scan(frames, u32(number), u64(page)) is some(frame) { held.push(frame) }
         }
 
-        frames.remove_all(edit segments[number], (frame, _) => freed.push(frame))
+        while segments[number].newest() is some(frame) {
+          frames.remove(edit segments[number], frame)
+          freed.push(frame)
+        }
+
         expect frames.entries.all(entry => entry.page == no_page or entry.segment != number)
         expect freed.sorted() == held.sorted()
       }

@@ -14,6 +14,10 @@ pub data Attachment { start: u64, end: u64, segment: u32 } where start < end <= 
 
 fn Attachment.size(self) -> u64 { @end - @start }
 
+pub spec fn Attachment.meets(self, other: Attachment) -> Bool {
+  @start < other.end and other.start < @end
+}
+
 // An attachment goes in the front if there's room, and stays where it was put.
 pub type AddressSpace {
   front: Front,
@@ -23,7 +27,12 @@ pub type AddressSpace {
   favorite: Attachment?,
 }
   // No page is in both.
-  claim every other in @overflow.attachments { not @front.overlaps(other) }
+  claim every a: Attachment {
+    every b: Attachment {
+      if @front.has(a) and @overflow.has(b) { not a.meets(b) }
+    }
+  }
+  claim if @favorite is some(likely) { @front.has(likely) or @overflow.has(likely) }
 
 pub fn AddressSpace.new() -> AddressSpace {
   AddressSpace { front: Front.new(), overflow: Overflow.new(), favorite: none }
@@ -31,16 +40,16 @@ pub fn AddressSpace.new() -> AddressSpace {
 
 // Returns the segment that's attached at one of the task's pages, and which of its pages that is.
 pub inline fn AddressSpace.resolve(self, page: PageNumber) -> (u32, PageNumber)? {
-  tested claim every attached in @attachments() {
-    if attached.start <= page < attached.end {
+  claim every attached: Attachment {
+    if @has(attached) and attached.start <= page < attached.end {
       result is some((segment, offset))
         and segment == attached.segment
         and offset == page - attached.start
     }
   }
 
-  tested claim if result is not none {
-    @attachments().any(attached => attached.start <= page < attached.end)
+  claim if result is not none {
+    any attached: Attachment { @has(attached) and attached.start <= page < attached.end }
   }
 
   if @favorite is some(likely) and likely.start <= page < likely.end {
@@ -54,9 +63,12 @@ pub inline fn AddressSpace.resolve(self, page: PageNumber) -> (u32, PageNumber)?
 
 // Returns false if any of its pages is taken.
 pub fn AddressSpace.attach(edit self, added: Attachment) -> Bool {
-  tested claim result
-    == (old self).attachments().all(other => other.end <= added.start or added.end <= other.start)
-  tested claim if result { @attachments().has(added) } else { identical(self, old self) }
+  claim result == every other: Attachment { not ((old self).has(other) and other.meets(added)) }
+  claim if result {
+    every other: Attachment { @has(other) == (other == added or (old self).has(other)) }
+  } else {
+    identical(self, old self)
+  }
 
   if @front.overlaps(added) or @overflow.overlaps(added) { return false }
   if @front.is_full() { @overflow.add(added) } else { @front.add(added) }
@@ -66,6 +78,11 @@ pub fn AddressSpace.attach(edit self, added: Attachment) -> Bool {
 
 // Removes the attachment that starts at a page, and returns its segment.
 pub fn AddressSpace.detach(edit self, start: PageNumber) -> u32? {
+  claim if result is none { identical(self, old self) }
+  claim every other: Attachment {
+    @has(other) == (other.start != start and (old self).has(other))
+  }
+
   if @favorite?.start == start { @favorite = none }
   @front.remove(start) else @overflow.remove(start)
 }
@@ -76,6 +93,6 @@ pub fn AddressSpace.each_segment(self, visit: fn(u32)) {
   for attached in @overflow.attachments { visit(attached.segment) }
 }
 
-pub spec fn AddressSpace.attachments(self) -> [Attachment] {
-  @front.attachments() + @overflow.attachments
+pub spec fn AddressSpace.has(self, attached: Attachment) -> Bool {
+  @front.has(attached) or @overflow.has(attached)
 }

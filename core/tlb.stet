@@ -14,6 +14,10 @@ pub type Tlb { slots: List<Slot>, spacing: u32 } where slots.size.is_power_of_tw
 
 // There's at most one slot for every two frames, except that there's always one.
 pub fn Tlb.new(frame_count: FrameCount) -> Tlb {
+  claim every segment: u32 {
+    every page: PageNumber { result.find(segment, page) is none }
+  }
+
   size = 1 << u64(frame_count / 4).bit_width()
 
   // Steps of the golden ratio spread any run of segment numbers evenly.
@@ -26,11 +30,36 @@ pub inline fn Tlb.find(self, segment: u32, page: PageNumber) -> u32? {
 }
 
 pub inline fn Tlb.remember(edit self, segment: u32, page: PageNumber, frame: u32) {
+  claim every number: u32 {
+    every index: PageNumber {
+      if @find(number, index) is some(found) {
+        (old self).find(number, index) == found
+          or (number == segment and index == page and found == frame)
+      }
+    }
+  }
+
+  prove every index: PageNumber {
+    if @position(segment, page) is some(at) and @position(segment, index) == at { index == page }
+  } by {
+    if page < @slots.size and index < @slots.size {
+      rotation_is_one_to_one(index, page, u64(segment) * u64(@spacing), u64(@slots.size))
+    }
+  }
+
   if @position(segment, page) is some(at) { @slots[at] = Slot { segment, frame } }
 }
 
 // This has to be called whenever a page loses its frame.
 pub fn Tlb.forget(edit self, segment: u32, page: PageNumber) {
+  claim every number: u32 {
+    every index: PageNumber {
+      if @find(number, index) is some(found) {
+        (old self).find(number, index) == found and not (number == segment and index == page)
+      }
+    }
+  }
+
   if @position(segment, page) is some(at) and @slots[at].segment == segment { @slots[at] = empty }
 }
 
@@ -39,5 +68,18 @@ pub fn Tlb.forget(edit self, segment: u32, page: PageNumber) {
 inline fn Tlb.position(self, segment: u32, page: PageNumber) -> Int? {
   size = u64(@slots.size)
   if page >= size { return none }
-  Int((page + u64(segment) * u64(@spacing)) & (size - 1))
+  Int(rotated(page, u64(segment) * u64(@spacing), size))
+}
+
+fn rotated(page: u64, shift: u64, size: u64) -> u64 { (page + shift) & (size - 1) }
+
+proof fn rotation_is_one_to_one(a: u64, b: u64, shift: u64, size: u64) {
+  require size.is_power_of_two(), a < size, b < size, shift <= u64.max_value() - size
+
+  claim if rotated(a, shift, size) == rotated(b, shift, size) { a == b }
+
+  if (a + shift) % size == (b + shift) % size {
+    prove a - b == ((a + shift) / size - (b + shift) / size) * size
+    prove a == b
+  }
 }
