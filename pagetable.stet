@@ -6,7 +6,6 @@
 
 pub module
 
-import hint
 import ./core/frames { FrameTable, PageNumber, Residents }
 import ./core/ram { Ram, frame_size }
 import ./core/registry { Id, Registry }
@@ -197,7 +196,6 @@ fn Memory.give_frame(edit self, number: u32, page: PageNumber) -> u32 fails Refu
   claim @table.bytes() == (old self).table.bytes()
   claim if succeeds { @table.holds(result, number, page) }
 
-  hint.no_inline()
   edit residents = @segments.numbered(number).residents
   if residents.segment != number { panic("a segment's list has its number") }
   @table.find_or_insert(edit residents, page) else fail :out_of_frames
@@ -219,8 +217,6 @@ inline fn Memory.read_in_page(self, task: Task, address: u64, edit buffer: [u8])
 }
 
 fn Memory.read_pages(self, task: Task, address: u64, edit buffer: [u8]) fails Refusal {
-  hint.no_inline()
-
   // A refusal has to come before the buffer is changed.
   each_piece(address, buffer.size, (at, _, _) => { _ = @resolve(task, at) })
 
@@ -240,8 +236,6 @@ inline fn Memory.write_in_page(edit self, task: Task, address: u64, bytes: [u8])
 }
 
 fn Memory.write_pages(edit self, task: Task, address: u64, bytes: [u8]) fails Refusal {
-  hint.no_inline()
-
   if @frames_needed(task, address, bytes.size) > @table.free_count { fail :out_of_frames }
   each_piece(address, bytes.size, (at, from, to) => @write_in_page(task, at, bytes[from..to]))
 }

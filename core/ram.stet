@@ -1,8 +1,6 @@
 // The bytes of simulated physical memory. A frame takes real memory only once it's written to, so
 // a simulation can install far more than its host has.
 
-import hint
-
 pub const frame_size = 4096
 
 // The block that stands for every frame that hasn't been written, so that a read needs no branch.
@@ -44,8 +42,6 @@ pub fn Ram.wipe(edit self, frame: u32) {
 }
 
 fn Ram.give_block(edit self, frame: u32) -> u32 {
-  hint.no_inline()
-
   if @spare.pop() is some(block) {
     @blocks[block].fill(0)
     @block_of[frame] = block
@@ -59,8 +55,6 @@ fn Ram.give_block(edit self, frame: u32) -> u32 {
 
 // Moves the last blocks into the spare ones, and frees the rest.
 fn Ram.compact(edit self) {
-  hint.no_inline()
-
   kept = @blocks.size - @spare.size
   var gaps = @spare.take().into_filtered(block => block < kept)
   for edit block in @block_of {

@@ -1,7 +1,6 @@
 // A task's address space. It records only where segments are attached, so its size doesn't depend
 // on how large they are or on which of their pages are in memory.
 
-import hint
 import ./frames { PageNumber }
 import ./front { Front }
 import ./overflow { Overflow }
@@ -57,7 +56,6 @@ pub inline fn AddressSpace.resolve(self, page: PageNumber) -> (u32, PageNumber)?
   }
 
   if @front.resolve(page) is some(found) { return found }
-  hint.cold_path()
   @overflow.resolve(page)
 }
 
