@@ -7,7 +7,7 @@
 pub module
 
 import ./core/frames { FrameTable, PageNumber, Residents }
-import ./core/ram { Ram, frame_size }
+import ./core/ram { Ram, frame_size, zero_block }
 import ./core/registry { Id, Registry }
 import ./core/report
 import ./core/space { AddressSpace, Attachment, space_pages }
@@ -119,6 +119,7 @@ pub fn Memory.destroy_segment(edit self, segment: Segment) fails Refusal {
 
   _ = @segments_by_name.swap_remove(state.name)
   @segments.remove(segment.id)
+  @free_spare_blocks()
 }
 
 // A new task has nothing attached.
@@ -175,7 +176,11 @@ pub inline fn Memory.translate(self, task: Task, address: u64) -> Location? fail
   claim never allocates
 
   (number, page) = @resolve(task, address)
-  location_in(@tlb.find(number, page) else try @table.find(number, page), address)
+  location_in(try @frame_of(number, page), address)
+}
+
+inline fn Memory.frame_of(self, number: u32, page: PageNumber) -> u32? {
+  @tlb.find(number, page) else @table.find(number, page)
 }
 
 // Translates an address, and first gives its page a free frame if it has none.
@@ -184,13 +189,18 @@ pub inline fn Memory.touch(edit self, task: Task, address: u64) -> Location fail
   claim never allocates
 
   (number, page) = @resolve(task, address)
-  if @tlb.find(number, page) is some(known) { return location_in(known, address) }
-  frame = @table.find(number, page) else @give_frame(number, page)
-  @tlb.remember(number, page, frame)
-  location_in(frame, address)
+  location_in(@make_resident(number, page), address)
 }
 
-// This is apart from touch so that a hit doesn't wait for the segment's record.
+// Returns a page's frame, and gives it a free one if it has none.
+inline fn Memory.make_resident(edit self, number: u32, page: PageNumber) -> u32 fails Refusal {
+  if @tlb.find(number, page) is some(known) { return known }
+  frame = @table.find(number, page) else @give_frame(number, page)
+  @tlb.remember(number, page, frame, @ram.block_of[frame])
+  frame
+}
+
+// This is apart from make_resident so that a hit doesn't wait for the segment's record.
 fn Memory.give_frame(edit self, number: u32, page: PageNumber) -> u32 fails Refusal {
   claim if fails { identical(self, old self) }
   claim @table.bytes() == (old self).table.bytes()
@@ -209,11 +219,14 @@ pub fn Memory.read(self, task: Task, address: u64, edit buffer: [u8]) fails Refu
 }
 
 inline fn Memory.read_in_page(self, task: Task, address: u64, edit buffer: [u8]) fails Refusal {
-  if @translate(task, address) is some(Location { frame, offset }) {
-    @ram.read(frame, offset, edit buffer)
-  } else {
-    buffer.fill(0)
-  }
+  (number, page) = @resolve(task, address)
+  @ram.read(@block_of(number, page), Int(address % page_size), edit buffer)
+}
+
+// Returns the block that a page is read from.
+inline fn Memory.block_of(self, number: u32, page: PageNumber) -> u32 {
+  if @tlb.block(number, page) is some(known) { return known }
+  if @frame_of(number, page) is some(frame) { @ram.block_of[frame] } else { zero_block }
 }
 
 fn Memory.read_pages(self, task: Task, address: u64, edit buffer: [u8]) fails Refusal {
@@ -231,8 +244,22 @@ pub fn Memory.write(edit self, task: Task, address: u64, bytes: [u8]) fails Refu
 }
 
 inline fn Memory.write_in_page(edit self, task: Task, address: u64, bytes: [u8]) fails Refusal {
-  Location { frame, offset } = @touch(task, address)
-  @ram.write(frame, offset, bytes)
+  (number, page) = @resolve(task, address)
+  block = @make_writable(number, page)
+  @ram.write(block, Int(address % page_size), bytes)
+}
+
+// Returns a page's own block, and first gives it a frame and a block if it needs them.
+inline fn Memory.make_writable(edit self, number: u32, page: PageNumber) -> u32 fails Refusal {
+  if @tlb.block(number, page) is some(known) and known != zero_block { return known }
+  frame = @make_resident(number, page)
+  if @ram.block_of[frame] == zero_block {
+    @tlb.forget(number, page)
+    @ram.give_block(frame)
+    @tlb.remember(number, page, frame, @ram.block_of[frame])
+  }
+
+  @ram.block_of[frame]
 }
 
 fn Memory.write_pages(edit self, task: Task, address: u64, bytes: [u8]) fails Refusal {
@@ -263,7 +290,15 @@ pub fn Memory.evict(edit self, frame: u32) -> Page? {
   page = try @occupant(frame)
   release(edit @table, edit @tlb, edit @segments.numbered(page.segment.id.number).residents, frame)
   @ram.wipe(frame)
+  @free_spare_blocks()
   page
+}
+
+// Returns memory to the host, once enough of it is spare.
+fn Memory.free_spare_blocks(edit self) {
+  if not @ram.is_worth_compacting() { return }
+  @ram.compact()
+  @tlb.forget_blocks()
 }
 
 // Takes a frame's page out of the table and the TLB.

@@ -1,3 +1,5 @@
+import sim
+
 const last_page: u64 = 0xffff_ffff_ffff_f000
 
 // Returns a new task that has a new segment at an address.
@@ -147,4 +149,36 @@ test "evicting a frame takes its page from every task, and wipes it" {
   expect memory.evict(0) is none and memory.free_frames() == 1
   expect memory.translate(ann, 0x2000) is none and memory.translate(bo, 0xa000) is none
   expect memory.touch(bo, 0x8000).frame == 0 and bytes_at(memory, bo, 0x8000, 3) == [0, 0, 0]
+}
+
+test "a page that was touched, and is then written, has its new bytes" {
+  var memory = Memory.new(8)
+  (task, _) = task_with(edit memory, "page", 1, 0)
+  _ = memory.touch(task, 0)
+  expect bytes_at(memory, task, 0, 1) == [0]
+  memory.write(task, 0, "a")
+  expect bytes_at(memory, task, 0, 1) == ['a']
+}
+
+test "pages keep their bytes when the memory of others goes back to the host" {
+  var memory = Memory.new(2048)
+  (other, scratch) = task_with(edit memory, "scratch", 400, 0)
+  (task, _) = task_with(edit memory, "kept", 100, 0)
+  for page in 0..u64(400) { memory.write(other, page * page_size, "junk") }
+  for page in 0..u64(100) { memory.write(task, page * page_size, page.le_bytes()) }
+  memory.end_task(other)
+
+  bytes_held = sim.bytes_allocated(() => { _ = copy memory.ram })
+  if each(true, false) {
+    memory.destroy_segment(scratch)
+  } else {
+    for frame in 0..u32(400) { _ = memory.evict(frame) }
+  }
+
+  expect sim.bytes_allocated(() => { _ = copy memory.ram }) < bytes_held / 2
+  for page in 0..u64(100) {
+    expect bytes_at(memory, task, page * page_size, 8) == page.le_bytes()[..]
+    memory.write(task, page * page_size, "new")
+    expect memory.frame_bytes(u32(400 + page)).starts_with("new")
+  }
 }

@@ -4,14 +4,14 @@
 pub const frame_size = 4096
 
 // The block that stands for every frame that hasn't been written, so that a read needs no branch.
-const zero_block: u32 = 0
+pub const zero_block: u32 = 0
 
 // Spare blocks aren't worth returning to the host until there are this many, which is 1 MiB.
 const few_blocks = 256
 
 // A frame has a block's number, which takes half the cache that a pointer would. `spare` lists the
 // blocks that no frame has, which still hold their old bytes.
-pub type Ram { block_of: List<u32>, blocks: List<[u8; frame_size]>, spare: List<u32> }
+pub type Ram { pub readonly block_of: List<u32>, blocks: List<[u8; frame_size]>, spare: List<u32> }
 
 pub fn Ram.new(frame_count: Size) -> Ram {
   Ram { block_of: List.filled(frame_count, zero_block), blocks: [[0; frame_size]], spare: [] }
@@ -19,29 +19,20 @@ pub fn Ram.new(frame_count: Size) -> Ram {
 
 pub fn Ram.bytes(self, frame: u32) -> [u8] { @blocks[@block_of[frame]][..] }
 
-pub inline fn Ram.read(self, frame: u32, offset: Int, edit buffer: [u8]) {
-  copy_bytes(@bytes(frame)[offset..offset + buffer.size], edit buffer)
+pub inline fn Ram.read(self, block: u32, offset: Int, edit buffer: [u8]) {
+  copy_bytes(@blocks[block][offset..offset + buffer.size], edit buffer)
 }
 
-pub inline fn Ram.write(edit self, frame: u32, offset: Int, bytes: [u8]) {
-  require 0 <= offset <= frame_size - bytes.size
+pub inline fn Ram.write(edit self, block: u32, offset: Int, bytes: [u8]) {
+  require block != zero_block, 0 <= offset <= frame_size - bytes.size
 
-  var block = @block_of[frame]
-  if block == zero_block { block = @give_block(frame) }
   copy_bytes(bytes, edit @blocks[block][offset..offset + bytes.size])
 }
 
-pub fn Ram.wipe(edit self, frame: u32) {
-  block = @block_of[frame]
-  if block == zero_block { return }
-  @block_of[frame] = zero_block
-  @spare.push(block)
+// Gives a frame a block of its own, which holds zeros and can be written.
+pub fn Ram.give_block(edit self, frame: u32) {
+  require @block_of[frame] == zero_block
 
-  // Compacting scans every frame, so it waits until there's a spare block for each 1,024 of them.
-  if @spare.size > max(@blocks.size / 2, few_blocks + @block_of.size / 1024) { @compact() }
-}
-
-fn Ram.give_block(edit self, frame: u32) -> u32 {
   if @spare.pop() is some(block) {
     @blocks[block].fill(0)
     @block_of[frame] = block
@@ -49,12 +40,22 @@ fn Ram.give_block(edit self, frame: u32) -> u32 {
     @block_of[frame] = u32(@blocks.size)
     @blocks.push([0; frame_size])
   }
+}
 
-  @block_of[frame]
+pub fn Ram.wipe(edit self, frame: u32) {
+  block = @block_of[frame]
+  if block == zero_block { return }
+  @block_of[frame] = zero_block
+  @spare.push(block)
+}
+
+// Compacting scans every frame, so it waits until there's a spare block for each 1,024 of them.
+pub fn Ram.is_worth_compacting(self) -> Bool {
+  @spare.size > max(@blocks.size / 2, few_blocks + @block_of.size / 1024)
 }
 
 // Moves the last blocks into the spare ones, and frees the rest.
-fn Ram.compact(edit self) {
+pub fn Ram.compact(edit self) {
   kept = @blocks.size - @spare.size
   var gaps = @spare.take().into_filtered(block => block < kept)
   for edit block in @block_of {

@@ -1,21 +1,28 @@
+fn Ram.write_frame(edit self, frame: u32, offset: Int, bytes: [u8]) {
+  if @block_of[frame] == zero_block { @give_block(frame) }
+  @write(@block_of[frame], offset, bytes)
+}
+
 test "a frame that's given a used block sees only zeros" {
   var ram = Ram.new(2)
-  ram.write(0, 0, [u8(7); frame_size])
+  ram.write_frame(0, 0, [u8(7); frame_size])
   ram.wipe(0)
-  ram.write(1, 0, [1])
+  ram.write_frame(1, 0, [1])
   expect ram.blocks.size == 2
   expect ram.bytes(0).all(byte => byte == 0) and ram.bytes(1)[1..].all(byte => byte == 0)
 }
 
 test "spare blocks are freed, and the frames that remain keep their bytes" {
   var ram = Ram.new(700)
-  for frame in 0..u32(700) { ram.write(frame, 8, (frame + 1).le_bytes()) }
+  for frame in 0..u32(700) { ram.write_frame(frame, 8, (frame + 1).le_bytes()) }
   for frame in 0..u32(700) {
     if frame % 7 != 0 { ram.wipe(frame) }
   }
 
-  expect ram.blocks.size <= 350
-  for frame in 0..u32(700) { ram.write(frame, 0, frame.le_bytes()) }
+  expect ram.is_worth_compacting()
+  ram.compact()
+  expect ram.blocks.size == 101 and not ram.is_worth_compacting()
+  for frame in 0..u32(700) { ram.write_frame(frame, 0, frame.le_bytes()) }
   for frame in 0..u32(700) {
     expect ram.bytes(frame).load_le32(0) == frame
     expect ram.bytes(frame).load_le32(8) == if frame % 7 == 0 { frame + 1 } else { 0 }

@@ -4,10 +4,11 @@
 
 import ./frames { FrameCount, PageNumber, no_frame }
 
-// A slot needn't say which page it's for, since no two pages of a segment have the same slot.
-type Slot { segment: u32, frame: u32 }
+// A slot needn't say which page it's for, since no two pages of a segment have the same slot. It
+// has the number of the frame's block too, which saves a read or a write another cache line.
+type Slot { segment: u32, frame: u32, block: u32 }
 
-const empty = Slot { segment: 0, frame: no_frame }
+const empty = Slot { segment: 0, frame: no_frame, block: 0 }
 
 // `spacing` is the distance between the slots of segments whose numbers are neighbors.
 pub type Tlb { slots: List<Slot>, spacing: u32 } where slots.size.is_power_of_two()
@@ -25,11 +26,14 @@ pub fn Tlb.new(frame_count: FrameCount) -> Tlb {
 }
 
 pub inline fn Tlb.find(self, segment: u32, page: PageNumber) -> u32? {
-  slot = @slots[try @position(segment, page)]
-  if slot.segment == segment and slot.frame != no_frame { slot.frame } else { none }
+  @slot_of(segment, page)?.frame
 }
 
-pub inline fn Tlb.remember(edit self, segment: u32, page: PageNumber, frame: u32) {
+pub inline fn Tlb.block(self, segment: u32, page: PageNumber) -> u32? {
+  @slot_of(segment, page)?.block
+}
+
+pub inline fn Tlb.remember(edit self, segment: u32, page: PageNumber, frame: u32, block: u32) {
   claim every number: u32 {
     every index: PageNumber {
       if @find(number, index) is some(found) {
@@ -47,10 +51,10 @@ pub inline fn Tlb.remember(edit self, segment: u32, page: PageNumber, frame: u32
     }
   }
 
-  if @position(segment, page) is some(at) { @slots[at] = Slot { segment, frame } }
+  if @position(segment, page) is some(at) { @slots[at] = Slot { segment, frame, block } }
 }
 
-// This has to be called whenever a page loses its frame.
+// This has to be called whenever a page loses its frame, or its frame gets a block.
 pub fn Tlb.forget(edit self, segment: u32, page: PageNumber) {
   claim every number: u32 {
     every index: PageNumber {
@@ -61,6 +65,14 @@ pub fn Tlb.forget(edit self, segment: u32, page: PageNumber) {
   }
 
   if @position(segment, page) is some(at) and @slots[at].segment == segment { @slots[at] = empty }
+}
+
+// This has to be called whenever blocks are moved.
+pub fn Tlb.forget_blocks(edit self) { @slots.fill(empty) }
+
+inline fn Tlb.slot_of(self, segment: u32, page: PageNumber) -> Slot? {
+  slot = @slots[try @position(segment, page)]
+  if slot.segment == segment and slot.frame != no_frame { slot } else { none }
 }
 
 // Pages that are far into a segment have no slot. They're likely to be scattered, and would push
