@@ -12,6 +12,7 @@ import ./core/registry { Id, Registry }
 import ./core/report
 import ./core/space { AddressSpace, Attachment, space_pages }
 import ./core/tlb { Tlb }
+import ./core/turn { Turn }
 
 pub const page_size = frame_size
 
@@ -57,6 +58,7 @@ type SegmentState { name: Text, page_count: u64, residents: Residents, attachmen
 pub type Memory {
   table: FrameTable,
   tlb: Tlb,
+  turn: Turn,
   ram: Ram,
   tasks: Registry<AddressSpace>,
   segments: Registry<SegmentState>,
@@ -73,6 +75,7 @@ pub fn Memory.new(frame_count: FrameCount, seed: u64 = 0) -> Memory {
   Memory {
     table: FrameTable.new(frame_count, seed),
     tlb: Tlb.new(frame_count),
+    turn: Turn.new(),
     ram: Ram.new(frame_count),
     tasks: Registry.new(),
     segments: Registry.new(),
@@ -189,7 +192,19 @@ pub inline fn Memory.touch(edit self, task: Task, address: u64) -> Location fail
   claim never allocates
 
   (number, page) = @resolve(task, address)
-  location_in(@make_resident(number, page), address)
+  frame = @make_resident(number, page)
+  @count_call(task)
+  location_in(frame, address)
+}
+
+inline fn Memory.count_call(edit self, task: Task) {
+  if @turn.count(task.id.number) is some(most_slots) { @prefetch_slots(task, most_slots) }
+}
+
+// Only the attachments in the task's own record are prefetched, which limits the time it takes.
+fn Memory.prefetch_slots(self, task: Task, most_slots: Size) {
+  @tasks.numbered(task.id.number).front
+    .each_segment((number, page_count) => @tlb.prefetch(number, page_count, most_slots))
 }
 
 // Returns a page's frame, and gives it a free one if it has none.
@@ -246,6 +261,7 @@ pub fn Memory.write(edit self, task: Task, address: u64, bytes: [u8]) fails Refu
 inline fn Memory.write_in_page(edit self, task: Task, address: u64, bytes: [u8]) fails Refusal {
   (number, page) = @resolve(task, address)
   block = @make_writable(number, page)
+  @count_call(task)
   @ram.write(block, Int(address % page_size), bytes)
 }
 

@@ -182,3 +182,13 @@ test "pages keep their bytes when the memory of others goes back to the host" {
     expect memory.frame_bytes(u32(400 + page)).starts_with("new")
   }
 }
+
+test "tasks that take long turns get the answers that they got at first" {
+  var memory = Memory.new(each(3, 500))
+  tasks = List.filled_by(3, n => task_with(edit memory, "{n}", [u64(1), 300, 1 << 52][n], 0).0)
+  for _ in 0..2 {
+    for frame, task in tasks {
+      for _ in 0..100 { expect memory.touch(task, 0).frame == frame }
+    }
+  }
+}

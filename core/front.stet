@@ -139,8 +139,9 @@ pub fn Front.remove(edit self, start: PageNumber) -> u32? {
   segment
 }
 
-pub fn Front.each_segment(self, visit: fn(u32)) {
-  for extent in @extents[..@count] { visit(extent.segment) }
+// Passes each attachment's segment and size to `visit`.
+pub fn Front.each_segment(self, visit: fn(u32, u64)) {
+  for at in 0..@count { visit(@extents[at].segment, @extents[at].end - @starts[at]) }
 }
 
 // Returns the last place that starts at or before a page, or else the first.

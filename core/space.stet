@@ -19,7 +19,7 @@ pub spec fn Attachment.meets(self, other: Attachment) -> Bool {
 
 // An attachment goes in the front if there's room, and stays where it was put.
 pub type AddressSpace {
-  front: Front,
+  pub readonly front: Front,
   overflow: Overflow,
   // A copy of the largest attachment, which is likely to be the busiest and is tried first. If it's
   // detached, the largest of those that are attached later takes over.
@@ -87,7 +87,7 @@ pub fn AddressSpace.detach(edit self, start: PageNumber) -> u32? {
 
 // Passes each attachment's segment to `visit`.
 pub fn AddressSpace.each_segment(self, visit: fn(u32)) {
-  @front.each_segment(visit)
+  @front.each_segment((segment, _) => visit(segment))
   for attached in @overflow.attachments { visit(attached.segment) }
 }
 

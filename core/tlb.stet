@@ -8,6 +8,8 @@ import ./frames { FrameCount, PageNumber, no_frame }
 // has the number of the frame's block too, which saves a read or a write another cache line.
 type Slot { segment: u32, frame: u32, block: u32 }
 
+const slots_per_cache_line = 5
+
 const empty = Slot { segment: 0, frame: no_frame, block: 0 }
 
 // `spacing` is the distance between the slots of segments whose numbers are neighbors.
@@ -69,6 +71,13 @@ pub fn Tlb.forget(edit self, segment: u32, page: PageNumber) {
 
 // This has to be called whenever blocks are moved.
 pub fn Tlb.forget_blocks(edit self) { @slots.fill(empty) }
+
+// Starts to load a segment's slots into the processor's cache, unless it has too many.
+pub fn Tlb.prefetch(self, segment: u32, page_count: u64, most_slots: Size) {
+  if page_count > most_slots { return }
+  first = @position(segment, 0) else panic("there's always one slot")
+  for page in 0..Int(page_count) by slots_per_cache_line { @slots.prefetch(first + page) }
+}
 
 inline fn Tlb.slot_of(self, segment: u32, page: PageNumber) -> Slot? {
   slot = @slots[try @position(segment, page)]
