@@ -2,6 +2,7 @@
 // hash scatters a segment's anchors, so each page costs a cache line there. Here neighboring pages
 // have neighboring slots, and all of a small, busy segment stays in the processor's cache.
 
+import ./far { FarTlb }
 import ./frames { FrameCount, PageNumber, no_frame }
 
 // A slot needn't say which page it's for, since no two pages of a segment have the same slot. It
@@ -13,9 +14,9 @@ const slots_per_cache_line = 5
 const empty = Slot { segment: 0, frame: no_frame, block: 0 }
 
 // `spacing` is the distance between the slots of segments whose numbers are neighbors.
-pub type Tlb { slots: List<Slot>, spacing: u32 } where slots.size.is_power_of_two()
+pub type Tlb { slots: List<Slot>, spacing: u32, far: FarTlb } where slots.size.is_power_of_two()
 
-// There's at most one slot for every two frames, except that there's always one.
+// There's at most one slot and one far set for every two frames, except that there's always one.
 pub fn Tlb.new(frame_count: FrameCount) -> Tlb {
   claim every segment: u32 {
     every page: PageNumber { result.find(segment, page) is none }
@@ -24,13 +25,15 @@ pub fn Tlb.new(frame_count: FrameCount) -> Tlb {
   size = 1 << u64(frame_count / 4).bit_width()
 
   // Steps of the golden ratio spread any run of segment numbers evenly.
-  Tlb { slots: List.filled(size, empty), spacing: u32(size * 618_033_989 / 1_000_000_000) | 1 }
+  spacing = u32(size * 618_033_989 / 1_000_000_000) | 1
+  Tlb { slots: List.filled(size, empty), spacing, far: FarTlb.new(frame_count, size, spacing) }
 }
 
 pub inline fn Tlb.find(self, segment: u32, page: PageNumber) -> u32? {
-  @slot_of(segment, page)?.frame
+  if page < @slots.size { @slot_of(segment, page)?.frame } else { @far.find(segment, page) }
 }
 
+// Returns the block of a page's frame, which isn't kept for far pages.
 pub inline fn Tlb.block(self, segment: u32, page: PageNumber) -> u32? {
   @slot_of(segment, page)?.block
 }
@@ -53,7 +56,8 @@ pub inline fn Tlb.remember(edit self, segment: u32, page: PageNumber, frame: u32
     }
   }
 
-  if @position(segment, page) is some(at) { @slots[at] = Slot { segment, frame, block } }
+  at = @position(segment, page) else return @far.remember(segment, page, frame)
+  @slots[at] = Slot { segment, frame, block }
 }
 
 // This has to be called whenever a page loses its frame, or its frame gets a block.
@@ -66,7 +70,8 @@ pub fn Tlb.forget(edit self, segment: u32, page: PageNumber) {
     }
   }
 
-  if @position(segment, page) is some(at) and @slots[at].segment == segment { @slots[at] = empty }
+  at = @position(segment, page) else return @far.forget(segment, page)
+  if @slots[at].segment == segment { @slots[at] = empty }
 }
 
 // This has to be called whenever blocks are moved.
@@ -74,6 +79,7 @@ pub fn Tlb.forget_blocks(edit self) { @slots.fill(empty) }
 
 // Starts to load a segment's slots into the processor's cache, unless it has too many.
 pub fn Tlb.prefetch(self, segment: u32, page_count: u64, most_slots: Size) {
+  if page_count > @slots.size { @far.prefetch(segment) }
   if page_count > most_slots { return }
   first = @position(segment, 0) else panic("there's always one slot")
   for page in 0..Int(page_count) by slots_per_cache_line { @slots.prefetch(first + page) }
@@ -84,8 +90,7 @@ inline fn Tlb.slot_of(self, segment: u32, page: PageNumber) -> Slot? {
   if slot.segment == segment and slot.frame != no_frame { slot } else { none }
 }
 
-// Pages that are far into a segment have no slot. They're likely to be scattered, and would push
-// others out for no gain.
+// Pages that are far into a segment have no slot here, where they would push others out.
 inline fn Tlb.position(self, segment: u32, page: PageNumber) -> Int? {
   size = u64(@slots.size)
   if page >= size { return none }

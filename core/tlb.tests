@@ -6,9 +6,11 @@ test "a page is found until it's forgotten, and is never taken for another" {
   tlb.remember(segment, page, 0, 7)
   for other_segment in segments {
     for other_page in 0..u64(12) {
-      is_known = other_segment == segment and other_page == page and page < tlb.slots.size
-      expect tlb.find(other_segment, other_page) == if is_known { u32(0) } else { none }
-      expect tlb.block(other_segment, other_page) == if is_known { u32(7) } else { none }
+      is_same = other_segment == segment and other_page == page
+      has_block = is_same and page < tlb.slots.size
+      has_frame = has_block or (is_same and segment < tlb.slots.size)
+      expect tlb.find(other_segment, other_page) == if has_frame { u32(0) } else { none }
+      expect tlb.block(other_segment, other_page) == if has_block { u32(7) } else { none }
     }
   }
 
