@@ -211,7 +211,7 @@ fn Memory.prefetch_slots(self, task: Task, most_slots: Size) {
 inline fn Memory.make_resident(edit self, number: u32, page: PageNumber) -> u32 fails Refusal {
   if @tlb.find(number, page) is some(known) { return known }
   frame = @table.find(number, page) else @give_frame(number, page)
-  @tlb.remember(number, page, frame, @ram.block_of[frame])
+  @tlb.remember(number, page, frame, @ram.block_of)
   frame
 }
 
@@ -272,7 +272,7 @@ inline fn Memory.make_writable(edit self, number: u32, page: PageNumber) -> u32 
   if @ram.block_of[frame] == zero_block {
     @tlb.forget(number, page)
     @ram.give_block(frame)
-    @tlb.remember(number, page, frame, @ram.block_of[frame])
+    @tlb.remember(number, page, frame, @ram.block_of)
   }
 
   @ram.block_of[frame]

@@ -12,21 +12,23 @@ const sets_per_cache_line = 2
 // have slots put the same page in the same set. Page 0 is never far.
 const empty: u64 = 0
 
+// The distance between the slots or windows of segments whose numbers are neighbors.
+pub type Spacing = u64 where it < 1 << 30
+
 pub type FarTlb {
   sets: List<[u64; ways]>,
-  // The distance between the windows of segments whose numbers are neighbors.
-  spacing: u32,
-  frame_count: FrameCount,
+  spacing: Spacing,
+  frame_count: u32,
   // Pages from here on don't fit in a slot, and are left to the table.
   page_limit: u64,
   next_victim: u8,
 } where sets.size.is_power_of_two() and spacing % 2 == 1
 
-pub fn FarTlb.new(frame_count: FrameCount, set_count: Size, spacing: u32) -> FarTlb {
+pub fn FarTlb.new(frame_count: FrameCount, set_count: Size, spacing: Spacing) -> FarTlb {
   FarTlb {
     sets: List.filled(set_count, [empty; ways]),
     spacing,
-    frame_count,
+    frame_count: u32(frame_count),
     page_limit: u64.max_value() / u64(frame_count),
     next_victim: 0,
   }
@@ -45,13 +47,16 @@ pub fn FarTlb.remember(edit self, segment: u32, page: PageNumber, frame: u32) {
   require frame < @frame_count
 
   at = @position(segment, page) else return
-  @next_victim +%= 1
-  var way = Int(@next_victim % ways)
-  for other in 0..ways {
-    way = if @sets[at][other] == empty { other } else { way }
+  slot = page * u64(@frame_count) + frame
+  for way in 0..ways {
+    if @sets[at][way] == empty {
+      @sets[at][way] = slot
+      return
+    }
   }
 
-  @sets[at][way] = page * u64(@frame_count) + frame
+  @next_victim +%= 1
+  @sets[at][@next_victim % ways] = slot
 }
 
 pub fn FarTlb.forget(edit self, segment: u32, page: PageNumber) {
@@ -70,10 +75,10 @@ pub fn FarTlb.prefetch(self, segment: u32) {
 }
 
 inline fn FarTlb.position(self, segment: u32, page: PageNumber) -> Int? {
-  if not 0 < page < @page_limit or segment >= @sets.size { return none }
+  if not 0 < page < @page_limit or segment >= u64(@sets.size) { return none }
   @in_window(segment, (page *% 0x9e37_79b9_7f4a_7c15) >> (64 - window_bits))
 }
 
 inline fn FarTlb.in_window(self, segment: u32, offset: u64) -> Int {
-  Int((offset + u64(segment) * u64(@spacing)) & (u64(@sets.size) - 1))
+  Int((offset + u64(segment) * @spacing) & (u64(@sets.size) - 1))
 }

@@ -3,7 +3,7 @@ test "a page is found until it's forgotten, and is never taken for another" {
   segments: List<u32> = [0, 1, 4, u32.max_value()]
   segment = segments[each(0..4)]
   page = u64(each(0..6))
-  tlb.remember(segment, page, 0, 7)
+  tlb.remember(segment, page, 0, [7])
   for other_segment in segments {
     for other_page in 0..u64(12) {
       is_same = other_segment == segment and other_page == page
