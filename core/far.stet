@@ -15,6 +15,9 @@ const empty: u64 = 0
 // The distance between the slots or windows of segments whose numbers are neighbors.
 pub type Spacing = u64 where it < 1 << 30
 
+// A page of a segment, and the frame that a TLB gives for it.
+pub data Mapping { segment: u32, page: PageNumber, frame: u32 }
+
 pub type FarTlb {
   sets: List<[u64; ways]>,
   spacing: Spacing,
@@ -23,8 +26,11 @@ pub type FarTlb {
   page_limit: u64,
   next_victim: u8,
 } where sets.size.is_power_of_two() and spacing % 2 == 1
+  claim @frame_count > 0 and @page_limit * @frame_count <= u64.max_value()
 
 pub fn FarTlb.new(frame_count: FrameCount, set_count: Size, spacing: Spacing) -> FarTlb {
+  claim every entry: Mapping { not result.has(entry) }
+
   FarTlb {
     sets: List.filled(set_count, [empty; ways]),
     spacing,
@@ -34,7 +40,15 @@ pub fn FarTlb.new(frame_count: FrameCount, set_count: Size, spacing: Spacing) ->
   }
 }
 
+pub spec fn FarTlb.has(self, entry: Mapping) -> Bool {
+  entry.frame < @frame_count
+    and @position(entry.segment, entry.page) is some(at)
+    and any way in 0..ways { @sets[at][way] == entry.page * @frame_count + entry.frame }
+}
+
 pub inline fn FarTlb.find(self, segment: u32, page: PageNumber) -> u32? {
+  claim if result is some(found) { @has(Mapping { segment, page, frame: found }) }
+
   set = @sets[try @position(segment, page)]
   first = page * u64(@frame_count)
 
@@ -46,8 +60,26 @@ pub inline fn FarTlb.find(self, segment: u32, page: PageNumber) -> u32? {
 pub fn FarTlb.remember(edit self, segment: u32, page: PageNumber, frame: u32) {
   require frame < @frame_count
 
+  claim every entry: Mapping {
+    if @has(entry) {
+      (old self).has(entry) or entry == Mapping { segment, page, frame }
+    }
+  }
+
   at = @position(segment, page) else return
   slot = page * u64(@frame_count) + frame
+  prove every entry: Mapping {
+    if entry.frame < @frame_count
+        and entry.page * @frame_count + entry.frame == slot
+        and @position(entry.segment, entry.page) == at {
+      entry == Mapping { segment, page, frame }
+    }
+  } by {
+    index_splits(page, frame, @frame_count)
+    index_splits(entry.page, entry.frame, @frame_count)
+    windows_differ(entry.segment, segment, offset_of(page), @spacing, @sets.size)
+  }
+
   for way in 0..ways {
     if @sets[at][way] == empty {
       @sets[at][way] = slot
@@ -60,6 +92,12 @@ pub fn FarTlb.remember(edit self, segment: u32, page: PageNumber, frame: u32) {
 }
 
 pub fn FarTlb.forget(edit self, segment: u32, page: PageNumber) {
+  claim every entry: Mapping {
+    if @has(entry) {
+      (old self).has(entry) and not (entry.segment == segment and entry.page == page)
+    }
+  }
+
   at = @position(segment, page) else return
   first = page * u64(@frame_count)
   for edit slot in @sets[at] {
@@ -76,9 +114,41 @@ pub fn FarTlb.prefetch(self, segment: u32) {
 
 inline fn FarTlb.position(self, segment: u32, page: PageNumber) -> Int? {
   if not 0 < page < @page_limit or segment >= u64(@sets.size) { return none }
-  @in_window(segment, (page *% 0x9e37_79b9_7f4a_7c15) >> (64 - window_bits))
+  @in_window(segment, offset_of(page))
 }
 
 inline fn FarTlb.in_window(self, segment: u32, offset: u64) -> Int {
   Int((offset + u64(segment) * @spacing) & (u64(@sets.size) - 1))
+}
+
+fn offset_of(page: PageNumber) -> u64 { (page *% 0x9e37_79b9_7f4a_7c15) >> (64 - window_bits) }
+
+proof fn windows_differ(a: u32, b: u32, offset: u64, spacing: u64, size: Size) {
+  require size.is_power_of_two(), spacing % 2 == 1
+
+  claim if a < size
+      and b < size
+      and (offset + a * spacing) % size == (offset + b * spacing) % size {
+    a == b
+  }
+
+  if a < size and b < size and (offset + a * spacing) % size == (offset + b * spacing) % size {
+    laps = (offset + a * spacing) / size - (offset + b * spacing) / size
+    prove (a - b) * spacing == laps * size
+    odd_steps_never_return(a - b, spacing, laps, size)
+  }
+}
+
+proof fn odd_steps_never_return(steps: Int, spacing: Int, laps: Int, size: Size) {
+  require size.is_power_of_two(), spacing % 2 == 1, -size < steps < size
+  require steps * spacing == laps * size
+  decreases size
+
+  claim steps == 0
+
+  if size > 1 {
+    prove size % 2 == 0
+    prove steps == 2 * (laps * (size / 2) - steps * (spacing / 2))
+    odd_steps_never_return(steps / 2, spacing, laps, size / 2)
+  }
 }

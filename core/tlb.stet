@@ -2,7 +2,7 @@
 // hash scatters a segment's anchors, so each page costs a cache line there. Here neighboring pages
 // have neighboring slots, and all of a small, busy segment stays in the processor's cache.
 
-import ./far { FarTlb, Spacing }
+import ./far { FarTlb, Mapping, Spacing }
 import ./frames { FrameCount, PageNumber, no_frame }
 
 // A slot needn't say which page it's for, since no two pages of a segment have the same slot. It
@@ -18,9 +18,7 @@ pub type Tlb { slots: List<Slot>, spacing: Spacing, far: FarTlb } where slots.si
 
 // There's at most one slot and one far set for every two frames, except that there's always one.
 pub fn Tlb.new(frame_count: FrameCount) -> Tlb {
-  claim every segment: u32 {
-    every page: PageNumber { result.find(segment, page) is none }
-  }
+  claim every entry: Mapping { not result.has(entry) }
 
   size = 1 << u64(frame_count / 4).bit_width()
 
@@ -29,23 +27,46 @@ pub fn Tlb.new(frame_count: FrameCount) -> Tlb {
   Tlb { slots: List.filled(size, empty), spacing, far: FarTlb.new(frame_count, size, spacing) }
 }
 
+pub spec fn Tlb.has(self, entry: Mapping) -> Bool {
+  if entry.page < @slots.size {
+    @slot_of(entry.segment, entry.page) is some(slot) and slot.frame == entry.frame
+  } else {
+    @far.has(entry)
+  }
+}
+
+// Whether the block that's kept with an entry, if any, is the one that its frame has.
+pub spec fn Tlb.agrees(self, entry: Mapping, block_of: [u32]) -> Bool {
+  if @block(entry.segment, entry.page) is some(block) { block_of.get(entry.frame) == block }
+}
+
+// Whether an earlier TLB had an entry too, with the same block.
+spec fn Tlb.keeps(self, earlier: Tlb, entry: Mapping) -> Bool {
+  earlier.has(entry)
+    and @block(entry.segment, entry.page) == earlier.block(entry.segment, entry.page)
+}
+
 pub inline fn Tlb.find(self, segment: u32, page: PageNumber) -> u32? {
+  claim if result is some(frame) { @has(Mapping { segment, page, frame }) }
+
   if page < u64(@slots.size) { @slot_of(segment, page)?.frame } else { @far.find(segment, page) }
 }
 
 // Returns the block of a page's frame, which isn't kept for far pages.
 pub inline fn Tlb.block(self, segment: u32, page: PageNumber) -> u32? {
+  claim if result is not none {
+    @find(segment, page) is some(frame) and @has(Mapping { segment, page, frame })
+  }
+
   @slot_of(segment, page)?.block
 }
 
 // It's given every frame's block, so that a far page needn't wait for one that won't be kept.
 pub inline fn Tlb.remember(edit self, segment: u32, page: PageNumber, frame: u32, block_of: [u32]) {
-  claim every number: u32 {
-    every index: PageNumber {
-      if @find(number, index) is some(found) {
-        (old self).find(number, index) == found
-          or (number == segment and index == page and found == frame)
-      }
+  claim every entry: Mapping {
+    if @has(entry) {
+      @keeps(old self, entry)
+        or (entry == Mapping { segment, page, frame } and @agrees(entry, block_of))
     }
   }
 
@@ -63,11 +84,9 @@ pub inline fn Tlb.remember(edit self, segment: u32, page: PageNumber, frame: u32
 
 // This has to be called whenever a page loses its frame, or its frame gets a block.
 pub fn Tlb.forget(edit self, segment: u32, page: PageNumber) {
-  claim every number: u32 {
-    every index: PageNumber {
-      if @find(number, index) is some(found) {
-        (old self).find(number, index) == found and not (number == segment and index == page)
-      }
+  claim every entry: Mapping {
+    if @has(entry) {
+      @keeps(old self, entry) and not (entry.segment == segment and entry.page == page)
     }
   }
 
@@ -76,7 +95,15 @@ pub fn Tlb.forget(edit self, segment: u32, page: PageNumber) {
 }
 
 // This has to be called whenever blocks are moved.
-pub fn Tlb.forget_blocks(edit self) { @slots.fill(empty) }
+pub fn Tlb.forget_blocks(edit self) {
+  claim every entry: Mapping {
+    if @has(entry) {
+      (old self).has(entry) and @block(entry.segment, entry.page) is none
+    }
+  }
+
+  @slots.fill(empty)
+}
 
 // Starts to load a segment's slots into the processor's cache, unless it has too many.
 pub fn Tlb.prefetch(self, segment: u32, page_count: u64, most_slots: Size) {
