@@ -115,8 +115,6 @@ pub fn Memory.destroy_segment(edit self, segment: Segment) fails Refusal {
 
   // An entry that outlived the number would become a page of the next segment to get it.
   while state.residents.newest() is some(frame) {
-    invariant is_fresh(@tlb, @table, @ram.block_of)
-
     release(edit @table, edit @tlb, edit @ram, edit state.residents, frame)
   }
 

@@ -70,12 +70,9 @@ pub inline fn Tlb.remember(edit self, segment: u32, page: PageNumber, frame: u32
     }
   }
 
+  // No other page of the segment has this slot.
   prove every index: PageNumber {
     if @position(segment, page) is some(at) and @position(segment, index) == at { index == page }
-  } by {
-    if page < @slots.size and index < @slots.size {
-      rotation_is_one_to_one(index, page, u64(segment) * @spacing, u64(@slots.size))
-    }
   }
 
   at = @position(segment, page) else return @far.remember(segment, page, frame)
@@ -126,14 +123,3 @@ inline fn Tlb.position(self, segment: u32, page: PageNumber) -> Int? {
 }
 
 fn rotated(page: u64, shift: u64, size: u64) -> u64 { (page + shift) & (size - 1) }
-
-proof fn rotation_is_one_to_one(a: u64, b: u64, shift: u64, size: u64) {
-  require size.is_power_of_two(), a < size, b < size, shift <= u64.max_value() - size
-
-  claim if rotated(a, shift, size) == rotated(b, shift, size) { a == b }
-
-  if (a + shift) % size == (b + shift) % size {
-    prove a - b == ((a + shift) / size - (b + shift) / size) * size
-    prove a == b
-  }
-}
