@@ -4,6 +4,8 @@
 - **Does "space that depends only on installed memory" cover the lists of tasks and segments?** It's
   taken to mean the page table. A task, a segment and an attachment each need a small record as
   well, whose size doesn't depend on how many pages it spans or uses.
+- **May a cache stand before the table?** It's taken that it may, as a TLB does in a real machine. Its
+  size depends only on installed memory, and the report leaves out its bytes and its hits.
 - **What happens when memory is full?** The call is refused, and the caller chooses a frame to evict.
   The package has no swap space, so evicting by itself would lose data.
 - **May a segment be destroyed while it's attached?** No. That's refused until it's detached everywhere.

@@ -1,7 +1,7 @@
 # pagetable
 An inverted page table: one hashed table with an entry for each frame of simulated physical memory.
 It takes 32 bytes a frame, however many tasks there are and however they scatter their 4 KiB pages
-over their 64-bit address spaces.
+over their 64-bit address spaces. A cache of its answers, the TLB, takes up to 22 more.
 
 All memory belongs to *segments*, which are named runs of pages. Tasks share one by attaching it,
 each at an address of its choice. Private memory is a segment that only one task attaches.
@@ -46,22 +46,32 @@ A call that's refused fails with a `Refusal`, such as `:not_attached` or `:out_o
 number that isn't installed is a panic. Use a Task or a Segment only with the Memory that made it.
 
 ## How it works
-A task has only a sorted list of its attachments, which turns an address into a segment's number and
+A task has only its attachments, kept in order, which turn an address into a segment's number and
 a page of it. That pair is hashed to an anchor (there are twice as many as frames), and a chain
 runs from it through the frames' entries (core/frames.stet). So a shared page has one entry, whoever
 maps it. In full memory, a lookup reads 1.25 entries on average if it hits, and 0.5 if it misses.
 
-The report's bytes are the table's alone. Each task, segment and attachment also has a small record,
-and each frame has a pointer to its contents, which are allocated when they're first written.
+A lookup first tries the TLB, which `touch` and `write` fill, and whose size also depends only
+on the number of frames. It keeps a segment's pages close together, where the hash scatters them
+(core/tlb.stet and core/far.stet). So when tasks take long turns, each one's slots are prefetched as
+its turn begins (core/turn.stet).
 
-bench/main.stet fills memory from 10,000 tasks at random addresses, and looks them up in random order.
-One run gave:
+The report's bytes and probes are the table's alone. Beside it and the TLB, a task has a record of
+600 bytes, with room for 24 attachments, and a segment has a smaller one. A frame has 4 bytes that
+lead to its contents, which are allocated when they're first written.
+
+## Speed
+bench/machine.stet makes a machine simulator's 60 million calls, from 10,000 tasks in 4 GiB of
+nearly full memory. They take about 3.8 s and 550 MB, most of which is the pages that it writes.
+
+bench/main.stet fills memory from 10,000 tasks at random addresses, and looks them up in random
+order, where the TLB is no help. One run gave:
 
 | Simulated memory | Table | Longest chain | A hit | A miss |
 |-|-|-|-|-|
-| 64 MiB | 512 KiB | 5 | 7 ns | 9 ns |
-| 4 GiB | 32 MiB | 7 | 51 ns | 35 ns |
-| 64 GiB | 512 MiB | 8 | 144 ns | 86 ns |
+| 64 MiB | 512 KiB | 5 | 5 ns | 6 ns |
+| 4 GiB | 32 MiB | 7 | 37 ns | 26 ns |
+| 64 GiB | 512 MiB | 8 | 103 ns | 71 ns |
 
 ## What's proved, and what's tested
 These are proved, for calls that return:
@@ -70,16 +80,19 @@ These are proved, for calls that return:
 - Tasks that have a segment attached get the same answer from `translate` for the same offset.
 - `translate` refuses exactly the addresses outside a live task's attachments, which never overlap.
   If it returns a frame, that frame's entry is for the page that's attached there.
+- The TLB is never stale. Any frame that it gives holds that very page, and any block of bytes that
+  it gives is that frame's.
 - A refused call changes nothing. For `write`, and for the buffer of `read`, that's only tested.
 
 The upkeep of the table's linked lists is only tested, against a scan of the table and against an
-ordinary page table for each task (tests/model.tests). These are tested, and not proved:
+ordinary page table for each task (tests/model.tests). Each answer, down to which frame a page gets,
+is also compared with a plain version's (tests/plain.tests). These are tested, and not proved:
 - A segment's number is reused only after all of its entries and attachments are gone, and old
   handles are refused.
 - A resident page is always found, and keeps its frame and bytes until it's evicted or destroyed.
 - `attach` and `detach` change just the addresses that they should.
 - The report is accurate, and the table really takes 32 bytes a frame.
-- No frame is lost, and none shows what it held before.
+- No frame is lost, and none shows what it held before, or shares its bytes with another.
 - Lookups take few probes, for random addresses and for regular strides. That's an average, and
   not a bound on every input.
 

@@ -2,7 +2,7 @@
 //
 // An address is translated in two steps. The task's attachments turn it into a page of a global
 // segment, and the one inverted page table finds that page's frame. The table knows nothing of
-// tasks, so a shared page needs only one entry. A small TLB keeps some of its answers.
+// tasks, so a shared page needs only one entry. A TLB of fixed size keeps its answers.
 
 pub module
 
