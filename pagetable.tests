@@ -192,3 +192,69 @@ test "tasks that take long turns get the answers that they got at first" {
     }
   }
 }
+
+test "ending a task detaches the segments that didn't fit in its own record" {
+  var memory = Memory.new(1)
+  task = memory.create_task()
+  segments = List.filled_by(each(24, 25, 60), n => memory.create_segment("{n}", 1))
+  for n, segment in segments { memory.attach(task, segment, u64(n) * page_size) }
+  for segment in segments { expect memory.destroy_segment(segment) fails :still_attached }
+  memory.end_task(task)
+  for segment in segments { expect memory.destroy_segment(segment) succeeds }
+}
+
+// Returns a task that has 4,096 segments of 4,096 pages, side by side from address 0.
+fn task_with_many_pages(edit memory: Memory) -> Task {
+  task = memory.create_task()
+  for n in 0..u64(4096) {
+    memory.attach(task, memory.create_segment("{n}", 4096), n * 4096 * page_size)
+  }
+
+  task
+}
+
+test "addresses that were picked to collide are spread out by a seed" {
+  // An attacker tries the pages of one segment, or the same page of each, in a memory of their own.
+  stride = each(u64(page_size), 4096 * page_size)
+  var rehearsal = Memory.new(32), colliding = List<u64>()
+  attacker = task_with_many_pages(edit rehearsal)
+  for n in 0..u64(4096) {
+    if rehearsal.free_frames() == 0 { break }
+    address = n * stride
+    frame = rehearsal.touch(attacker, address).frame
+    if rehearsal.report().longest_chain() > colliding.size {
+      colliding.push(address)
+    } else {
+      _ = rehearsal.evict(frame)
+    }
+  }
+
+  expect colliding.size == 32
+
+  seed = each(u64(0), 1, 1 << 32, 1 << 63, 0x243f_6a88_85a3_08d3)
+  var memory = Memory.new(32, seed)
+  task = task_with_many_pages(edit memory)
+  for address in colliding { _ = memory.touch(task, address) }
+  longest = memory.report().longest_chain()
+  expect if seed == 0 { longest == 32 } else { longest <= 4 }
+}
+
+test "touch and write put a page in the TLB, whether or not it had a frame" {
+  var memory = Memory.new(64)
+  (task, segment) = task_with(edit memory, "heap", 1 << 40, 0)
+  number = segment.id.number
+  (page, is_near) = each((u64(3), true), (u64(1 << 30), false))
+  is_write = each(false, true)
+  for _ in 0..2 {
+    expect memory.tlb.find(number, page) is none
+    if is_write {
+      memory.write(task, page * page_size, "a")
+    } else {
+      _ = memory.touch(task, page * page_size)
+    }
+
+    expect memory.tlb.find(number, page) == 0
+    expect memory.tlb.block(number, page) == if is_near { memory.ram.block_of[0] } else { none }
+    memory.tlb.forget(number, page)
+  }
+}
