@@ -1,14 +1,16 @@
 // Compares the package's answers with those of a plain version, which searches lists and moves one
 // byte at a time. Unlike model.tests, it says which frame each page gets, has tasks with dozens of
-// attachments, and reads and writes ranges of any size.
+// attachments, reads and writes ranges of any size, and frees enough pages to compact their pool.
 
 import pagetable { Location, Memory, Page, Refusal, Segment, Task }
 import random
+import sim
 
 type Mapping { start: u64, size: u64, segment: Segment }
 type Held { page: Page, frame: u32, bytes: List<u8> }
 
-// One task's memory. `held` has the oldest page first, and the last of `free` is the next frame.
+// `mappings` are those of the task that's running. `held` has the oldest page first, and the last
+// of `free` is the next frame.
 type Plain { mappings: List<Mapping> = [], held: List<Held> = [], free: List<u32> }
 
 fn Plain.page_at(self, address: u64, plus: Int = 0) -> Page fails Refusal {
@@ -80,18 +82,35 @@ fn refusal_of(call: fn() fails Refusal) -> Refusal? {
   none
 }
 
-type Pair { memory: Memory, task: Task, plain: Plain, rng: random.Rng }
+type Waiting { task: Task, mappings: List<Mapping> = [] }
+type Pair { memory: Memory, task: Task, waiting: List<Waiting> = [], plain: Plain, rng: random.Rng }
+
+fn Pair.new(frame_count: Int, seed: u64, take rng: random.Rng) -> Pair {
+  var memory = Memory.new(frame_count, seed)
+  task = memory.create_task()
+  plain = Plain { free: List.filled_by(frame_count, n => u32(frame_count - 1 - n)) }
+  Pair { memory, task, plain, rng }
+}
+
+fn Pair.switch_task(edit self) {
+  @waiting.push(Waiting { task: @task, mappings: @plain.mappings })
+  next = @waiting.remove(0)
+  (@task, @plain.mappings) = (next.task, next.mappings)
+}
+
+fn Pair.attach_new(edit self) {
+  size = u64(1 + @rng.below(if @rng.below(8) == 0 { 40 } else { 3 }))
+  @attach(@memory.create_segment("{@rng.next()}", size), size)
+}
 
 // Segments lie side by side at both ends of the address space, and are scattered between them.
-fn Pair.attach(edit self) {
-  size = u64(1 + @rng.below(if @rng.below(8) == 0 { 40 } else { 3 }))
+fn Pair.attach(edit self, segment: Segment, size: u64) {
   start = match @rng.below(3) {
     0 => u64(@rng.below(12))
     1 => (1 << 52) - size - u64(@rng.below(4))
     else => u64(@rng.below(1 << 51))
   }
 
-  segment = @memory.create_segment("{@rng.next()}", size)
   if @plain.mappings.any(other => other.start < start + size and start < other.start + other.size) {
     expect @memory.attach(@task, segment, start * 4096) fails :overlap
   } else {
@@ -100,12 +119,21 @@ fn Pair.attach(edit self) {
   }
 }
 
-fn Pair.destroy(edit self) {
+fn Pair.detach(edit self) {
   if @plain.mappings.is_empty() { return }
   mapping = @plain.mappings.remove(@rng.below(@plain.mappings.size))
   @memory.detach(@task, mapping.start * 4096)
-  @memory.destroy_segment(mapping.segment)
-  @plain.destroy(mapping.segment)
+  @try_to_destroy(mapping.segment)
+}
+
+fn Pair.try_to_destroy(edit self, segment: Segment) {
+  mappings = @plain.mappings + @waiting.flat_map(other => other.mappings)
+  if mappings.any(mapping => mapping.segment == segment) {
+    expect @memory.destroy_segment(segment) fails :still_attached
+  } else {
+    @memory.destroy_segment(segment)
+    @plain.destroy(segment)
+  }
 }
 
 // Picks an address near the edge of a page, in or just outside an attachment. It favors the first
@@ -127,8 +155,8 @@ fn Pair.any_bytes(edit self) -> List<u8> {
 fn Pair.step(edit self) {
   address = @any_address()
   match @rng.below(20) {
-    0 => @attach()
-    1 => @destroy()
+    0 => @attach_new()
+    1 => @detach()
     2..=4 => {
       frame = u32(@rng.below(@memory.frame_count()))
       expect @memory.frame_bytes(frame)
@@ -147,11 +175,7 @@ fn Pair.step(edit self) {
         == refusal_of(() => @plain.read(address, edit expected))
       expect seen == expected
     }
-    else => {
-      bytes = @any_bytes()
-      expected = refusal_of(() => @plain.write(address, bytes))
-      expect refusal_of(() => @memory.write(@task, address, bytes)) == expected
-    }
+    else => @write(address, @any_bytes())
   }
 
   expect outcome(() => @memory.translate(@task, address))
@@ -163,11 +187,113 @@ test "every answer is the plain version's" (seed: u64) {
   var rng = random.new(seed)
   frame_count = 1 + rng.below(24)
   attachments = rng.below(100)
-  var memory = Memory.new(frame_count, seed)
-  task = memory.create_task()
-  plain = Plain { free: List.filled_by(frame_count, n => u32(frame_count - 1 - n)) }
-  var pair = Pair { memory, task, plain, rng }
-  for _ in 0..attachments { pair.attach() }
+  var pair = Pair.new(frame_count, seed, rng)
+  for _ in 0..attachments { pair.attach_new() }
   for _ in 0..150 { pair.step() }
   expect pair.memory.report().frames_in_use() == pair.plain.held.size
+}
+
+// Starts a task that attaches most of what the running one has, at other addresses, and runs it.
+fn Pair.start_sharer(edit self) {
+  shared = @plain.mappings
+  @waiting.insert(0, Waiting { task: @memory.create_task() })
+  @switch_task()
+  for mapping in shared {
+    if @rng.below(8) > 0 { @attach(mapping.segment, mapping.size) }
+  }
+}
+
+// Ends the running task, and destroys the segments that it alone had.
+fn Pair.end_task(edit self) {
+  @memory.end_task(@task)
+  @switch_task()
+  ended = @waiting.pop() else panic("the task that ran last waits last")
+  var segments = List<Segment>()
+  for mapping in ended.mappings { segments.push_unique(mapping.segment) }
+  for segment in segments { @try_to_destroy(segment) }
+}
+
+fn Pair.write(edit self, address: u64, bytes: [u8]) {
+  expected = refusal_of(() => @plain.write(address, bytes))
+  expect refusal_of(() => @memory.write(@task, address, bytes)) == expected
+}
+
+// Writes to one of the running task's attachments, with a mark on each page that no other has.
+fn Pair.mark_pages(edit self, mapping: Mapping) {
+  for page in mapping.start..mapping.start + mapping.size {
+    @write(page * 4096, @rng.next().le_bytes())
+  }
+}
+
+// Compares each page of each task, and the whole of each frame that's in use.
+fn Pair.compare_all(edit self) {
+  for _ in 0..=@waiting.size {
+    for mapping in @plain.mappings {
+      for page in mapping.start..mapping.start + mapping.size {
+        held = @plain.position(@plain.page_at(page * 4096))
+        var seen = [u8(0xee); 8]
+        @memory.read(@task, page * 4096, edit seen)
+        expect seen[..] == if held is some(at) { @plain.held[at].bytes[..8] } else { zeros[..] }
+        expect @memory.translate(@task, page * 4096)?.frame == held.map(at => @plain.held[at].frame)
+      }
+    }
+
+    @switch_task()
+  }
+
+  for held in @plain.held {
+    expect @memory.occupant(held.frame) == held.page
+    expect @memory.frame_bytes(held.frame) == held.bytes
+  }
+}
+
+const zeros = [u8(0); 8]
+
+fn Pair.host_bytes(self) -> Int {
+  sim.bytes_allocated(() => { _ = copy @memory })
+}
+
+test "sharers with many attachments get the plain answers as their pool is compacted" (seed: u64) {
+  var pair = Pair.new(600, seed, random.new(seed))
+  while pair.plain.mappings.size < 40 { pair.attach_new() }
+  for _ in 0..2 {
+    // These pages take the first blocks, so freeing them moves those that are written later.
+    scratch = Mapping {
+      start: 1 << 51,
+      size: 400,
+      segment: pair.memory.create_segment("scratch", 400),
+    }
+
+    pair.start_sharer()
+    while pair.plain.mappings.size < 30 { pair.attach_new() }
+    pair.memory.attach(pair.task, scratch.segment, scratch.start * 4096)
+    pair.plain.mappings.push(scratch)
+    pair.mark_pages(scratch)
+    pair.start_sharer()
+    for mapping in copy pair.plain.mappings {
+      if mapping.size <= 3 { pair.mark_pages(mapping) }
+    }
+
+    before = pair.host_bytes()
+    if pair.rng.below(2) == 0 {
+      for held in pair.plain.held.filter(held => held.page.segment == scratch.segment) {
+        expect pair.memory.evict(held.frame) == pair.plain.evict(held.frame)
+      }
+    }
+
+    // The two newest tasks are the only ones that may have the scratch segment.
+    pair.end_task()
+    for _ in 0..pair.waiting.size { pair.switch_task() }
+    pair.end_task()
+    expect pair.host_bytes() < before - 200 * 4096
+    pair.compare_all()
+
+    pair.start_sharer()
+    for _ in 0..100 {
+      if pair.rng.below(5) == 0 { pair.switch_task() }
+      pair.step()
+    }
+
+    pair.compare_all()
+  }
 }
