@@ -6,8 +6,7 @@
 
 pub module
 
-import ./core/far { Mapping }
-import ./core/frames { FrameTable, PageNumber, Residents }
+import ./core/frames { FrameTable, Mapping, PageNumber, Residents }
 import ./core/ram { Ram, frame_size, zero_block }
 import ./core/registry { Id, Registry }
 import ./core/report
@@ -174,6 +173,13 @@ pub inline fn Memory.translate(self, task: Task, address: u64) -> Location? fail
     @table.occupant(location.frame) == @resolve(task, address) and location.offset == address % 4096
   }
 
+  // A page that has a frame is always found there.
+  claim if @resolve(task, address) returns (number, page) {
+    every frame: u32 {
+      @table.holds(frame, number, page) == (succeeds and result?.frame == frame)
+    }
+  }
+
   claim never allocates
 
   (number, page) = @resolve(task, address)
@@ -187,6 +193,7 @@ inline fn Memory.frame_of(self, number: u32, page: PageNumber) -> u32? {
 // Translates an address, and first gives its page a free frame if it has none.
 pub inline fn Memory.touch(edit self, task: Task, address: u64) -> Location fails Refusal {
   claim if fails { identical(self, old self) }
+  claim if succeeds { @translate(task, address) == result }
   claim never allocates
 
   (number, page) = @resolve(task, address)

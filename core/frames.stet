@@ -24,6 +24,9 @@ pub type PageNumber = u64 where it < 1 << 52
 // Four of these fit in a cache line. `next` continues the hash chain, or else the free list.
 type Entry { page: u64, segment: u32, next: u32 }
 
+// A page of a segment, and a frame that may hold it.
+pub data Mapping { segment: u32, page: PageNumber, frame: u32 }
+
 // A frame's neighbors in its segment's list. Lookups don't read these, so they aren't in Entry.
 type Siblings { previous: u32 = no_frame, next: u32 = no_frame }
 
@@ -43,6 +46,33 @@ pub fn Residents.newest(self) -> u32? {
   if @first == no_frame { none } else { @first }
 }
 
+// What the proofs know of each frame, which a build leaves out. `list` is the anchor of its chain,
+// or `free_list`. A list has its frames in order of `rank`, so its links can be checked one by one.
+spec data Order { list: List<Int>, rank: List<Int>, limit: Int }
+
+const free_list = -1
+
+// A frame joins a chain at its end, and the free list at its start.
+spec fn Order.moved(self, frame: Int, list: Int) -> Order {
+  require 0 <= frame < @list.size, frame < @rank.size
+
+  Order {
+    list: @list.with_item_at(frame, list),
+    rank: @rank.with_item_at(frame, if list == free_list { -@limit } else { @limit }),
+    limit: @limit + 1,
+  }
+}
+
+// Whether a link is the end of a list, or one of its frames.
+spec fn Order.leads_into(self, link: u32, list: Int) -> Bool {
+  link == no_frame or (link < @list.size and @list[link] == list)
+}
+
+// Whether a frame is at or after a link of its list.
+spec fn Order.reaches(self, link: u32, frame: Int) -> Bool {
+  link != no_frame and link < @rank.size and 0 <= frame < @rank.size and @rank[link] <= @rank[frame]
+}
+
 pub type FrameTable {
   seed: u64,
   anchors: List<u32>,
@@ -52,7 +82,56 @@ pub type FrameTable {
   chains_over: [Int; counted_length],
   first_free: u32,
   pub readonly free_count: Size,
+  order: ProofOnly<Order>,
 }
+  claim 1 <= @entries.size <= no_frame and @anchors.size == @entries.size * anchors_per_frame
+  claim @siblings.size == @order.list.size == @order.rank.size == @entries.size
+  // No page is in two frames.
+  claim every a, one in @entries {
+    every b, other in @entries {
+      if one.page != no_page and one.page == other.page and one.segment == other.segment { a == b }
+    }
+  }
+
+  // A free frame belongs on the free list, and any other on the chain that its page hashes to.
+  claim every frame, entry in @entries {
+    list = @order.list[frame]
+    if entry.page == no_page {
+      list == free_list
+    } else {
+      entry.page < 1 << 52
+        and 0 <= list < @anchors.size
+        and list == anchor_for(entry.segment, entry.page, @seed, @anchors.size)
+    }
+  }
+
+  claim @free_count == @order.list.count(list => list == free_list)
+  claim every a, rank in @order.rank {
+    -@order.limit < rank < @order.limit and every b, other in @order.rank {
+      if other == rank { a == b }
+    }
+  }
+
+  // Each list starts at its frame of lowest rank.
+  claim @order.leads_into(@first_free, free_list)
+  claim every anchor, first in @anchors { @order.leads_into(first, anchor) }
+  claim every frame, list in @order.list {
+    @order.reaches(if list == free_list { @first_free } else { @anchors[list] }, frame)
+  }
+
+  // Each link leads further along its own list, and skips none of its frames.
+  claim every frame, entry in @entries {
+    @order.leads_into(entry.next, @order.list[frame]) and not @order.reaches(entry.next, frame)
+  }
+
+  claim every a, entry in @entries {
+    every b in 0..@entries.size {
+      if @order.list[a] == @order.list[b] and @order.rank[a] < @order.rank[b] {
+        @order.reaches(entry.next, b)
+      }
+    }
+  }
+
   // The table never grows.
   claim every method {
     @entries.size == old @entries.size
@@ -62,6 +141,7 @@ pub type FrameTable {
 
 pub fn FrameTable.new(frame_count: FrameCount, seed: u64) -> FrameTable {
   claim result.frame_count() == frame_count and result.bytes() == 32 * frame_count
+  claim every entry: Mapping { not result.holds(entry.frame, entry.segment, entry.page) }
 
   FrameTable {
     seed,
@@ -73,6 +153,13 @@ pub fn FrameTable.new(frame_count: FrameCount, seed: u64) -> FrameTable {
     chains_over: [0; counted_length],
     first_free: 0,
     free_count: frame_count,
+    order: proof_only(
+      Order {
+        list: range_list(0, frame_count).map(_ => free_list),
+        rank: range_list(0, frame_count),
+        limit: frame_count,
+      }
+    ),
   }
 }
 
@@ -94,22 +181,28 @@ pub spec fn FrameTable.holds(self, frame: u32, segment: u32, page: PageNumber) -
   frame < @entries.size and @entries[frame].segment == segment and @entries[frame].page == page
 }
 
-// Whether every page of an earlier table is in the same frame now, apart from the one in `freed`.
-spec fn FrameTable.keeps_pages(self, earlier: FrameTable, freed: u32?) -> Bool {
-  @entries.size == earlier.entries.size and every frame in 0..@entries.size {
-    if earlier.entries[frame].page != no_page and not (freed is some(gone) and gone == frame) {
-      @entries[frame].page == earlier.entries[frame].page
-        and @entries[frame].segment == earlier.entries[frame].segment
-    }
+pub spec fn FrameTable.has_page(self, segment: u32, page: PageNumber) -> Bool {
+  any frame: u32 { @holds(frame, segment, page) }
+}
+
+// Whether a link is on a page's chain, and not past the page.
+spec fn FrameTable.is_not_past(self, link: u32, segment: u32, page: PageNumber) -> Bool {
+  @order.leads_into(link, @anchor_of(segment, page)) and every frame, entry in @entries {
+    if entry.segment == segment and entry.page == page { @order.reaches(link, frame) }
   }
 }
 
 // Returns the frame that holds a segment's page.
 pub fn FrameTable.find(self, segment: u32, page: PageNumber) -> u32? {
-  claim if result is some(found) { @holds(found, segment, page) }
+  claim every frame: u32 { @holds(frame, segment, page) == (result == frame) }
+  claim never panics
+  claim terminates
 
   var frame = @anchors[@anchor_of(segment, page)]
   while frame != no_frame {
+    invariant @is_not_past(frame, segment, page)
+    decreases @order.limit - (@order.rank.get(frame) else @order.limit)
+
     entry = @entries[frame]
     if entry.page == page and entry.segment == segment { return frame }
     frame = entry.next
@@ -120,14 +213,35 @@ pub fn FrameTable.find(self, segment: u32, page: PageNumber) -> u32? {
 
 // Returns the page's frame, and gives it a free one if it has none. Returns none if none is free.
 pub fn FrameTable.find_or_insert(edit self, edit residents: Residents, page: PageNumber) -> u32? {
+  spec is_new = not (old self).has_page(old residents.segment, page)
+
+  claim (result is none) == (is_new and old @free_count == 0)
+  claim if result is some(found) and is_new {
+    (old self).occupant(found) is none and @free_count == old @free_count - 1
+  } else {
+    identical(self, old self) and identical(residents, old residents)
+  }
+
   claim if result is some(found) { @holds(found, residents.segment, page) }
-  claim @keeps_pages(old self, none)
+  claim every entry: Mapping {
+    @holds(entry.frame, entry.segment, entry.page)
+      == ((old self).holds(entry.frame, entry.segment, entry.page)
+        or (result == entry.frame and entry.segment == residents.segment and entry.page == page))
+  }
+
   claim never allocates
 
   segment = residents.segment
   anchor = @anchor_of(segment, page)
   var length = 0, last = no_frame, frame = @anchors[anchor]
   while frame != no_frame {
+    invariant @is_not_past(frame, segment, page)
+    invariant if last == no_frame {
+      frame == @anchors[anchor]
+    } else {
+      last < @entries.size and @order.list[last] == anchor and frame == @entries[last].next
+    }
+
     entry = @entries[frame]
     if entry.page == page and entry.segment == segment { return frame }
     (last, frame) = (frame, entry.next)
@@ -148,6 +262,7 @@ pub fn FrameTable.find_or_insert(edit self, edit residents: Residents, page: Pag
   @siblings[frame] = Siblings { next: residents.first }
   if residents.first != no_frame { @siblings[residents.first].previous = frame }
   residents.first = frame
+  @order = proof_only(@order.moved(frame, anchor))
   frame
 }
 
@@ -155,10 +270,32 @@ pub fn FrameTable.find_or_insert(edit self, edit residents: Residents, page: Pag
 pub fn FrameTable.remove(edit self, edit residents: Residents, frame: u32) {
   require @occupant(frame) is some((segment, _)) and segment == residents.segment
 
-  claim @keeps_pages(old self, frame)
+  claim every entry: Mapping {
+    @holds(entry.frame, entry.segment, entry.page)
+      == (entry.frame != frame and (old self).holds(entry.frame, entry.segment, entry.page))
+  }
+
+  claim @free_count == old @free_count + 1
   claim never allocates
 
-  @leave_chain(frame)
+  anchor = @anchor_of(@entries[frame].segment, @entries[frame].page)
+  after = @entries[frame].next
+  if @anchors[anchor] == frame { @anchors[anchor] = after }
+
+  var length = 0, other = @anchors[anchor]
+  while other != no_frame {
+    invariant @order.leads_into(other, anchor) and other != frame
+    invariant @entries.size == old @entries.size and every at, was in old @entries {
+      is_relinked = was.next == frame and not @order.reaches(other, at)
+      @entries[at] == Entry { ..was, next: if is_relinked { after } else { was.next } }
+    }
+
+    if @entries[other].next == frame { @entries[other].next = after }
+    other = @entries[other].next
+    length += 1
+  }
+
+  if length < counted_length { @chains_over[length] -= 1 }
 
   Siblings { previous, next } = @siblings[frame]
   if previous == no_frame { residents.first = next } else { @siblings[previous].next = next }
@@ -167,6 +304,7 @@ pub fn FrameTable.remove(edit self, edit residents: Residents, frame: u32) {
   @entries[frame] = free_entry(@first_free)
   @first_free = frame
   @free_count += 1
+  @order = proof_only(@order.moved(frame, free_list))
 }
 
 pub fn FrameTable.report(self) -> Report {
@@ -198,30 +336,21 @@ fn FrameTable.walked_chains(self) -> List<Int> {
   chains_by_length
 }
 
-fn FrameTable.leave_chain(edit self, frame: u32) {
-  Entry { page, segment, next } = @entries[frame]
-  anchor = @anchor_of(segment, page)
-  if @anchors[anchor] == frame { @anchors[anchor] = next }
-
-  var length = 0, other = @anchors[anchor]
-  while other != no_frame {
-    if @entries[other].next == frame { @entries[other].next = next }
-    other = @entries[other].next
-    length += 1
-  }
-
-  if length < counted_length { @chains_over[length] -= 1 }
+fn FrameTable.anchor_of(self, segment: u32, page: u64) -> Int {
+  anchor_for(segment, page, @seed, @anchors.size)
 }
 
 // The classic hash, segment xor page, piles up pages that are a power of two apart, and segments
 // that are laid out alike. This one spreads those as well as chance would. Without its last
 // multiplication, runs of pages in neighboring segments collide measurably more often.
-fn FrameTable.anchor_of(self, segment: u32, page: u64) -> Int {
-  key = folded_product(page ^ @seed, golden_ratio) ^ (u64(segment) *% 0xa076_1d64_78bd_642f)
+fn anchor_for(segment: u32, page: u64, seed: u64, anchor_count: Size) -> Int {
+  claim 0 <= result and (result < anchor_count or anchor_count == 0)
+
+  key = folded_product(page ^ seed, golden_ratio) ^ (u64(segment) *% 0xa076_1d64_78bd_642f)
   hash = folded_product(key, 0xd6e8_feb8_6659_fd93) *% golden_ratio
 
   // This scales the hash to any number of anchors, with no division.
-  Int(hash.mul_high(u64(@anchors.size)))
+  Int(hash.mul_high(u64(anchor_count)))
 }
 
 fn folded_product(a: u64, b: u64) -> u64 { (a *% b) ^ a.mul_high(b) }

@@ -2,8 +2,8 @@
 // hash scatters a segment's anchors, so each page costs a cache line there. Here neighboring pages
 // have neighboring slots, and all of a small, busy segment stays in the processor's cache.
 
-import ./far { FarTlb, Mapping, Spacing }
-import ./frames { FrameCount, PageNumber, no_frame }
+import ./far { FarTlb, Spacing }
+import ./frames { FrameCount, Mapping, PageNumber, no_frame }
 
 // A slot needn't say which page it's for, since no two pages of a segment have the same slot. It
 // has the number of the frame's block too, which saves a read or a write another cache line.
