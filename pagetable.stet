@@ -68,6 +68,16 @@ pub type Memory {
   claim every pub method { @table.bytes() == (old self).table.bytes() }
   // The TLB is never stale.
   claim is_fresh(@tlb, @table, @ram.block_of)
+  // An entry never outlives its segment, so a number that's free to be reused has none.
+  claim every frame: u32 {
+    if @table.page_in(frame) is some((number, _)) { @segments.at(number) is not none }
+  }
+
+  claim every number: u32 {
+    if @segments.at(number) is some(state) {
+      state.residents.segment == number and @table.lists(state.residents)
+    }
+  }
 
 // The whole table is allocated here. If tasks might pick addresses that collide on purpose, pass a
 // random seed for the hash.
@@ -94,6 +104,12 @@ pub fn Memory.report(self) -> Report { @table.report() }
 pub fn Memory.create_segment(edit self, name: Str, page_count: u64) -> Segment fails Refusal {
   claim if fails { identical(self, old self) }
 
+  // Its number is no other segment's, and none of its old entries is left.
+  claim if succeeds {
+    (old @segments).at(result.id.number) is none
+      and every page: PageNumber { not @table.has_page(result.id.number, page) }
+  }
+
   if not 1 <= page_count <= space_pages { fail :bad_size }
   if @segments_by_name.has(name) { fail :name_taken }
   id = @segments.add(number => SegmentState { name, page_count, residents: Residents.new(number) })
@@ -114,6 +130,12 @@ pub fn Memory.destroy_segment(edit self, segment: Segment) fails Refusal {
 
   // An entry that outlived the number would become a page of the next segment to get it.
   while state.residents.newest() is some(frame) {
+    invariant state.residents.segment == segment.id.number and @table.lists(state.residents)
+    invariant @table.keeps_lists(old @table, segment.id.number)
+    invariant every other: u32 {
+      @table.page_in(other) is none or @table.page_in(other) == (old @table).page_in(other)
+    }
+
     release(edit @table, edit @tlb, edit @ram, edit state.residents, frame)
   }
 
@@ -338,6 +360,15 @@ fn release(
   edit residents: Residents,
   frame: u32,
 ) {
+  proved require frame_table.lists(residents)
+
+  claim frame_table.lists(residents) and residents.segment == old residents.segment
+  claim frame_table.keeps_lists(old frame_table, residents.segment)
+  claim every other: u32 {
+    frame_table.page_in(other)
+      == if other == frame { none } else { (old frame_table).page_in(other) }
+  }
+
   claim if is_fresh(old cache, old frame_table, old contents.block_of) {
     is_fresh(cache, frame_table, contents.block_of)
   }

@@ -132,6 +132,31 @@ pub type FrameTable {
     }
   }
 
+  // A segment's frames are linked both ways, from the highest rank down, and none is skipped.
+  claim every frame, entry in @entries {
+    Siblings { previous, next } = @siblings[frame]
+    if entry.page != no_page {
+      (next == no_frame
+          or (is_in(@entries, next, entry.segment)
+            and @order.rank[next] < @order.rank[frame]
+            and @siblings[next].previous == frame))
+        and (previous == no_frame
+          or (is_in(@entries, previous, entry.segment) and @siblings[previous].next == frame))
+    }
+  }
+
+  claim every a, one in @entries {
+    every b in 0..@entries.size {
+      if one.page != no_page
+          and is_in(@entries, b, one.segment)
+          and @order.rank[b] < @order.rank[a] {
+        @siblings[a].next != no_frame
+          and @order.reaches(u32(b), @siblings[a].next)
+          and @siblings[b].previous != no_frame
+      }
+    }
+  }
+
   // The table never grows.
   claim every method {
     @entries.size == old @entries.size
@@ -141,7 +166,7 @@ pub type FrameTable {
 
 pub fn FrameTable.new(frame_count: FrameCount, seed: u64) -> FrameTable {
   claim result.frame_count() == frame_count and result.bytes() == 32 * frame_count
-  claim every entry: Mapping { not result.holds(entry.frame, entry.segment, entry.page) }
+  claim every frame: u32 { result.page_in(frame) is none }
 
   FrameTable {
     seed,
@@ -163,6 +188,10 @@ pub fn FrameTable.new(frame_count: FrameCount, seed: u64) -> FrameTable {
   }
 }
 
+spec fn is_in(entries: [Entry], frame: Int, segment: u32) -> Bool {
+  0 <= frame < entries.size and entries[frame].page != no_page and entries[frame].segment == segment
+}
+
 fn free_entry(next: u32) -> Entry { Entry { page: no_page, segment: 0, next } }
 
 pub fn FrameTable.frame_count(self) -> Size { @entries.size }
@@ -177,12 +206,35 @@ pub fn FrameTable.occupant(self, frame: u32) -> (u32, PageNumber)? {
   if entry.page == no_page { none } else { (entry.segment, entry.page) }
 }
 
+// The same for claims, in which a frame that isn't installed holds nothing.
+pub spec fn FrameTable.page_in(self, frame: u32) -> (u32, u64)? {
+  entry = try @entries.get(frame)
+  if entry.page == no_page { none } else { (entry.segment, entry.page) }
+}
+
 pub spec fn FrameTable.holds(self, frame: u32, segment: u32, page: PageNumber) -> Bool {
-  frame < @entries.size and @entries[frame].segment == segment and @entries[frame].page == page
+  @page_in(frame) == (segment, page)
 }
 
 pub spec fn FrameTable.has_page(self, segment: u32, page: PageNumber) -> Bool {
   any frame: u32 { @holds(frame, segment, page) }
+}
+
+// Whether a segment's list starts at its newest frame, and so has all of its frames.
+pub spec fn FrameTable.lists(self, residents: Residents) -> Bool {
+  (residents.first == no_frame or is_in(@entries, residents.first, residents.segment))
+    and every frame in 0..@entries.size {
+      if is_in(@entries, frame, residents.segment) {
+        residents.first != no_frame and @order.rank[frame] <= @order.rank[residents.first]
+      }
+    }
+}
+
+// Whether the lists of all segments but one are as good as they were in an earlier table.
+pub spec fn FrameTable.keeps_lists(self, earlier: FrameTable, changed: u32) -> Bool {
+  every other: Residents {
+    if other.segment != changed and earlier.lists(other) { @lists(other) }
+  }
 }
 
 // Whether a link is on a page's chain, and not past the page.
@@ -215,18 +267,19 @@ pub fn FrameTable.find(self, segment: u32, page: PageNumber) -> u32? {
 pub fn FrameTable.find_or_insert(edit self, edit residents: Residents, page: PageNumber) -> u32? {
   spec is_new = not (old self).has_page(old residents.segment, page)
 
+  proved require @lists(residents)
+
+  claim @lists(residents) and @keeps_lists(old self, residents.segment)
   claim (result is none) == (is_new and old @free_count == 0)
   claim if result is some(found) and is_new {
-    (old self).occupant(found) is none and @free_count == old @free_count - 1
+    (old self).page_in(found) is none and @free_count == old @free_count - 1
   } else {
     identical(self, old self) and identical(residents, old residents)
   }
 
   claim if result is some(found) { @holds(found, residents.segment, page) }
-  claim every entry: Mapping {
-    @holds(entry.frame, entry.segment, entry.page)
-      == ((old self).holds(entry.frame, entry.segment, entry.page)
-        or (result == entry.frame and entry.segment == residents.segment and entry.page == page))
+  claim every other: u32 {
+    result == other or @page_in(other) == (old self).page_in(other)
   }
 
   claim never allocates
@@ -269,10 +322,11 @@ pub fn FrameTable.find_or_insert(edit self, edit residents: Residents, page: Pag
 // Frees one of a segment's frames.
 pub fn FrameTable.remove(edit self, edit residents: Residents, frame: u32) {
   require @occupant(frame) is some((segment, _)) and segment == residents.segment
+  proved require @lists(residents)
 
-  claim every entry: Mapping {
-    @holds(entry.frame, entry.segment, entry.page)
-      == (entry.frame != frame and (old self).holds(entry.frame, entry.segment, entry.page))
+  claim @lists(residents) and @keeps_lists(old self, residents.segment)
+  claim every other: u32 {
+    @page_in(other) == if other == frame { none } else { (old self).page_in(other) }
   }
 
   claim @free_count == old @free_count + 1

@@ -8,8 +8,17 @@ pub Id is Equal
 type Slot<T: Owned> { serial: Int, value: T? }
 
 pub type Registry<T: Owned> { slots: List<Slot<T>>, free_numbers: List<u32>, next_serial: Int }
+  // A number is only offered again once, and only while nothing has it.
+  claim every number in @free_numbers { number < @slots.size and @slots[number].value is none }
+  claim every j in 0..@free_numbers.size {
+    every i in 0..j { @free_numbers[i] != @free_numbers[j] }
+  }
+  claim @slots.size <= 1 << 32
 
 pub fn Registry.new() -> Registry<T> { Registry { slots: [], free_numbers: [], next_serial: 0 } }
+
+// The value that has a number now, if any.
+pub spec fn Registry.at(self, number: u32) -> T? { try @slots.get(number)?.value }
 
 // Picks a number, and stores what `make` returns for it. Returns none if all 2^32 are in use.
 pub fn Registry.add(edit self, make: fn(u32) -> T) -> Id<T>? {
