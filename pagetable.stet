@@ -79,6 +79,11 @@ pub type Memory {
     }
   }
 
+  // A segment counts its attachments exactly, and a number that no segment has is attached nowhere.
+  claim every number: u32 {
+    attachments_of(@tasks, number) == (@segments.at(number)?.attachment_count else 0)
+  }
+
 // The whole table is allocated here. If tasks might pick addresses that collide on purpose, pass a
 // random seed for the hash.
 pub fn Memory.new(frame_count: FrameCount, seed: u64 = 0) -> Memory {
@@ -104,9 +109,10 @@ pub fn Memory.report(self) -> Report { @table.report() }
 pub fn Memory.create_segment(edit self, name: Str, page_count: u64) -> Segment fails Refusal {
   claim if fails { identical(self, old self) }
 
-  // Its number is no other segment's, and none of its old entries is left.
+  // Its number is no other segment's, and none of its old entries or attachments is left.
   claim if succeeds {
     (old @segments).at(result.id.number) is none
+      and not is_attached(@tasks, result.id.number)
       and every page: PageNumber { not @table.has_page(result.id.number, page) }
   }
 
@@ -124,6 +130,13 @@ pub fn Memory.find_segment(self, name: Str) -> Segment? { @segments_by_name.get(
 // Frees the frames, name and number of a segment that no task has attached.
 pub fn Memory.destroy_segment(edit self, segment: Segment) fails Refusal {
   claim if fails { identical(self, old self) }
+
+  // It can be destroyed just when no task has it attached, and then none of its entries is left.
+  claim succeeds
+    == ((old @segments).get(segment.id) is not none and not is_attached(@tasks, segment.id.number))
+  claim if succeeds {
+    every page: PageNumber { not @table.has_page(segment.id.number, page) }
+  }
 
   edit state = @segments.get(segment.id) else fail :no_such_segment
   if state.attachment_count > 0 { fail :still_attached }
@@ -157,7 +170,21 @@ pub fn Memory.end_task(edit self, task: Task) fails Refusal {
   claim if fails { identical(self, old self) }
 
   addresses = @tasks.get(task.id) else fail :no_such_task
-  addresses.each_segment(number => { @segments.numbered(number).attachment_count -= 1 })
+  for at in 0..addresses.attachment_count() {
+    invariant every number: u32 {
+      if (old @segments).at(number) is some(was) {
+        @segments.at(number) is some(state)
+          and state.residents == was.residents
+          and state.attachment_count
+            == was.attachment_count - addresses.segments()[..at].count_of(number)
+      } else {
+        @segments.at(number) is none
+      }
+    }
+
+    @segments.numbered(addresses.segment_at(at)).attachment_count -= 1
+  }
+
   @tasks.remove(task.id)
 }
 
@@ -377,6 +404,20 @@ fn release(
   cache.forget(number, page)
   frame_table.remove(edit residents, frame)
   contents.wipe(frame)
+}
+
+// Whether any live task has a segment attached.
+spec fn is_attached(tasks: Registry<AddressSpace>, number: u32) -> Bool {
+  any task: u32 {
+    tasks.at(task) is some(addresses)
+      and any attached: Attachment { addresses.has(attached) and attached.segment == number }
+  }
+}
+
+spec fn attachments_of(tasks: Registry<AddressSpace>, number: u32) -> Int {
+  claim result >= 0 and (result > 0) == is_attached(tasks, number)
+
+  tasks.sum(addresses => addresses.count_of(number))
 }
 
 spec fn Memory.owns_block(self, number: u32, page: PageNumber, block: u32) -> Bool {

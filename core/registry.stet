@@ -20,6 +20,11 @@ pub fn Registry.new() -> Registry<T> { Registry { slots: [], free_numbers: [], n
 // The value that has a number now, if any.
 pub spec fn Registry.at(self, number: u32) -> T? { try @slots.get(number)?.value }
 
+// Adds up something about each value.
+pub spec fn Registry.sum(self, amount: fn(T) -> Int) -> Int {
+  @slots.sum(slot => if slot.value is some(value) { amount(value) } else { 0 })
+}
+
 // Picks a number, and stores what `make` returns for it. Returns none if all 2^32 are in use.
 pub fn Registry.add(edit self, make: fn(u32) -> T) -> Id<T>? {
   number = @free_numbers.pop() else try u32.of(@slots.size)

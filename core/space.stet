@@ -68,6 +68,10 @@ pub fn AddressSpace.attach(edit self, added: Attachment) -> Bool {
     identical(self, old self)
   }
 
+  claim every number: u32 {
+    @count_of(number) == (old self).count_of(number) + Int(result and number == added.segment)
+  }
+
   if @front.overlaps(added) or @overflow.overlaps(added) { return false }
   if @front.is_full() { @overflow.add(added) } else { @front.add(added) }
   if added.size() > (@favorite?.size() else 0) { @favorite = added }
@@ -81,16 +85,43 @@ pub fn AddressSpace.detach(edit self, start: PageNumber) -> u32? {
     @has(other) == (other.start != start and (old self).has(other))
   }
 
+  claim every number: u32 {
+    @count_of(number) == (old self).count_of(number) - Int(result == number)
+  }
+
   if @favorite?.start == start { @favorite = none }
   @front.remove(start) else @overflow.remove(start)
 }
 
-// Passes each attachment's segment to `visit`.
-pub fn AddressSpace.each_segment(self, visit: fn(u32)) {
-  @front.each_segment((segment, _) => visit(segment))
-  for attached in @overflow.attachments { visit(attached.segment) }
+pub fn AddressSpace.attachment_count(self) -> Int {
+  claim result == @segments().size
+
+  @front.count + @overflow.attachments.size
 }
+
+// Returns the segment of one of the attachments, which are counted in no particular order.
+pub fn AddressSpace.segment_at(self, at: Int) -> u32 {
+  require 0 <= at < @attachment_count()
+
+  claim result == @segments()[at]
+
+  if at < @front.count {
+    @front.segment_at(at)
+  } else {
+    @overflow.attachments[at - @front.count].segment
+  }
+}
+
+pub spec fn AddressSpace.segments(self) -> [u32] { @front.segments() + @overflow.segments() }
 
 pub spec fn AddressSpace.has(self, attached: Attachment) -> Bool {
   @front.has(attached) or @overflow.has(attached)
+}
+
+// The number of times that a segment is attached.
+pub spec fn AddressSpace.count_of(self, segment: u32) -> Int {
+  claim result == @segments().count_of(segment)
+  claim (result > 0) == any attached: Attachment { @has(attached) and attached.segment == segment }
+
+  @front.count_of(segment) + @overflow.count_of(segment)
 }

@@ -36,7 +36,7 @@ fn spaced(count: Int) -> AddressSpace {
 
 test "every attachment is found and kept apart, however many there are" {
   count = each(0..30)
-  var space = spaced(count), segments = List<u32>()
+  var space = spaced(count)
   for page in 0..u64(3 * count + 3) {
     if page % 3 < 2 and page / 3 < count {
       expect space.resolve(page) == (u32(page / 3), page % 3)
@@ -46,7 +46,7 @@ test "every attachment is found and kept apart, however many there are" {
     }
   }
 
-  space.each_segment(segment => segments.push(segment))
+  segments = List.filled_by(space.attachment_count(), at => space.segment_at(at))
   expect segments.sorted() == List.filled_by(count, n => u32(n))
 }
 
