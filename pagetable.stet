@@ -53,6 +53,9 @@ pub Refusal is Shown {
   fn text(self) -> Text { @message }
 }
 
+// One address of one task.
+internal data Access { task: Task, address: u64 }
+
 type SegmentState { name: Text, page_count: u64, residents: Residents, attachment_count: Size = 0 }
 
 pub type Memory {
@@ -65,7 +68,7 @@ pub type Memory {
   segments_by_name: Map<Text, Segment>,
 }
   // The frame table never grows.
-  claim every pub method { @table.bytes() == (old self).table.bytes() }
+  claim every method { @table.bytes() == (old self).table.bytes() }
   // The TLB is never stale.
   claim is_fresh(@tlb, @table, @ram.block_of)
   // An entry never outlives its segment, so a number that's free to be reused has none.
@@ -83,6 +86,19 @@ pub type Memory {
   claim every number: u32 {
     attachments_of(@tasks, number) == (@segments.at(number)?.attachment_count else 0)
   }
+
+  // No other call changes what any task has at any address.
+  claim every method except [create_task, end_task, attach, detach] {
+    identical(@tasks, old @tasks)
+  }
+
+  // Once a task or a segment is gone, its handle is refused for good.
+  claim every method {
+    @tasks.keeps_retired(old @tasks) and @segments.keeps_retired(old @segments)
+  }
+
+  // No other call takes a page out of its frame.
+  claim every method except [evict, destroy_segment] { @table.keeps_pages((old self).table) }
 
 // The whole table is allocated here. If tasks might pick addresses that collide on purpose, pass a
 // random seed for the hash.
@@ -138,6 +154,14 @@ pub fn Memory.destroy_segment(edit self, segment: Segment) fails Refusal {
     every page: PageNumber { not @table.has_page(segment.id.number, page) }
   }
 
+  claim if succeeds { @segments.is_retired(segment.id) }
+
+  // No other segment loses a page.
+  claim every frame: u32 {
+    was = (old self).table.page_in(frame)
+    @table.page_in(frame) == if succeeds and was?.0 == segment.id.number { none } else { was }
+  }
+
   edit state = @segments.get(segment.id) else fail :no_such_segment
   if state.attachment_count > 0 { fail :still_attached }
 
@@ -146,7 +170,9 @@ pub fn Memory.destroy_segment(edit self, segment: Segment) fails Refusal {
     invariant state.residents.segment == segment.id.number and @table.lists(state.residents)
     invariant @table.keeps_lists(old @table, segment.id.number)
     invariant every other: u32 {
-      @table.page_in(other) is none or @table.page_in(other) == (old @table).page_in(other)
+      was = (old @table).page_in(other)
+      @table.page_in(other) == was
+        or (@table.page_in(other) is none and was?.0 == segment.id.number)
     }
 
     release(edit @table, edit @tlb, edit @ram, edit state.residents, frame)
@@ -161,6 +187,15 @@ pub fn Memory.destroy_segment(edit self, segment: Segment) fails Refusal {
 pub fn Memory.create_task(edit self) -> Task fails Refusal {
   claim if fails { identical(self, old self) }
 
+  claim if succeeds { not (old self).is_live(result) and @is_live(result) }
+  claim every task: Task {
+    if not (succeeds and task == result) { @is_live(task) == (old self).is_live(task) }
+  }
+
+  claim every access: Access {
+    @page_at(access.task, access.address) == (old self).page_at(access.task, access.address)
+  }
+
   id = @tasks.add(_ => AddressSpace.new()) else fail :out_of_numbers
   Task { id }
 }
@@ -168,6 +203,17 @@ pub fn Memory.create_task(edit self) -> Task fails Refusal {
 // Detaches all of a task's segments, which keep their pages until they're destroyed.
 pub fn Memory.end_task(edit self, task: Task) fails Refusal {
   claim if fails { identical(self, old self) }
+
+  claim succeeds == (old self).is_live(task)
+  claim if succeeds { @tasks.is_retired(task.id) }
+  claim every other: Task {
+    @is_live(other) == (other != task and (old self).is_live(other))
+  }
+
+  claim every access: Access {
+    access.task == task
+      or @page_at(access.task, access.address) == (old self).page_at(access.task, access.address)
+  }
 
   addresses = @tasks.get(task.id) else fail :no_such_task
   for at in 0..addresses.attachment_count() {
@@ -182,6 +228,8 @@ pub fn Memory.end_task(edit self, task: Task) fails Refusal {
       }
     }
 
+    invariant @segments.keeps_retired(old @segments)
+
     @segments.numbered(addresses.segment_at(at)).attachment_count -= 1
   }
 
@@ -192,11 +240,38 @@ pub fn Memory.end_task(edit self, task: Task) fails Refusal {
 pub fn Memory.attach(edit self, task: Task, segment: Segment, address: u64) fails Refusal {
   claim if fails { identical(self, old self) }
 
+  spec end_address = address + ((old @segments).get(segment.id)?.page_count else 0) * page_size
+
+  claim succeeds
+    == ((old self).is_live(task)
+      and (old @segments).get(segment.id) is not none
+      and address % page_size == 0
+      and end_address <= 1 << 64
+      and every at: u64 {
+        if address <= at < end_address { (old self).page_at(task, at) is none }
+      })
+
+  // The segment's pages appear in order, and no other address of any task changes.
+  claim every access: Access {
+    now = @page_at(access.task, access.address)
+    if succeeds and access.task == task and address <= access.address < end_address {
+      now is some((number, page))
+        and number == segment.id.number
+        and page == (access.address - address) / page_size
+    } else {
+      now == (old self).page_at(access.task, access.address)
+    }
+  }
+
   edit addresses = @tasks.get(task.id) else fail :no_such_task
   edit state = @segments.get(segment.id) else fail :no_such_segment
   start = page_starting_at(address)
   end = start + state.page_count
   if end > space_pages { fail :past_end }
+  prove every page: PageNumber {
+    (old self).page_at(task, page * page_size) == addresses.resolve(page)
+  }
+
   if not addresses.attach(Attachment { start, end, segment: segment.id.number }) { fail :overlap }
   state.attachment_count += 1
 }
@@ -204,6 +279,17 @@ pub fn Memory.attach(edit self, task: Task, segment: Segment, address: u64) fail
 // Undoes the attach that was given this address. The segment keeps its pages.
 pub fn Memory.detach(edit self, task: Task, address: u64) fails Refusal {
   claim if fails { identical(self, old self) }
+
+  claim succeeds == (address % page_size == 0 and (old self).page_at(task, address) is some((_, 0)))
+
+  // The pages that were counted from that address are gone, and no other address changes.
+  claim every access: Access {
+    was = (old self).page_at(access.task, access.address)
+    is_detached = access.task == task
+      and was is some((_, page))
+      and (access.address / page_size - page) * page_size == address
+    @page_at(access.task, access.address) == if is_detached { none } else { was }
+  }
 
   edit addresses = @tasks.get(task.id) else fail :no_such_task
   number = addresses.detach(page_starting_at(address)) else fail :not_attached
@@ -223,9 +309,10 @@ pub inline fn Memory.translate(self, task: Task, address: u64) -> Location? fail
   }
 
   // A page that has a frame is always found there.
-  claim if @resolve(task, address) returns (number, page) {
+  claim succeeds == (@page_at(task, address) is not none)
+  claim if succeeds {
     every frame: u32 {
-      @table.holds(frame, number, page) == (succeeds and result?.frame == frame)
+      (result?.frame == frame) == (@table.page_in(frame) == @page_at(task, address))
     }
   }
 
@@ -243,6 +330,21 @@ inline fn Memory.frame_of(self, number: u32, page: PageNumber) -> u32? {
 pub inline fn Memory.touch(edit self, task: Task, address: u64) -> Location fails Refusal {
   claim if fails { identical(self, old self) }
   claim if succeeds { @translate(task, address) == result }
+  claim if succeeds {
+    @table.page_in(result.frame) == @page_at(task, address) and result.offset == address % 4096
+  }
+
+  claim every frame: u32 {
+    (succeeds and frame == result.frame) or @table.page_in(frame) == (old self).table.page_in(frame)
+  }
+
+  // An attached address is refused only if its page has no frame, and every frame is in use.
+  claim if @page_at(task, address) is some((number, page)) {
+    succeeds or (fails :out_of_frames and not @table.has_page(number, page) and @table.is_full())
+  } else {
+    fails
+  }
+
   claim never allocates
 
   (number, page) = @resolve(task, address)
@@ -264,7 +366,6 @@ fn Memory.prefetch_slots(self, task: Task, most_slots: Size) {
 // Returns a page's frame, and gives it a free one if it has none.
 inline fn Memory.make_resident(edit self, number: u32, page: PageNumber) -> u32 fails Refusal {
   claim if succeeds { @table.holds(result, number, page) } else { identical(self, old self) }
-  claim @table.bytes() == (old self).table.bytes()
 
   if @tlb.find(number, page) is some(known) { return known }
   frame = @table.find(number, page) else @give_frame(number, page)
@@ -275,7 +376,6 @@ inline fn Memory.make_resident(edit self, number: u32, page: PageNumber) -> u32 
 // This is apart from make_resident so that a hit doesn't wait for the segment's record.
 fn Memory.give_frame(edit self, number: u32, page: PageNumber) -> u32 fails Refusal {
   claim if fails { identical(self, old self) }
-  claim @table.bytes() == (old self).table.bytes()
   claim if succeeds { @table.holds(result, number, page) }
 
   edit residents = @segments.numbered(number).residents
@@ -327,7 +427,6 @@ inline fn Memory.write_in_page(edit self, task: Task, address: u64, bytes: [u8])
 // Returns a page's own block, and first gives it a frame and a block if it needs them.
 inline fn Memory.make_writable(edit self, number: u32, page: PageNumber) -> u32 fails Refusal {
   claim if succeeds { @owns_block(number, page, result) }
-  claim @table.bytes() == (old self).table.bytes()
 
   if @tlb.block(number, page) is some(known) and known != zero_block { return known }
   frame = @make_resident(number, page)
@@ -342,7 +441,11 @@ inline fn Memory.make_writable(edit self, number: u32, page: PageNumber) -> u32 
 
 fn Memory.write_pages(edit self, task: Task, address: u64, bytes: [u8]) fails Refusal {
   if @frames_needed(task, address, bytes.size) > @table.free_count { fail :out_of_frames }
-  each_piece(address, bytes.size, (at, from, to) => @write_in_page(task, at, bytes[from..to]))
+  each_piece(address, bytes.size, (at, from, to) => {
+    invariant @segments.keeps_retired(old @segments) and @table.keeps_pages(old @table)
+
+    @write_in_page(task, at, bytes[from..to])
+  })
 }
 
 // Returns the page that a frame holds, or none if it's free.
@@ -364,6 +467,10 @@ pub fn Memory.frame_bytes(self, frame: u32) -> [u8] {
 // none if it was already free.
 pub fn Memory.evict(edit self, frame: u32) -> Page? {
   require frame < @frame_count()
+
+  claim every other: u32 {
+    @table.page_in(other) == if other == frame { none } else { (old self).table.page_in(other) }
+  }
 
   page = try @occupant(frame)
   edit state = @segments.numbered(page.segment.id.number)
@@ -404,6 +511,13 @@ fn release(
   cache.forget(number, page)
   frame_table.remove(edit residents, frame)
   contents.wipe(frame)
+}
+
+spec fn Memory.is_live(self, task: Task) -> Bool { @tasks.get(task.id) is not none }
+
+// The segment number and the page that a task has at an address, if any.
+spec fn Memory.page_at(self, task: Task, address: u64) -> (u32, u64)? {
+  (try @tasks.get(task.id)).resolve(address / page_size)
 }
 
 // Whether any live task has a segment attached.

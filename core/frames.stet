@@ -105,7 +105,7 @@ pub type FrameTable {
     }
   }
 
-  claim @free_count == @order.list.count(list => list == free_list)
+  claim @free_count == @entries.count(entry => entry.page == no_page)
   claim every a, rank in @order.rank {
     -@order.limit < rank < @order.limit and every b, other in @order.rank {
       if other == rank { a == b }
@@ -218,6 +218,19 @@ pub spec fn FrameTable.holds(self, frame: u32, segment: u32, page: PageNumber) -
 
 pub spec fn FrameTable.has_page(self, segment: u32, page: PageNumber) -> Bool {
   any frame: u32 { @holds(frame, segment, page) }
+}
+
+pub spec fn FrameTable.is_full(self) -> Bool {
+  claim result == (@free_count == 0)
+
+  every entry in @entries { entry.page != no_page }
+}
+
+// Whether every page of an earlier table is in the same frame now.
+pub spec fn FrameTable.keeps_pages(self, earlier: FrameTable) -> Bool {
+  every frame: u32 {
+    earlier.page_in(frame) is none or @page_in(frame) == earlier.page_in(frame)
+  }
 }
 
 // Whether a segment's list starts at its newest frame, and so has all of its frames.

@@ -14,11 +14,23 @@ pub type Registry<T: Owned> { slots: List<Slot<T>>, free_numbers: List<u32>, nex
     every i in 0..j { @free_numbers[i] != @free_numbers[j] }
   }
   claim @slots.size <= 1 << 32
+  claim every slot in @slots { slot.serial < @next_serial }
 
 pub fn Registry.new() -> Registry<T> { Registry { slots: [], free_numbers: [], next_serial: 0 } }
 
 // The value that has a number now, if any.
 pub spec fn Registry.at(self, number: u32) -> T? { try @slots.get(number)?.value }
+
+// Whether an Id finds nothing, and is too old to be given out again.
+pub spec fn Registry.is_retired(self, id: Id<T>) -> Bool {
+  id.serial < @next_serial and @get(id) is none
+}
+
+pub spec fn Registry.keeps_retired(self, earlier: Registry<T>) -> Bool {
+  every id: Id<T> {
+    if earlier.is_retired(id) { @is_retired(id) }
+  }
+}
 
 // Adds up something about each value.
 pub spec fn Registry.sum(self, amount: fn(T) -> Int) -> Int {

@@ -34,6 +34,8 @@ pub type AddressSpace {
   claim if @favorite is some(likely) { @front.has(likely) or @overflow.has(likely) }
 
 pub fn AddressSpace.new() -> AddressSpace {
+  claim every page: PageNumber { result.resolve(page) is none }
+
   AddressSpace { front: Front.new(), overflow: Overflow.new(), favorite: none }
 }
 
@@ -50,6 +52,9 @@ pub inline fn AddressSpace.resolve(self, page: PageNumber) -> (u32, PageNumber)?
   claim if result is not none {
     any attached: Attachment { @has(attached) and attached.start <= page < attached.end }
   }
+
+  claim never panics
+  claim terminates
 
   if @favorite is some(likely) and likely.start <= page < likely.end {
     return (likely.segment, page - likely.start)
@@ -72,6 +77,20 @@ pub fn AddressSpace.attach(edit self, added: Attachment) -> Bool {
     @count_of(number) == (old self).count_of(number) + Int(result and number == added.segment)
   }
 
+  claim result == every page: PageNumber {
+    if added.start <= page < added.end { (old self).resolve(page) is none }
+  }
+
+  claim every page: PageNumber {
+    if result and added.start <= page < added.end {
+      @resolve(page) is some((number, index))
+        and number == added.segment
+        and index == page - added.start
+    } else {
+      @resolve(page) == (old self).resolve(page)
+    }
+  }
+
   if @front.overlaps(added) or @overflow.overlaps(added) { return false }
   if @front.is_full() { @overflow.add(added) } else { @front.add(added) }
   if added.size() > (@favorite?.size() else 0) { @favorite = added }
@@ -87,6 +106,12 @@ pub fn AddressSpace.detach(edit self, start: PageNumber) -> u32? {
 
   claim every number: u32 {
     @count_of(number) == (old self).count_of(number) - Int(result == number)
+  }
+
+  claim (result is not none) == ((old self).resolve(start) is some((_, 0)))
+  claim every page: PageNumber {
+    was = (old self).resolve(page)
+    @resolve(page) == if was is some((_, index)) and page - index == start { none } else { was }
   }
 
   if @favorite?.start == start { @favorite = none }
