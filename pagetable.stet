@@ -71,6 +71,8 @@ pub type Memory {
   claim every method { @table.bytes() == (old self).table.bytes() }
   // The TLB is never stale.
   claim is_fresh(@tlb, @table, @ram.block_of)
+  // A free frame has only zeros, so its next page never sees an earlier one's bytes.
+  claim are_free_frames_wiped(@table, @ram.block_of)
   // An entry never outlives its segment, so a number that's free to be reused has none.
   claim every frame: u32 {
     if @table.page_in(frame) is some((number, _)) { @segments.at(number) is not none }
@@ -99,6 +101,11 @@ pub type Memory {
 
   // No other call takes a page out of its frame.
   claim every method except [evict, destroy_segment] { @table.keeps_pages((old self).table) }
+
+  // No other call changes a frame's bytes.
+  claim every method except [write, write_in_page, write_pages, evict, destroy_segment] {
+    @ram.keeps_contents(old @ram)
+  }
 
 // The whole table is allocated here. If tasks might pick addresses that collide on purpose, pass a
 // random seed for the hash.
@@ -156,7 +163,11 @@ pub fn Memory.destroy_segment(edit self, segment: Segment) fails Refusal {
 
   claim if succeeds { @segments.is_retired(segment.id) }
 
-  // No other segment loses a page.
+  // No other segment loses a page or a byte.
+  claim every frame: u32 {
+    @table.page_in(frame) is none or @ram.contents(frame) == (old @ram).contents(frame)
+  }
+
   claim every frame: u32 {
     was = (old self).table.page_in(frame)
     @table.page_in(frame) == if succeeds and was?.0 == segment.id.number { none } else { was }
@@ -169,6 +180,11 @@ pub fn Memory.destroy_segment(edit self, segment: Segment) fails Refusal {
   while state.residents.newest() is some(frame) {
     invariant state.residents.segment == segment.id.number and @table.lists(state.residents)
     invariant @table.keeps_lists(old @table, segment.id.number)
+    invariant are_free_frames_wiped(@table, @ram.block_of)
+    invariant every other: u32 {
+      @table.page_in(other) is none or @ram.contents(other) == (old @ram).contents(other)
+    }
+
     invariant every other: u32 {
       was = (old @table).page_in(other)
       @table.page_in(other) == was
@@ -460,6 +476,11 @@ pub fn Memory.occupant(self, frame: u32) -> Page? {
 pub fn Memory.frame_bytes(self, frame: u32) -> [u8] {
   require frame < @frame_count()
 
+  claim result == @ram.contents(frame)
+  claim if @table.page_in(frame) is none {
+    every byte in result { byte == 0 }
+  }
+
   @ram.bytes(frame)
 }
 
@@ -470,6 +491,10 @@ pub fn Memory.evict(edit self, frame: u32) -> Page? {
 
   claim every other: u32 {
     @table.page_in(other) == if other == frame { none } else { (old self).table.page_in(other) }
+  }
+
+  claim every other: u32 {
+    other == frame or @ram.contents(other) == (old @ram).contents(other)
   }
 
   page = try @occupant(frame)
@@ -490,7 +515,7 @@ fn Memory.free_spare_blocks(edit self) {
 fn release(
   edit frame_table: FrameTable,
   edit cache: Tlb,
-  edit contents: Ram,
+  edit pool: Ram,
   edit residents: Residents,
   frame: u32,
 ) {
@@ -503,14 +528,19 @@ fn release(
       == if other == frame { none } else { (old frame_table).page_in(other) }
   }
 
-  claim if is_fresh(old cache, old frame_table, old contents.block_of) {
-    is_fresh(cache, frame_table, contents.block_of)
+  claim pool.block_of == (old pool.block_of).with_item_at(frame, zero_block)
+  claim every other: u32 {
+    other == frame or pool.contents(other) == (old pool).contents(other)
+  }
+
+  claim if is_fresh(old cache, old frame_table, old pool.block_of) {
+    is_fresh(cache, frame_table, pool.block_of)
   }
 
   (number, page) = frame_table.occupant(frame) else panic("a segment's frames are in use")
   cache.forget(number, page)
   frame_table.remove(edit residents, frame)
-  contents.wipe(frame)
+  pool.wipe(frame)
 }
 
 spec fn Memory.is_live(self, task: Task) -> Bool { @tasks.get(task.id) is not none }
@@ -537,6 +567,14 @@ spec fn attachments_of(tasks: Registry<AddressSpace>, number: u32) -> Int {
 spec fn Memory.owns_block(self, number: u32, page: PageNumber, block: u32) -> Bool {
   any frame: u32 {
     @table.holds(frame, number, page) and @ram.block_of.get(frame) == block
+  }
+}
+
+spec fn are_free_frames_wiped(frame_table: FrameTable, block_of: [u32]) -> Bool {
+  block_of.size == frame_table.frame_count() and every frame: u32 {
+    if frame < block_of.size and frame_table.page_in(frame) is none {
+      block_of[frame] == zero_block
+    }
   }
 }
 

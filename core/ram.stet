@@ -12,19 +12,69 @@ const few_blocks = 256
 // A frame has a block's number, which takes half the cache that a pointer would. `spare` lists the
 // blocks that no frame has, which still hold their old bytes.
 pub type Ram { pub readonly block_of: List<u32>, blocks: List<[u8; frame_size]>, spare: List<u32> }
+  claim @blocks.size >= 1 and every byte in @blocks[zero_block] { byte == 0 }
+  claim are_apart(@block_of, @spare, @blocks.size)
+  // No block is lost.
+  claim @blocks.size == 1 + @spare.size + @block_of.count(block => block != zero_block)
+
+// Whether the blocks exist, no two frames have the same one, and a spare one is no frame's.
+spec fn are_apart(block_of: [u32], spare: [u32], block_count: Int) -> Bool {
+  (every a, block in block_of {
+    block < block_count and every b, other in block_of {
+      if block == other { a == b or block == zero_block }
+    }
+  })
+    and every i, block in spare {
+      block != zero_block
+        and block < block_count
+        and (every other in block_of { other != block })
+        and every j, other in spare {
+          if block == other { i == j }
+        }
+    }
+}
+
+// A frame's bytes, which are zeros if it isn't installed.
+pub spec fn Ram.contents(self, frame: u32) -> [u8; frame_size] {
+  @blocks[@block_of.get(frame) else zero_block]
+}
+
+pub spec fn Ram.keeps_contents(self, earlier: Ram) -> Bool {
+  every frame: u32 { @contents(frame) == earlier.contents(frame) }
+}
 
 pub fn Ram.new(frame_count: Size) -> Ram {
+  claim result.block_of.size == frame_count
+    and every block in result.block_of { block == zero_block }
+
   Ram { block_of: List.filled(frame_count, zero_block), blocks: [[0; frame_size]], spare: [] }
 }
 
 pub fn Ram.bytes(self, frame: u32) -> [u8] { @blocks[@block_of[frame]][..] }
 
 pub inline fn Ram.read(self, block: u32, offset: Int, edit buffer: [u8]) {
+  claim if block == zero_block {
+    every byte in buffer { byte == 0 }
+  }
+
+  claim every frame: u32 {
+    if @block_of.get(frame) == block { buffer == @contents(frame)[offset..offset + buffer.size] }
+  }
+
   copy_bytes(@blocks[block][offset..offset + buffer.size], edit buffer)
 }
 
 pub inline fn Ram.write(edit self, block: u32, offset: Int, bytes: [u8]) {
   require block != zero_block, 0 <= offset <= frame_size - bytes.size
+
+  claim every frame: u32 {
+    was = (old self).contents(frame)
+    if @block_of.get(frame) == block {
+      @contents(frame) == was[..offset] + bytes + was[offset + bytes.size..]
+    } else {
+      @contents(frame) == was
+    }
+  }
 
   copy_bytes(bytes, edit @blocks[block][offset..offset + bytes.size])
 }
@@ -32,6 +82,10 @@ pub inline fn Ram.write(edit self, block: u32, offset: Int, bytes: [u8]) {
 // Gives a frame a block of its own, which holds zeros and can be written.
 pub fn Ram.give_block(edit self, frame: u32) {
   require @block_of[frame] == zero_block
+
+  claim @keeps_contents(old self)
+  claim @block_of[frame] != zero_block
+    and @block_of == (old @block_of).with_item_at(frame, @block_of[frame])
 
   if @spare.pop() is some(block) {
     @blocks[block].fill(0)
@@ -43,6 +97,11 @@ pub fn Ram.give_block(edit self, frame: u32) {
 }
 
 pub fn Ram.wipe(edit self, frame: u32) {
+  claim @block_of == (old @block_of).with_item_at(frame, zero_block)
+  claim every other: u32 {
+    other == frame or @contents(other) == (old self).contents(other)
+  }
+
   block = @block_of[frame]
   if block == zero_block { return }
   @block_of[frame] = zero_block
@@ -56,9 +115,24 @@ pub fn Ram.is_worth_compacting(self) -> Bool {
 
 // Moves the last blocks into the spare ones, and frees the rest.
 pub fn Ram.compact(edit self) {
+  claim @keeps_contents(old self)
+  claim @block_of.size == old @block_of.size and every frame, block in @block_of {
+    (block == zero_block) == ((old @block_of)[frame] == zero_block)
+  }
+
   kept = @blocks.size - @spare.size
   var gaps = @spare.take().into_filtered(block => block < kept)
-  for edit block in @block_of {
+  for at, edit block in @block_of {
+    invariant @blocks.size == old @blocks.size and @blocks[zero_block] == (old @blocks)[zero_block]
+    invariant are_apart(@block_of, gaps, @blocks.size) and every gap in gaps { gap < kept }
+    invariant @block_of.count(each => each != zero_block) == kept - 1
+    invariant every frame, was in old @block_of {
+      now = @block_of[frame]
+      @blocks[now] == (old @blocks)[was]
+        and (now == zero_block) == (was == zero_block)
+        and (frame >= at or now < kept)
+    }
+
     if block >= kept {
       gap = gaps.pop() else panic("there's a gap for each block that's past the end")
       @blocks[gap] = @blocks[block]
@@ -73,6 +147,8 @@ pub fn Ram.compact(edit self) {
 // Most copies are of a word or less, which takes a few overlapping moves and no call.
 inline fn copy_bytes(from: [u8], edit to: [u8]) {
   require from.size == to.size
+
+  claim to == from
 
   size = from.size
   if 4 <= size <= 8 {
