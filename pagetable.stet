@@ -402,28 +402,51 @@ fn Memory.give_frame(edit self, number: u32, page: PageNumber) -> u32 fails Refu
 // Fills a buffer from a task's memory. A page that has no frame reads as zeros, and isn't given
 // one.
 pub fn Memory.read(self, task: Task, address: u64, edit buffer: [u8]) fails Refusal {
+  claim succeeds == @has_range(task, address, buffer.size)
+  claim if succeeds { @shows(task, address, buffer) } else { buffer == old buffer }
+
   if not is_in_one_page(address, buffer.size) { return @read_pages(task, address, edit buffer) }
   @read_in_page(task, address, edit buffer)
 }
 
 inline fn Memory.read_in_page(self, task: Task, address: u64, edit buffer: [u8]) fails Refusal {
+  proved require is_in_one_page(address, buffer.size)
+
+  claim succeeds == @has_range(task, address, buffer.size)
+  claim if succeeds { @shows(task, address, buffer) } else { buffer == old buffer }
+
   (number, page) = @resolve(task, address)
   @ram.read(@block_of(number, page), Int(address % page_size), edit buffer)
 }
 
 // Returns the block that a page is read from.
 inline fn Memory.block_of(self, number: u32, page: PageNumber) -> u32 {
-  claim result == zero_block or @owns_block(number, page, result)
+  claim if @table.has_page(number, page) {
+    @owns_block(number, page, result)
+  } else {
+    result == zero_block
+  }
 
   if @tlb.block(number, page) is some(known) { return known }
   if @frame_of(number, page) is some(frame) { @ram.block_of[frame] } else { zero_block }
 }
 
 fn Memory.read_pages(self, task: Task, address: u64, edit buffer: [u8]) fails Refusal {
-  // A refusal has to come before the buffer is changed.
-  each_piece(address, buffer.size, (at, _, _) => { _ = @resolve(task, at) })
+  claim succeeds == @has_range(task, address, buffer.size)
+  claim if succeeds { @shows(task, address, buffer) } else { buffer == old buffer }
 
-  each_piece(address, buffer.size, (at, from, to) => @read_in_page(task, at, edit buffer[from..to]))
+  // A refusal has to come before the buffer is changed.
+  each_piece(address, buffer.size, (at, from, _) => {
+    invariant @has_range(task, address, from)
+
+    _ = @resolve(task, at)
+  })
+
+  each_piece(address, buffer.size, (at, from, to) => {
+    invariant 0 <= from <= buffer.size and @shows(task, address, buffer[..from])
+
+    @read_in_page(task, at, edit buffer[from..to])
+  })
 }
 
 // Stores bytes in a task's memory, and gives frames to the pages that need them. If any of those
@@ -546,8 +569,29 @@ fn release(
 spec fn Memory.is_live(self, task: Task) -> Bool { @tasks.get(task.id) is not none }
 
 // The segment number and the page that a task has at an address, if any.
-spec fn Memory.page_at(self, task: Task, address: u64) -> (u32, u64)? {
-  (try @tasks.get(task.id)).resolve(address / page_size)
+spec fn Memory.page_at(self, task: Task, address: Int) -> (u32, PageNumber)? {
+  if not 0 <= address < 1 << 64 { return none }
+  (try @tasks.get(task.id)).resolve(u64(address / page_size))
+}
+
+// Whether a task has something attached at each address of a range.
+spec fn Memory.has_range(self, task: Task, address: u64, size: Int) -> Bool {
+  every n in 0..size { @page_at(task, address + n) is not none }
+}
+
+// A byte of a segment's page, which is 0 if the page has no frame.
+spec fn Memory.byte_of(self, number: u32, page: PageNumber, offset: Int) -> u8 {
+  require 0 <= offset < page_size
+
+  if @table.find(number, page) is some(frame) { @ram.contents(frame)[offset] } else { 0 }
+}
+
+// Whether these are the bytes that a task has from an address on.
+spec fn Memory.shows(self, task: Task, address: u64, bytes: [u8]) -> Bool {
+  every n, byte in bytes {
+    @page_at(task, address + n) is some((number, page))
+      and byte == @byte_of(number, page, (address + n) % page_size)
+  }
 }
 
 // Whether any live task has a segment attached.
