@@ -6,6 +6,8 @@
 
 pub module
 
+part proofs/write
+
 import ./core/frames { FrameTable, Mapping, PageNumber, Residents }
 import ./core/ram { Ram, frame_size, zero_block }
 import ./core/registry { Id, Registry }
@@ -370,6 +372,8 @@ pub inline fn Memory.touch(edit self, task: Task, address: u64) -> Location fail
 }
 
 inline fn Memory.count_call(edit self, task: Task) {
+  claim identical(self, Memory { ..old self, turn: @turn })
+
   if @turn.count(task.id.number) is some(most_slots) { @prefetch_slots(task, most_slots) }
 }
 
@@ -381,7 +385,12 @@ fn Memory.prefetch_slots(self, task: Task, most_slots: Size) {
 
 // Returns a page's frame, and gives it a free one if it has none.
 inline fn Memory.make_resident(edit self, number: u32, page: PageNumber) -> u32 fails Refusal {
-  claim if succeeds { @table.holds(result, number, page) } else { identical(self, old self) }
+  claim succeeds == (old self).table.has_room_for(number, page)
+  claim if succeeds {
+    @table.holds(result, number, page) and @table.has_placed((old self).table, number, page)
+  } else {
+    identical(self, old self)
+  }
 
   if @tlb.find(number, page) is some(known) { return known }
   frame = @table.find(number, page) else @give_frame(number, page)
@@ -452,20 +461,74 @@ fn Memory.read_pages(self, task: Task, address: u64, edit buffer: [u8]) fails Re
 // Stores bytes in a task's memory, and gives frames to the pages that need them. If any of those
 // pages is refused, nothing is written.
 pub fn Memory.write(edit self, task: Task, address: u64, bytes: [u8]) fails Refusal {
+  claim if succeeds {
+    @has_stored(old self, task, address, bytes)
+  } else {
+    identical(self, old self)
+  }
+
+  claim @has_placed_only(old self, task, address, bytes.size)
+  claim if fails and @has_range(task, address, bytes.size) {
+    fails :out_of_frames and @is_short_of_frames(task, address, bytes.size)
+  }
+
   if not is_in_one_page(address, bytes.size) { return @write_pages(task, address, bytes) }
+  spec before = self
+  proof if @page_at(task, address) is some(page) and not @table.has_room_for(page.0, page.1) {
+    shortage(self, task, address, bytes.size, SpecSet.of([page]))
+  }
+
   @write_in_page(task, address, bytes)
+  proof piece_is_stored(before, before, self, task, address, bytes, 0, bytes.size)
 }
 
 inline fn Memory.write_in_page(edit self, task: Task, address: u64, bytes: [u8]) fails Refusal {
+  claim if fails { identical(self, old self) }
+  claim if (old self).spot_at(task, address) is some(first) {
+    if (old self).table.has_room_for(first.number, first.page) {
+      succeeds
+        and @table.has_placed((old self).table, first.number, first.page)
+        and @has_stored_at(old self, first, bytes)
+    } else {
+      fails :out_of_frames
+    }
+  } else {
+    fails
+  }
+
   (number, page) = @resolve(task, address)
   block = @make_writable(number, page)
   @count_call(task)
+  prove every spot: Spot { @byte_of(spot) == (old self).byte_of(spot) }
+  spec before = self
   @ram.write(block, Int(address % page_size), bytes)
+  spec frame = @table.find(number, page) else never
+  prove @ram.block_of[frame] == block
+  prove every other: u32 {
+    other == frame or @ram.contents(other) == before.ram.contents(other)
+  }
+
+  prove every spot: Spot {
+    (spot.number == number and spot.page == page) or @byte_of(spot) == before.byte_of(spot)
+  }
+
+  prove every offset in 0..page_size {
+    n = offset - address % page_size
+    @ram.contents(frame)[offset]
+      == if 0 <= n < bytes.size { bytes[n] } else { before.ram.contents(frame)[offset] }
+  }
+
+  prove @has_stored_at(before, Spot { number, page, offset: Int(address % page_size) }, bytes)
 }
 
 // Returns a page's own block, and first gives it a frame and a block if it needs them.
 inline fn Memory.make_writable(edit self, number: u32, page: PageNumber) -> u32 fails Refusal {
-  claim if succeeds { @owns_block(number, page, result) }
+  claim succeeds == (old self).table.has_room_for(number, page)
+  claim if succeeds {
+    @owns_block(number, page, result) and @table.has_placed((old self).table, number, page)
+  } else {
+    identical(self, old self)
+  }
 
   if @tlb.block(number, page) is some(known) and known != zero_block { return known }
   frame = @make_resident(number, page)
@@ -479,11 +542,43 @@ inline fn Memory.make_writable(edit self, number: u32, page: PageNumber) -> u32 
 }
 
 fn Memory.write_pages(edit self, task: Task, address: u64, bytes: [u8]) fails Refusal {
-  if @frames_needed(task, address, bytes.size) > @table.free_count { fail :out_of_frames }
+  claim if succeeds {
+    @has_stored(old self, task, address, bytes)
+  } else {
+    identical(self, old self)
+  }
+
+  claim @has_placed_only(old self, task, address, bytes.size)
+  claim if fails and @has_range(task, address, bytes.size) {
+    fails :out_of_frames and @is_short_of_frames(task, address, bytes.size)
+  }
+
+  missing = @missing_pages(task, address, bytes.size)
+  spec var left = SpecSet.of(missing.keys())
+  if missing.size > @table.free_count {
+    proof shortage(self, task, address, bytes.size, left)
+    fail :out_of_frames
+  }
+
+  // No piece is refused, since there's a free frame for each page that's still missing.
   each_piece(address, bytes.size, (at, from, to) => {
     invariant @segments.keeps_retired(old @segments) and @table.keeps_pages(old @table)
+    invariant identical(@tasks, old @tasks)
+    invariant @has_placed_only(old self, task, address, bytes.size)
+    invariant left.size() <= @table.free_count
+    invariant every page in missing { left.has(page) or @table.has_page(page.0, page.1) }
+    invariant 0 <= from <= bytes.size and @has_stored(old self, task, address, bytes[..from])
 
+    spec before = self
+    prove (old self).page_at(task, address + from) is not none
+    prove @page_at(task, at) == (old self).page_at(task, address + from)
+    spec page = @page_at(task, at) else never
+    prove (old self).meets_page(task, address, bytes.size, page)
+    prove left.has(page) or @table.has_page(page.0, page.1)
+    prove @table.has_room_for(page.0, page.1)
     @write_in_page(task, at, bytes[from..to])
+    proof piece_is_stored(old self, before, self, task, address, bytes, from, to)
+    spec left = left.without(page)
   })
 }
 
@@ -580,18 +675,102 @@ spec fn Memory.has_range(self, task: Task, address: u64, size: Int) -> Bool {
 }
 
 // A byte of a segment's page, which is 0 if the page has no frame.
-spec fn Memory.byte_of(self, number: u32, page: PageNumber, offset: Int) -> u8 {
-  require 0 <= offset < page_size
-
-  if @table.find(number, page) is some(frame) { @ram.contents(frame)[offset] } else { 0 }
+spec fn Memory.byte_of(self, spot: Spot) -> u8 {
+  opaque
+  if @table.find(spot.number, spot.page) is some(frame) {
+    @ram.contents(frame)[spot.offset]
+  } else {
+    0
+  }
 }
 
 // Whether these are the bytes that a task has from an address on.
 spec fn Memory.shows(self, task: Task, address: u64, bytes: [u8]) -> Bool {
   every n, byte in bytes {
-    @page_at(task, address + n) is some((number, page))
-      and byte == @byte_of(number, page, (address + n) % page_size)
+    @spot_at(task, address + n) is some(spot) and byte == @byte_of(spot)
   }
+}
+
+// Whether one of a task's addresses is in a page.
+spec fn Memory.meets_page(
+  self,
+  task: Task,
+  address: u64,
+  size: Int,
+  page: (u32, PageNumber),
+) -> Bool {
+  any n in 0..size { @page_at(task, address + n) == page }
+}
+
+// Whether every page that has been given a frame since an earlier memory is in a range.
+spec fn Memory.has_placed_only(self, earlier: Memory, task: Task, address: u64, size: Int) -> Bool {
+  every frame: u32 {
+    @table.page_in(frame) == earlier.table.page_in(frame)
+      or (@table.page_in(frame) is some(page) and earlier.meets_page(task, address, size, page))
+  }
+}
+
+// Whether these are just the pages of a range that have no frame.
+spec fn Memory.lacks(
+  self,
+  task: Task,
+  address: u64,
+  size: Int,
+  missing: Set<(u32, PageNumber)>,
+) -> Bool {
+  every page: (u32, PageNumber) {
+    missing.has(page)
+      == (@meets_page(task, address, size, page) and not @table.has_page(page.0, page.1))
+  }
+}
+
+// Whether a range has more pages with no frame than there are free frames.
+spec fn Memory.is_short_of_frames(self, task: Task, address: u64, size: Int) -> Bool {
+  any missing: SpecSet<(u32, PageNumber)> { @exceeds_frames(task, address, size, missing) }
+}
+
+spec fn Memory.exceeds_frames(
+  self,
+  task: Task,
+  address: u64,
+  size: Int,
+  missing: SpecSet<(u32, PageNumber)>,
+) -> Bool {
+  missing.size() > @table.free_count and every page in missing.keys() {
+    @meets_page(task, address, size, page) and not @table.has_page(page.0, page.1)
+  }
+}
+
+// Whether an earlier memory has had these bytes stored within one page, and no others changed.
+spec fn Memory.has_stored_at(self, earlier: Memory, first: Spot, bytes: [u8]) -> Bool {
+  every spot: Spot {
+    n = spot.offset - first.offset
+    is_stored = spot.number == first.number and spot.page == first.page and 0 <= n < bytes.size
+    @byte_of(spot) == if is_stored { bytes[n] } else { earlier.byte_of(spot) }
+  }
+}
+
+// A byte of a segment.
+data Spot { number: u32, page: PageNumber, offset: Int } where 0 <= offset < page_size
+
+spec fn Memory.spot_at(self, task: Task, address: Int) -> Spot? {
+  opaque
+  (number, page) = try @page_at(task, address)
+  Spot { number, page, offset: address % page_size }
+}
+
+// Whether an earlier memory has had these bytes stored at a task's address, and no others changed.
+spec fn Memory.has_stored(self, earlier: Memory, task: Task, address: u64, bytes: [u8]) -> Bool {
+  // If a segment is attached twice, the range may come back to a byte, and the last value stays.
+  (every n, byte in bytes {
+    earlier.spot_at(task, address + n) is some(spot)
+      and (@byte_of(spot) == byte
+        or any later in n + 1..bytes.size { earlier.spot_at(task, address + later) == spot })
+  })
+    and every spot: Spot {
+      @byte_of(spot) == earlier.byte_of(spot)
+        or any n in 0..bytes.size { earlier.spot_at(task, address + n) == spot }
+    }
 }
 
 // Whether any live task has a segment attached.
@@ -630,15 +809,22 @@ spec fn is_fresh(cache: Tlb, frame_table: FrameTable, block_of: [u32]) -> Bool {
   }
 }
 
-fn Memory.frames_needed(self, task: Task, address: u64, size: Size) -> Size fails Refusal {
-  // It's a set because a range can meet a page twice, if its segment is attached twice.
-  var missing = Set<(u32, u64)>()
-  each_piece(address, size, (at, _, _) => {
+// Returns the pages of a range that have no frame. It's a set because a range can meet a page
+// twice, if its segment is attached twice.
+fn Memory.missing_pages(self, task: Task, address: u64, size: Size) -> Set<(u32, PageNumber)>
+    fails Refusal {
+  claim succeeds == @has_range(task, address, size)
+  claim if succeeds { @lacks(task, address, size, result) }
+
+  var missing = Set<(u32, PageNumber)>()
+  each_piece(address, size, (at, from, _) => {
+    invariant @has_range(task, address, from) and @lacks(task, address, from, missing)
+
     (number, page) = @resolve(task, at)
     if @table.find(number, page) is none { missing.add((number, page)) }
   })
 
-  missing.size
+  missing
 }
 
 fn is_in_one_page(address: u64, size: Size) -> Bool {

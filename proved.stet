@@ -37,3 +37,23 @@ internal fn sharers_find_touched_page(
 
   memory.translate(b.task, b.address) == location
 }
+
+// What one of them writes, the other reads.
+internal fn sharers_see_writes(
+  edit memory: Memory,
+  a: Access,
+  b: Access,
+  segment: Segment,
+  offset: u64,
+  byte: u8,
+) -> Bool {
+  proved require memory.has_attached(a.task, a.address, segment, offset)
+  proved require memory.has_attached(b.task, b.address, segment, offset)
+
+  claim succeeds and result
+
+  memory.write(a.task, a.address, [byte]) catch :out_of_frames { return memory.free_frames() == 0 }
+  var seen = [u8(0)]
+  memory.read(b.task, b.address, edit seen)
+  seen[0] == byte
+}
