@@ -181,12 +181,6 @@ pub fn Memory.destroy_segment(edit self, segment: Segment) fails Refusal {
   // An entry that outlived the number would become a page of the next segment to get it.
   while state.residents.newest() is some(frame) {
     invariant state.residents.segment == segment.id.number and @table.lists(state.residents)
-    invariant @table.keeps_lists(old @table, segment.id.number)
-    invariant are_free_frames_wiped(@table, @ram.block_of)
-    invariant every other: u32 {
-      @table.page_in(other) is none or @ram.contents(other) == (old @ram).contents(other)
-    }
-
     invariant every other: u32 {
       was = (old @table).page_in(other)
       @table.page_in(other) == was
@@ -245,8 +239,6 @@ pub fn Memory.end_task(edit self, task: Task) fails Refusal {
         @segments.at(number) is none
       }
     }
-
-    invariant @segments.keeps_retired(old @segments)
 
     @segments.numbered(addresses.segment_at(at)).attachment_count -= 1
   }
@@ -504,10 +496,6 @@ inline fn Memory.write_in_page(edit self, task: Task, address: u64, bytes: [u8])
   @ram.write(block, Int(address % page_size), bytes)
   spec frame = @table.find(number, page) else never
   prove @ram.block_of[frame] == block
-  prove every other: u32 {
-    other == frame or @ram.contents(other) == before.ram.contents(other)
-  }
-
   prove every spot: Spot {
     (spot.number == number and spot.page == page) or @byte_of(spot) == before.byte_of(spot)
   }
@@ -562,18 +550,14 @@ fn Memory.write_pages(edit self, task: Task, address: u64, bytes: [u8]) fails Re
 
   // No piece is refused, since there's a free frame for each page that's still missing.
   each_piece(address, bytes.size, (at, from, to) => {
-    invariant @segments.keeps_retired(old @segments) and @table.keeps_pages(old @table)
-    invariant identical(@tasks, old @tasks)
-    invariant @has_placed_only(old self, task, address, bytes.size)
     invariant left.size() <= @table.free_count
     invariant every page in missing { left.has(page) or @table.has_page(page.0, page.1) }
+
+    // The pieces before this one have been stored.
     invariant 0 <= from <= bytes.size and @has_stored(old self, task, address, bytes[..from])
 
     spec before = self
-    prove (old self).page_at(task, address + from) is not none
-    prove @page_at(task, at) == (old self).page_at(task, address + from)
     spec page = @page_at(task, at) else never
-    prove (old self).meets_page(task, address, bytes.size, page)
     prove left.has(page) or @table.has_page(page.0, page.1)
     prove @table.has_room_for(page.0, page.1)
     @write_in_page(task, at, bytes[from..to])

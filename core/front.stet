@@ -102,8 +102,8 @@ pub fn Front.add(edit self, added: Attachment) {
 
   var at = @count
   while at > 0 and @starts[at - 1] > added.start {
-    invariant 0 <= at <= @count
-    invariant every i in 0..places {
+    // The attachments after `at` have moved up by one place.
+    invariant 0 <= at <= @count and every i in 0..places {
       if at < i <= @count {
         @starts[i] == (old @starts)[i - 1]
           and @extents[i] == (old @extents)[i - 1]
@@ -160,7 +160,6 @@ pub fn Front.remove(edit self, start: PageNumber) -> u32? {
   (@starts[@count], @extents[@count]) = (space_pages, no_extent)
   spec before = (old self).segments()
   prove @segments() == before[..at] + before[at + 1..]
-  prove before == before[..at] + [segment] + before[at + 1..]
   segment
 }
 

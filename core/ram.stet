@@ -122,16 +122,12 @@ pub fn Ram.compact(edit self) {
 
   kept = @blocks.size - @spare.size
   var gaps = @spare.take().into_filtered(block => block < kept)
-  for at, edit block in @block_of {
-    invariant @blocks.size == old @blocks.size and @blocks[zero_block] == (old @blocks)[zero_block]
+  for edit block in @block_of {
     invariant are_apart(@block_of, gaps, @blocks.size) and every gap in gaps { gap < kept }
     invariant @block_of.count(each => each != zero_block) == kept - 1
-    invariant every frame, was in old @block_of {
-      now = @block_of[frame]
-      @blocks[now] == (old @blocks)[was]
-        and (now == zero_block) == (was == zero_block)
-        and (frame >= at or now < kept)
-    }
+
+    // Each frame's bytes go with it.
+    invariant every frame, was in old @block_of { @blocks[@block_of[frame]] == (old @blocks)[was] }
 
     if block >= kept {
       gap = gaps.pop() else panic("there's a gap for each block that's past the end")

@@ -34,10 +34,6 @@ proof fn piece_is_stored(
   claim after.has_stored(start, task, address, bytes[..to])
 
   first = start.spot_at(task, address + from) else never
-  prove every n in from..to {
-    start.spot_at(task, address + n) == Spot { ..first, offset: first.offset + n - from }
-  }
-
   prove every spot: Spot {
     n = from + spot.offset - first.offset
     after.byte_of(spot) == before.byte_of(spot)
