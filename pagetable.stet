@@ -6,7 +6,7 @@
 
 pub module
 
-part proofs/write
+part terms, proofs/write
 
 import ./core/frames { FrameTable, Mapping, PageNumber, Residents }
 import ./core/ram { Ram, frame_size, zero_block }
@@ -54,9 +54,6 @@ pub table Refusal | message: Str {
 pub Refusal is Shown {
   fn text(self) -> Text { @message }
 }
-
-// One address of one task.
-internal data Access { task: Task, address: u64 }
 
 type SegmentState { name: Text, page_count: u64, residents: Residents, attachment_count: Size = 0 }
 
@@ -645,154 +642,6 @@ fn release(
   pool.wipe(frame)
 }
 
-spec fn Memory.is_live(self, task: Task) -> Bool { @tasks.get(task.id) is not none }
-
-// The segment number and the page that a task has at an address, if any.
-spec fn Memory.page_at(self, task: Task, address: Int) -> (u32, PageNumber)? {
-  if not 0 <= address < 1 << 64 { return none }
-  (try @tasks.get(task.id)).resolve(u64(address / page_size))
-}
-
-// Whether a task has something attached at each address of a range.
-spec fn Memory.has_range(self, task: Task, address: u64, size: Int) -> Bool {
-  every n in 0..size { @page_at(task, address + n) is not none }
-}
-
-// A byte of a segment's page, which is 0 if the page has no frame.
-spec fn Memory.byte_of(self, spot: Spot) -> u8 {
-  opaque
-  if @table.find(spot.number, spot.page) is some(frame) {
-    @ram.contents(frame)[spot.offset]
-  } else {
-    0
-  }
-}
-
-// Whether these are the bytes that a task has from an address on.
-spec fn Memory.shows(self, task: Task, address: u64, bytes: [u8]) -> Bool {
-  every n, byte in bytes {
-    @spot_at(task, address + n) is some(spot) and byte == @byte_of(spot)
-  }
-}
-
-// Whether one of a task's addresses is in a page.
-spec fn Memory.meets_page(
-  self,
-  task: Task,
-  address: u64,
-  size: Int,
-  page: (u32, PageNumber),
-) -> Bool {
-  any n in 0..size { @page_at(task, address + n) == page }
-}
-
-// Whether every page that has been given a frame since an earlier memory is in a range.
-spec fn Memory.has_placed_only(self, earlier: Memory, task: Task, address: u64, size: Int) -> Bool {
-  every frame: u32 {
-    @table.page_in(frame) == earlier.table.page_in(frame)
-      or (@table.page_in(frame) is some(page) and earlier.meets_page(task, address, size, page))
-  }
-}
-
-// Whether these are just the pages of a range that have no frame.
-spec fn Memory.lacks(
-  self,
-  task: Task,
-  address: u64,
-  size: Int,
-  missing: Set<(u32, PageNumber)>,
-) -> Bool {
-  every page: (u32, PageNumber) {
-    missing.has(page)
-      == (@meets_page(task, address, size, page) and not @table.has_page(page.0, page.1))
-  }
-}
-
-// Whether a range has more pages with no frame than there are free frames.
-spec fn Memory.is_short_of_frames(self, task: Task, address: u64, size: Int) -> Bool {
-  any missing: SpecSet<(u32, PageNumber)> { @exceeds_frames(task, address, size, missing) }
-}
-
-spec fn Memory.exceeds_frames(
-  self,
-  task: Task,
-  address: u64,
-  size: Int,
-  missing: SpecSet<(u32, PageNumber)>,
-) -> Bool {
-  missing.size() > @table.free_count and every page in missing.keys() {
-    @meets_page(task, address, size, page) and not @table.has_page(page.0, page.1)
-  }
-}
-
-// Whether an earlier memory has had these bytes stored within one page, and no others changed.
-spec fn Memory.has_stored_at(self, earlier: Memory, first: Spot, bytes: [u8]) -> Bool {
-  every spot: Spot {
-    n = spot.offset - first.offset
-    is_stored = spot.number == first.number and spot.page == first.page and 0 <= n < bytes.size
-    @byte_of(spot) == if is_stored { bytes[n] } else { earlier.byte_of(spot) }
-  }
-}
-
-// A byte of a segment.
-data Spot { number: u32, page: PageNumber, offset: Int } where 0 <= offset < page_size
-
-spec fn Memory.spot_at(self, task: Task, address: Int) -> Spot? {
-  opaque
-  (number, page) = try @page_at(task, address)
-  Spot { number, page, offset: address % page_size }
-}
-
-// Whether an earlier memory has had these bytes stored at a task's address, and no others changed.
-spec fn Memory.has_stored(self, earlier: Memory, task: Task, address: u64, bytes: [u8]) -> Bool {
-  // If a segment is attached twice, the range may come back to a byte, and the last value stays.
-  (every n, byte in bytes {
-    earlier.spot_at(task, address + n) is some(spot)
-      and (@byte_of(spot) == byte
-        or any later in n + 1..bytes.size { earlier.spot_at(task, address + later) == spot })
-  })
-    and every spot: Spot {
-      @byte_of(spot) == earlier.byte_of(spot)
-        or any n in 0..bytes.size { earlier.spot_at(task, address + n) == spot }
-    }
-}
-
-// Whether any live task has a segment attached.
-spec fn is_attached(tasks: Registry<AddressSpace>, number: u32) -> Bool {
-  any task: u32 {
-    tasks.at(task) is some(addresses)
-      and any attached: Attachment { addresses.has(attached) and attached.segment == number }
-  }
-}
-
-spec fn attachments_of(tasks: Registry<AddressSpace>, number: u32) -> Int {
-  claim result >= 0 and (result > 0) == is_attached(tasks, number)
-
-  tasks.sum(addresses => addresses.count_of(number))
-}
-
-spec fn Memory.owns_block(self, number: u32, page: PageNumber, block: u32) -> Bool {
-  any frame: u32 {
-    @table.holds(frame, number, page) and @ram.block_of.get(frame) == block
-  }
-}
-
-spec fn are_free_frames_wiped(frame_table: FrameTable, block_of: [u32]) -> Bool {
-  block_of.size == frame_table.frame_count() and every frame: u32 {
-    if frame < block_of.size and frame_table.page_in(frame) is none {
-      block_of[frame] == zero_block
-    }
-  }
-}
-
-spec fn is_fresh(cache: Tlb, frame_table: FrameTable, block_of: [u32]) -> Bool {
-  every entry: Mapping {
-    if cache.has(entry) {
-      frame_table.holds(entry.frame, entry.segment, entry.page) and cache.agrees(entry, block_of)
-    }
-  }
-}
-
 // Returns the pages of a range that have no frame. It's a set because a range can meet a page
 // twice, if its segment is attached twice.
 fn Memory.missing_pages(self, task: Task, address: u64, size: Size) -> Set<(u32, PageNumber)>
@@ -850,20 +699,4 @@ fn page_starting_at(address: u64) -> PageNumber fails Refusal {
 
 fn location_in(frame: u32, address: u64) -> Location {
   Location { frame, offset: Int(address % page_size) }
-}
-
-// Whether one of a task's addresses is this many bytes into an attachment of the segment.
-internal spec fn Memory.has_attached(
-  self,
-  task: Task,
-  address: u64,
-  segment: Segment,
-  offset: u64,
-) -> Bool {
-  @tasks.get(task.id) is some(addresses) and any attached: Attachment {
-    addresses.has(attached)
-      and attached.segment == segment.id.number
-      and address == attached.start * page_size + offset
-      and address < attached.end * page_size
-  }
 }
