@@ -77,6 +77,7 @@ pub type Memory {
     if @table.page_in(frame) is some((number, _)) { @segments.at(number) is not none }
   }
 
+  // A segment's list has all of its frames.
   claim every number: u32 {
     if @segments.at(number) is some(state) {
       state.residents.segment == number and @table.lists(state.residents)
@@ -91,6 +92,14 @@ pub type Memory {
   // No other call changes what any task has at any address.
   claim every method except [create_task, end_task, attach, detach] {
     identical(@tasks, old @tasks)
+  }
+
+  // No other call makes or ends a task, or makes, resizes or destroys a segment.
+  claim every method except [create_task, end_task] {
+    every each: Task { @is_live(each) == (old self).is_live(each) }
+  }
+  claim every method except [create_segment, destroy_segment] {
+    every each: Segment { @size_of(each) == (old self).size_of(each) }
   }
 
   // Once a task or a segment is gone, its handle is refused for good.
@@ -109,6 +118,9 @@ pub type Memory {
 // The whole table is allocated here. If tasks might pick addresses that collide on purpose, pass a
 // random seed for the hash.
 pub fn Memory.new(frame_count: FrameCount, seed: u64 = 0) -> Memory {
+  claim result.frame_count() == frame_count and result.free_frames() == frame_count
+  claim result.table.bytes() == 32 * frame_count
+
   Memory {
     table: FrameTable.new(frame_count, seed),
     tlb: Tlb.new(frame_count),
@@ -130,6 +142,14 @@ pub fn Memory.report(self) -> Report { @table.report() }
 // A new segment holds no frames, however large it is.
 pub fn Memory.create_segment(edit self, name: Str, page_count: u64) -> Segment fails Refusal {
   claim if fails { identical(self, old self) }
+
+  claim if succeeds {
+    (old self).size_of(result) is none and @size_of(result) == page_count
+  }
+
+  claim every other: Segment {
+    (succeeds and other == result) or @size_of(other) == (old self).size_of(other)
+  }
 
   // Its number is no other segment's, and none of its old entries or attachments is left.
   claim if succeeds {
@@ -155,12 +175,15 @@ pub fn Memory.destroy_segment(edit self, segment: Segment) fails Refusal {
 
   // It can be destroyed just when no task has it attached, and then none of its entries is left.
   claim succeeds
-    == ((old @segments).get(segment.id) is not none and not is_attached(@tasks, segment.id.number))
+    == ((old self).size_of(segment) is not none and not is_attached(@tasks, segment.id.number))
   claim if succeeds {
     every page: PageNumber { not @table.has_page(segment.id.number, page) }
   }
 
   claim if succeeds { @segments.is_retired(segment.id) }
+  claim every other: Segment {
+    other == segment or @size_of(other) == (old self).size_of(other)
+  }
 
   // No other segment loses a page or a byte.
   claim every frame: u32 {
@@ -230,6 +253,7 @@ pub fn Memory.end_task(edit self, task: Task) fails Refusal {
       if (old @segments).at(number) is some(was) {
         @segments.at(number) is some(state)
           and state.residents == was.residents
+          and state.page_count == was.page_count
           and state.attachment_count
             == was.attachment_count - addresses.segments()[..at].count_of(number)
       } else {
@@ -247,11 +271,11 @@ pub fn Memory.end_task(edit self, task: Task) fails Refusal {
 pub fn Memory.attach(edit self, task: Task, segment: Segment, address: u64) fails Refusal {
   claim if fails { identical(self, old self) }
 
-  spec end_address = address + ((old @segments).get(segment.id)?.page_count else 0) * page_size
+  spec end_address = address + ((old self).size_of(segment) else 0) * page_size
 
   claim succeeds
     == ((old self).is_live(task)
-      and (old @segments).get(segment.id) is not none
+      and (old self).size_of(segment) is not none
       and address % page_size == 0
       and end_address <= 1 << 64
       and every at: u64 {
@@ -312,7 +336,7 @@ pub inline fn Memory.translate(self, task: Task, address: u64) -> Location? fail
     })
 
   claim if succeeds and result is some(location) {
-    @table.occupant(location.frame) == @resolve(task, address) and location.offset == address % 4096
+    @table.page_in(location.frame) == @resolve(task, address) and location.offset == address % 4096
   }
 
   // A page that has a frame is always found there.
@@ -324,12 +348,16 @@ pub inline fn Memory.translate(self, task: Task, address: u64) -> Location? fail
   }
 
   claim never allocates
+  claim never panics
+  claim terminates
 
   (number, page) = @resolve(task, address)
   location_in(try @frame_of(number, page), address)
 }
 
 inline fn Memory.frame_of(self, number: u32, page: PageNumber) -> u32? {
+  claim if @tlb.find(number, page) is not none { FrameTable.find never called }
+
   @tlb.find(number, page) else @table.find(number, page)
 }
 
@@ -567,6 +595,13 @@ fn Memory.write_pages(edit self, task: Task, address: u64, bytes: [u8]) fails Re
 pub fn Memory.occupant(self, frame: u32) -> Page? {
   require frame < @frame_count()
 
+  claim if result is some(page) {
+    @size_of(page.segment) is not none
+      and @table.page_in(frame) == (page.segment.id.number, page.index)
+  } else {
+    @table.page_in(frame) is none
+  }
+
   (number, index) = try @table.occupant(frame)
   Page { segment: Segment { id: @segments.id_of(number) }, index }
 }
@@ -588,6 +623,7 @@ pub fn Memory.frame_bytes(self, frame: u32) -> [u8] {
 pub fn Memory.evict(edit self, frame: u32) -> Page? {
   require frame < @frame_count()
 
+  claim result == (old self).occupant(frame)
   claim every other: u32 {
     @table.page_in(other) == if other == frame { none } else { (old self).table.page_in(other) }
   }

@@ -10,6 +10,9 @@ data Spot { number: u32, page: PageNumber, offset: Int } where 0 <= offset < pag
 
 spec fn Memory.is_live(self, task: Task) -> Bool { @tasks.get(task.id) is not none }
 
+// A segment's number of pages, or none if it has been destroyed.
+spec fn Memory.size_of(self, segment: Segment) -> u64? { @segments.get(segment.id)?.page_count }
+
 // The segment number and the page that a task has at an address, if any.
 spec fn Memory.page_at(self, task: Task, address: Int) -> (u32, PageNumber)? {
   if not 0 <= address < 1 << 64 { return none }
