@@ -258,3 +258,14 @@ test "touch and write put a page in the TLB, whether or not it had a frame" {
     memory.tlb.forget(number, page)
   }
 }
+
+test "touches and writes count toward a long turn" {
+  var memory = Memory.new(1)
+  (task, _) = task_with(edit memory, "page", 1, 0)
+  is_write = each(false, true)
+  for _ in 0..100 {
+    if is_write { memory.write(task, 0, "a") } else { _ = memory.touch(task, 0) }
+  }
+
+  expect memory.turn.count(task.id.number + 1) == 400
+}
