@@ -27,4 +27,5 @@
 - `detach` takes the address that `attach` was given, and no other in the segment.
 - Every attachment may be read and written.
 - Addresses don't wrap around, so an attachment, a read or a write that runs past the last is refused.
+- A write that comes to the same byte twice, in a segment that's attached twice, leaves the later value.
 - Reading or writing no bytes always succeeds, whatever the task and the address.

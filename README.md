@@ -74,26 +74,43 @@ order, where the TLB is no help. One run gave:
 | 64 GiB | 512 MiB | 8 | 103 ns | 71 ns |
 
 ## What's proved, and what's tested
-These are proved, for calls that return:
-- A table's size depends only on its number of frames, and no call changes it. `translate` and
-  `touch` never allocate.
-- Tasks that have a segment attached get the same answer from `translate` for the same offset.
-- `translate` refuses exactly the addresses outside a live task's attachments, which never overlap.
-  If it returns a frame, that frame's entry is for the page that's attached there.
-- The TLB is never stale. Any frame that it gives holds that very page, and any block of bytes that
-  it gives is that frame's.
-- A refused call changes nothing. For `write`, and for the buffer of `read`, that's only tested.
+These are proved, for calls that return. The claims are in pagetable.stet, proved.stet and core/, and
+terms.stet defines the words that they use.
+- **The table never grows.** Its size depends only on its number of frames, and no call changes it.
+  `translate` and `touch` never allocate.
+- **Sharers agree.** Tasks that have a segment attached get the same answer from `translate` for the
+  same offset. One finds the frame that another has touched, and reads a byte that another wrote.
+- **A segment's number is reused only after all of its entries and attachments are gone.** A segment
+  can be destroyed exactly when no task has it attached. Once a task or a segment is gone, its handle
+  is refused for good.
+- **A task reaches just what it has attached.** `attach` and `detach` change just the addresses that
+  they should, and succeed exactly when they should. No other call changes a live task's addresses.
+- **A resident page is always found, and is in one frame only.** `translate` refuses exactly the
+  addresses that aren't attached, and never panics or loops. It and `touch` give the frame that holds
+  the page at that address, whether or not the TLB has it. The TLB is never stale.
+- **A page keeps its frame** until it's evicted or its segment is destroyed, and until then only a
+  `write` to it changes its bytes. No two frames share written bytes, and a free frame has only
+  zeros, so a page never sees what its frame held before.
+- **`read` and `write` move the right bytes,** across pages too. `read` succeeds exactly when its
+  range is attached. `write` changes no other byte, and gives frames only to the pages in its range.
+- **Every free frame can be used.** An attached address or range is refused by `touch` or `write` only
+  if it has more pages without a frame than there are free frames.
+- **A refused call changes nothing,** not even the buffer of `read`.
 
-The upkeep of the table's linked lists is only tested, against a scan of the table and against an
-ordinary page table for each task (tests/model.tests). Each answer, down to which frame a page gets,
-is also compared with a plain version's (tests/plain.tests). These are tested, and not proved:
-- A segment's number is reused only after all of its entries and attachments are gone, and old
-  handles are refused.
-- A resident page is always found, and keeps its frame and bytes until it's evicted or destroyed.
-- `attach` and `detach` change just the addresses that they should.
+The proofs stop short of these, which are only tested:
+- Lookups take few probes, for random addresses and for regular strides. That's an average, and not
+  a bound on every input.
+- A seed spreads out addresses that were picked to collide without it. Nothing shows that the hash
+  stands up to a task that can time its own lookups.
 - The report is accurate, and the table really takes 32 bytes a frame.
-- No frame is lost, and none shows what it held before, or shares its bytes with another.
-- Lookups take few probes, for random addresses and for regular strides. That's an average, and
-  not a bound on every input.
+- `touch` and `write` fill the TLB, long turns are noticed, and spare blocks go back to the host.
+  Whether the right slots are prefetched shows only in the benchmarks' times.
+- `create_task` and `create_segment` accept what they should, live segments have different names,
+  and `find_segment` finds them.
+- Which `Refusal` a call gives, and which free frame a page gets.
+- Calls other than `translate` return. Indexes and counts that aren't proved are checked at run time,
+  as are a few facts such as that a freed block is there to move into, and a failed check is a panic.
 
-Indexes that aren't proved are checked at run time.
+Answers are also compared with an ordinary page table for each task (tests/model.tests), and with a
+plain version (tests/plain.tests). That has sharers with more than 24 attachments, and frees enough
+pages to compact the pool of blocks.
