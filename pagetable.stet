@@ -519,16 +519,8 @@ inline fn Memory.write_in_page(edit self, task: Task, address: u64, bytes: [u8])
   prove every spot: Spot { @byte_of(spot) == (old self).byte_of(spot) }
   spec before = self
   @ram.write(block, Int(address % page_size), bytes)
-  spec frame = @table.find(number, page) else never
-  prove @ram.block_of[frame] == block
   prove every spot: Spot {
     (spot.number == number and spot.page == page) or @byte_of(spot) == before.byte_of(spot)
-  }
-
-  prove every offset in 0..page_size {
-    n = offset - address % page_size
-    @ram.contents(frame)[offset]
-      == if 0 <= n < bytes.size { bytes[n] } else { before.ram.contents(frame)[offset] }
   }
 
   prove @has_stored_at(before, Spot { number, page, offset: Int(address % page_size) }, bytes)
@@ -578,11 +570,19 @@ fn Memory.write_pages(edit self, task: Task, address: u64, bytes: [u8]) fails Re
     invariant left.size() <= @table.free_count
     invariant every page in missing { left.has(page) or @table.has_page(page.0, page.1) }
 
+    // A page that had a frame at the start has it still.
+    invariant @table.keeps_pages(old @table) and identical(@tasks, old @tasks)
+
     // The pieces before this one have been stored.
     invariant 0 <= from <= bytes.size and @has_stored(old self, task, address, bytes[..from])
 
     spec before = self
     spec page = @page_at(task, at) else never
+
+    // This piece's page is in the range, so it had a frame at the start, or was counted as missing.
+    prove (old self).page_at(task, address + from) == page
+    prove (old self).meets_page(task, address, bytes.size, page)
+    prove missing.has(page) or (old @table).has_page(page.0, page.1)
     prove left.has(page) or @table.has_page(page.0, page.1)
     prove @table.has_room_for(page.0, page.1)
     @write_in_page(task, at, bytes[from..to])
