@@ -1,31 +1,99 @@
-// Checks that a call takes about as long when there are very many attachments as when there are
-// few. It fails if not.
+// Checks that each call takes about as long among very many tasks, segments, attachments and pages
+// as among few, in whatever order they're visited. It fails if one doesn't.
 
-import pagetable { Memory, page_size }
+import pagetable { Memory, Segment, Task, page_size }
+import random
 
 const few = 256
 const many = 512 * few
 
-// Cache misses make a call a few times slower among many. Work on each item would make it hundreds.
-const most_slowdown = 40.0
+// Cache misses make a call up to 20 times slower among many. Work on each item would make it 500.
+const most_slowdown = 100.0
 
-// Hands out addresses from the top down, as mmap does, and returns the seconds that a call took.
-fn time_attach(count: Int) -> F64 {
-  var seconds = 0.0
-  for _ in 0..many / count {
-    var memory = Memory.new(1)
-    task = memory.create_task()
-    segment = memory.create_segment("page", 1)
-    start = Clock.monotonic()
-    for n in reverse 0..count { memory.attach(task, segment, u64(n * page_size)) }
-    seconds += (Clock.monotonic() - start).float_seconds()
+// A busy machine can spoil a measurement, so one that's too slow is taken again.
+const tries = 3
+
+type Order = rising | falling | shuffled
+
+// The seconds spent in each kind of call.
+type Times = Map<Text, F64>
+
+fn numbers_in(order: Order, count: Int) -> List<Int> {
+  var numbers = List.filled_by(count, n => n), rng = random.new(1)
+  match order {
+    :rising => {}
+    :falling => numbers.reverse()
+    :shuffled => rng.shuffle(edit numbers)
   }
 
-  seconds / F64(many)
+  numbers
+}
+
+fn time<E>(edit times: Times, call: Str, numbers: [Int], work: fn(Int) fails E) fails E {
+  start = Clock.monotonic()
+  for n in numbers { work(n) }
+  times.get_or_insert(call, 0.0) += (Clock.monotonic() - start).float_seconds()
+}
+
+fn address(n: Int) -> u64 { u64(n * page_size) }
+
+// One task attaches a segment for each frame, and as many other tasks share one of those.
+fn time_calls(edit times: Times, numbers: [Int]) {
+  var memory = Memory.new(numbers.size), tasks = List<Task>()
+  var segments = List<Segment>(), buffer = [u8(0); 8]
+  names = List.filled_by(numbers.size, n => "{n}")
+  owner = memory.create_task()
+  time(edit times, "create_task", numbers, _ => tasks.push(memory.create_task()))
+  time(edit times, "create_segment", numbers, n => {
+    segments.push(memory.create_segment(names[n], 1))
+  })
+
+  time(edit times, "find_segment", numbers, n => {
+    if memory.find_segment(names[n]) is none { panic("it was created above") }
+  })
+
+  time(edit times, "attach", numbers, n => memory.attach(owner, segments[n], address(n)))
+  time(edit times, "attach, shared", numbers, n => memory.attach(tasks[n], segments[0], 0))
+  time(edit times, "touch", numbers, n => { _ = memory.touch(owner, address(n)) })
+  time(edit times, "translate", numbers, n => {
+    if memory.translate(owner, address(n)) is none { panic("it was touched above") }
+  })
+
+  // Writing to every page would mostly time the host, as it handed over memory.
+  time(edit times, "write", numbers, n => memory.write(tasks[n], 0, "a"))
+  time(edit times, "read", numbers, n => memory.read(owner, address(n), edit buffer))
+  time(edit times, "evict", numbers, n => {
+    if n % 2 == 0 { _ = memory.evict(u32(n)) }
+  })
+
+  time(edit times, "detach", numbers, n => memory.detach(owner, address(n)))
+  time(edit times, "end_task", numbers, n => memory.end_task(tasks[n]))
+  time(edit times, "destroy_segment", numbers, n => memory.destroy_segment(segments[n]))
+}
+
+// Makes each call `many` times in all, among `count` of everything.
+fn times_among(count: Int, order: Order) -> Times {
+  var times = Times()
+  numbers = numbers_in(order, count)
+  for _ in 0..many / count { time_calls(edit times, numbers) }
+  times
+}
+
+fn stays_quick(order: Order) -> Bool {
+  (small, large) = (times_among(few, order), times_among(many, order))
+  (call, slowdown) = large.map((name, seconds) => (name, seconds / small[name])).max_by(it => it.1)
+    else panic("some calls were timed")
+  Console.print("{order}: {call} slows down most, by {slowdown.to_fixed(1)} times")
+  slowdown <= most_slowdown
 }
 
 fn main() -> u8 {
-  slowdown = time_attach(many) / time_attach(few)
-  Console.print("attach is {slowdown.to_fixed(1)} times slower among many")
-  u8(slowdown > most_slowdown)
+  var is_ok = true
+  for order in Order.all {
+    var failures = 0
+    while failures < tries and not stays_quick(order) { failures += 1 }
+    if failures == tries { is_ok = false }
+  }
+
+  if is_ok { 0 } else { 1 }
 }

@@ -1,5 +1,5 @@
 #!/bin/sh
-# Makes calls among 256 attachments, and then among 131,072. The benchmark compares their times.
+# Makes each call among 256 of everything, and then among 131,072. The benchmark compares their times.
 set -e
 stet build bench/growth.stet -o tmp/growth
 tmp/growth
