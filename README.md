@@ -102,6 +102,8 @@ The proofs stop short of these, which are only tested:
   a bound on every input.
 - A seed spreads out addresses that were picked to collide without it. Nothing shows that the hash
   stands up to a task that can time its own lookups.
+- A call takes about as long among 131,072 tasks, segments, attachments and pages as among 256, apart
+  from cache misses (test/growth.sh).
 - The report is accurate, and the table really takes 32 bytes a frame.
 - `touch` and `write` fill the TLB, long turns are noticed, and spare blocks go back to the host.
   Whether the right slots are prefetched shows only in the benchmarks' times.

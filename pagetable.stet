@@ -247,21 +247,20 @@ pub fn Memory.end_task(edit self, task: Task) fails Refusal {
       or @page_at(access.task, access.address) == (old self).page_at(access.task, access.address)
   }
 
-  addresses = @tasks.get(task.id) else fail :no_such_task
-  for at in 0..addresses.attachment_count() {
+  attached = (@tasks.get(task.id) else fail :no_such_task).segment_list()
+  for at, detached in attached {
     invariant every number: u32 {
       if (old @segments).at(number) is some(was) {
         @segments.at(number) is some(state)
           and state.residents == was.residents
           and state.page_count == was.page_count
-          and state.attachment_count
-            == was.attachment_count - addresses.segments()[..at].count_of(number)
+          and state.attachment_count == was.attachment_count - attached[..at].count_of(number)
       } else {
         @segments.at(number) is none
       }
     }
 
-    @segments.numbered(addresses.segment_at(at)).attachment_count -= 1
+    @segments.numbered(detached).attachment_count -= 1
   }
 
   @tasks.remove(task.id)

@@ -118,23 +118,11 @@ pub fn AddressSpace.detach(edit self, start: PageNumber) -> u32? {
   @front.remove(start) else @overflow.remove(start)
 }
 
-pub fn AddressSpace.attachment_count(self) -> Int {
-  claim result == @segments().size
+// Returns the segment of each attachment, in no particular order.
+pub fn AddressSpace.segment_list(self) -> List<u32> {
+  claim result == @segments()
 
-  @front.count + @overflow.attachments.size
-}
-
-// Returns the segment of one of the attachments, which are counted in no particular order.
-pub fn AddressSpace.segment_at(self, at: Int) -> u32 {
-  require 0 <= at < @attachment_count()
-
-  claim result == @segments()[at]
-
-  if at < @front.count {
-    @front.segment_at(at)
-  } else {
-    @overflow.attachments[at - @front.count].segment
-  }
+  @front.segment_list() + @overflow.segment_list()
 }
 
 pub spec fn AddressSpace.segments(self) -> [u32] { @front.segments() + @overflow.segments() }

@@ -46,8 +46,7 @@ test "every attachment is found and kept apart, however many there are" {
     }
   }
 
-  segments = List.filled_by(space.attachment_count(), at => space.segment_at(at))
-  expect segments.sorted() == List.filled_by(count, n => u32(n))
+  expect space.segment_list().sorted() == List.filled_by(count, n => u32(n))
 }
 
 test "a place that's freed in the front can't take what overlaps the overflow" {
