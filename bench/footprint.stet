@@ -1,13 +1,26 @@
-// Checks how much of the host's memory a Memory takes, as pages are written and freed. It fails if
-// that's much more than the pages themselves. It needs Linux.
+// Checks how much of the host's memory a Memory takes, as its pages are written and then freed in
+// various ways. It fails if that's ever much more than the pages themselves, if they don't go back
+// to the host, or if a page that's left loses its bytes. It needs Linux.
 
 import io
-import pagetable { Memory, page_size }
+import pagetable { Memory, Segment, Task, page_size }
+import random
 
 const mib = 1 << 20
 
 // The table, the program itself and the allocator's spare room fit in this.
-const most_extra = 64 * mib
+const most_extra = 96 * mib
+
+// The segments are written in turns, so their pages are mixed in the host's memory.
+const segment_count = 8
+
+// Freeing all but these leaves under half of the pages, which are then worth moving together.
+const kept_segments = 3
+
+type Way = destroy | evict_rising | evict_falling | evict_shuffled
+type Owner { task: Task, segment: Segment }
+
+data Wrong { expected: Text }
 
 // Returns one of the sizes that the host reports for this process, in bytes.
 fn host_bytes(field: Str) -> Int {
@@ -16,15 +29,62 @@ fn host_bytes(field: Str) -> Int {
   (line.words().get(1)?.to_int() else panic("it's a number of KiB")) * 1024
 }
 
-fn main() -> u8 {
-  pages = 512 * mib / page_size
-  var memory = Memory.new(pages)
-  task = memory.create_task()
-  memory.attach(task, memory.create_segment("heap", u64(pages)), 0)
-  for page in 0..pages { memory.write(task, u64(page * page_size), "a") }
-  for frame in 0..u32(pages) { _ = memory.evict(frame) }
+fn address_of(page: Int) -> u64 { u64(page / segment_count * page_size) }
 
-  peak = host_bytes("VmHWM:")
-  Console.print("512 MiB of pages peaked at {peak / mib} MiB")
-  if peak <= pages * page_size + most_extra { 0 } else { 1 }
+fn new_owner(edit memory: Memory, name: Str) -> Owner {
+  owner = Owner { task: memory.create_task(), segment: memory.create_segment(name, 1 << 52) }
+  memory.attach(owner.task, owner.segment, 0)
+  owner
+}
+
+fn free_pages(edit memory: Memory, owners: [Owner], way: Way) {
+  var frames = List.filled_by(memory.frame_count(), n => u32(n)), rng = random.new(1)
+  match way {
+    :destroy => for owner in owners {
+      memory.end_task(owner.task)
+      memory.destroy_segment(owner.segment)
+    }
+    :evict_rising => {}
+    :evict_falling => frames.reverse()
+    :evict_shuffled => rng.shuffle(edit frames)
+  }
+
+  for frame in frames {
+    if memory.occupant(frame) is some(page) and owners.any(owner => owner.segment == page.segment) {
+      _ = memory.evict(frame)
+    }
+  }
+}
+
+fn run(written: Int, way: Way) {
+  pages = written / page_size
+  var memory = Memory.new(pages)
+  owners = List.filled_by(segment_count, n => new_owner(edit memory, "{n}"))
+  for page in 0..pages {
+    memory.write(owners[page % segment_count].task, address_of(page), u64(page).le_bytes())
+  }
+
+  free_pages(edit memory, owners[kept_segments..], way)
+  for page in 0..pages {
+    if page % segment_count >= kept_segments { continue }
+    var seen = [u8(0); 8]
+    memory.read(owners[page % segment_count].task, address_of(page), edit seen)
+    if seen != u64(page).le_bytes() { fail Wrong { expected: "pages that keep their bytes" } }
+  }
+
+  free_pages(edit memory, owners[..kept_segments], way)
+  (peak, left) = (host_bytes("VmHWM:"), host_bytes("VmRSS:"))
+  Console.print("{written / mib} MiB, {way}: a peak of {peak / mib} MiB, and {left / mib} left")
+  if peak > written + most_extra { fail Wrong { expected: "a peak near the pages' size" } }
+  if left > most_extra { fail Wrong { expected: "memory to go back to the host" } }
+
+  // The Memory is still in use, so it wasn't dropping it that gave its memory back.
+  if memory.free_frames() != pages { fail Wrong { expected: "every frame free" } }
+}
+
+fn main() {
+  // The peak is the whole process's, so the sizes have to rise.
+  for written in [3 * mib, 70 * mib, 300 * mib, 512 * mib] {
+    for way in Way.all { run(written, way) }
+  }
 }
