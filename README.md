@@ -105,8 +105,10 @@ The proofs stop short of these, which are only tested:
 - A call takes about as long among 131,072 tasks, segments, attachments and pages as among 256, apart
   from cache misses (test/growth.sh).
 - The report is accurate, and the table really takes 32 bytes a frame.
-- `touch` and `write` fill the TLB, long turns are noticed, and spare blocks go back to the host.
-  Whether the right slots are prefetched shows only in the benchmarks' times.
+- Freed pages go back to the host, and its peak stays near the size of the pages that were written
+  (test/footprint.sh).
+- `touch` and `write` fill the TLB, and long turns are noticed. Whether the right slots are
+  prefetched shows only in the benchmarks' times.
 - `create_task` and `create_segment` accept what they should, live segments have different names,
   and `find_segment` finds them.
 - Which `Refusal` a call gives, and which free frame a page gets.

@@ -1,7 +1,9 @@
 // The bytes of simulated physical memory. A frame takes real memory only once it's written to, so
 // a simulation can install far more than its host has.
 
-pub const frame_size = 4096
+import ./pool { Pool, block_size }
+
+pub const frame_size = block_size
 
 // The block that stands for every frame that hasn't been written, so that a read needs no branch.
 pub const zero_block: u32 = 0
@@ -11,8 +13,8 @@ const few_blocks = 256
 
 // A frame has a block's number, which takes half the cache that a pointer would. `spare` lists the
 // blocks that no frame has, which still hold their old bytes.
-pub type Ram { pub readonly block_of: List<u32>, blocks: List<[u8; frame_size]>, spare: List<u32> }
-  claim @blocks.size >= 1 and every byte in @blocks[zero_block] { byte == 0 }
+pub type Ram { pub readonly block_of: List<u32>, blocks: Pool, spare: List<u32> }
+  claim @blocks.size >= 1 and every byte in @blocks.at(zero_block) { byte == 0 }
   claim are_apart(@block_of, @spare, @blocks.size)
   // No block is lost.
   claim @blocks.size == 1 + @spare.size + @block_of.count(block => block != zero_block)
@@ -36,7 +38,7 @@ spec fn are_apart(block_of: [u32], spare: [u32], block_count: Int) -> Bool {
 
 // A frame's bytes, which are zeros if it isn't installed.
 pub spec fn Ram.contents(self, frame: u32) -> [u8; frame_size] {
-  @blocks[@block_of.get(frame) else zero_block]
+  @blocks.at(@block_of.get(frame) else zero_block)
 }
 
 pub spec fn Ram.keeps_contents(self, earlier: Ram) -> Bool {
@@ -47,10 +49,10 @@ pub fn Ram.new(frame_count: Size) -> Ram {
   claim result.block_of.size == frame_count
     and every block in result.block_of { block == zero_block }
 
-  Ram { block_of: List.filled(frame_count, zero_block), blocks: [[0; frame_size]], spare: [] }
+  Ram { block_of: List.filled(frame_count, zero_block), blocks: Pool.new(), spare: [] }
 }
 
-pub fn Ram.bytes(self, frame: u32) -> [u8] { @blocks[@block_of[frame]][..] }
+pub fn Ram.bytes(self, frame: u32) -> [u8] { @blocks.at(@block_of[frame])[..] }
 
 pub inline fn Ram.read(self, block: u32, offset: Int, edit buffer: [u8]) {
   claim if block == zero_block {
@@ -61,7 +63,7 @@ pub inline fn Ram.read(self, block: u32, offset: Int, edit buffer: [u8]) {
     if @block_of.get(frame) == block { buffer == @contents(frame)[offset..offset + buffer.size] }
   }
 
-  copy_bytes(@blocks[block][offset..offset + buffer.size], edit buffer)
+  copy_bytes(@blocks.at(block)[offset..offset + buffer.size], edit buffer)
 }
 
 pub inline fn Ram.write(edit self, block: u32, offset: Int, bytes: [u8]) {
@@ -76,7 +78,7 @@ pub inline fn Ram.write(edit self, block: u32, offset: Int, bytes: [u8]) {
     }
   }
 
-  copy_bytes(bytes, edit @blocks[block][offset..offset + bytes.size])
+  copy_bytes(bytes, edit @blocks.at(block)[offset..offset + bytes.size])
 }
 
 // Gives a frame a block of its own, which holds zeros and can be written.
@@ -88,11 +90,11 @@ pub fn Ram.give_block(edit self, frame: u32) {
     and @block_of == (old @block_of).with_item_at(frame, @block_of[frame])
 
   if @spare.pop() is some(block) {
-    @blocks[block].fill(0)
+    @blocks.at(block).fill(0)
     @block_of[frame] = block
   } else {
     @block_of[frame] = u32(@blocks.size)
-    @blocks.push([0; frame_size])
+    @blocks.add_zeros()
   }
 }
 
@@ -126,17 +128,18 @@ pub fn Ram.compact(edit self) {
     invariant are_apart(@block_of, gaps, @blocks.size) and every gap in gaps { gap < kept }
 
     // Each frame's bytes go with it.
-    invariant every frame, was in old @block_of { @blocks[@block_of[frame]] == (old @blocks)[was] }
+    invariant every frame, was in old @block_of {
+      @blocks.at(@block_of[frame]) == (old @blocks).at(was)
+    }
 
     if block >= kept {
       gap = gaps.pop() else panic("there's a gap for each block that's past the end")
-      @blocks[gap] = @blocks[block]
+      @blocks.at(gap) = @blocks.at(block)
       block = gap
     }
   }
 
   @blocks.truncate(kept)
-  @blocks.shrink_to_fit()
 }
 
 // Most copies are of a word or less, which takes a few overlapping moves and no call.
