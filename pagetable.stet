@@ -89,17 +89,26 @@ pub type Memory {
     attachments_of(@tasks, number) == (@segments.at(number)?.attachment_count else 0)
   }
 
+  // A name leads to the one live segment that has it.
+  claim every name, segment in @segments_by_name {
+    @segments.get(segment.id) is some(state) and state.name == name
+  }
+  claim every id: Id<SegmentState> {
+    if @segments.get(id) is some(state) { @segments_by_name.get(state.name) == Segment { id } }
+  }
+
   // No other call changes what any task has at any address.
   claim every method except [create_task, end_task, attach, detach] {
     identical(@tasks, old @tasks)
   }
 
-  // No other call makes or ends a task, or makes, resizes or destroys a segment.
+  // No other call makes or ends a task, or makes, resizes, renames or destroys a segment.
   claim every method except [create_task, end_task] {
     every each: Task { @is_live(each) == (old self).is_live(each) }
   }
   claim every method except [create_segment, destroy_segment] {
-    every each: Segment { @size_of(each) == (old self).size_of(each) }
+    identical(@segments_by_name, old @segments_by_name)
+      and every each: Segment { @size_of(each) == (old self).size_of(each) }
   }
 
   // Once a task or a segment is gone, its handle is refused for good.
@@ -151,6 +160,15 @@ pub fn Memory.create_segment(edit self, name: Str, page_count: u64) -> Segment f
     (succeeds and other == result) or @size_of(other) == (old self).size_of(other)
   }
 
+  // It's found by its name, which no other live segment had.
+  claim if succeeds {
+    (old self).find_segment(name) is none and @find_segment(name) == result
+  }
+
+  claim every other: Text {
+    other == name or @find_segment(other) == (old self).find_segment(other)
+  }
+
   // Its number is no other segment's, and none of its old entries or attachments is left.
   claim if succeeds {
     (old @segments).at(result.id.number) is none
@@ -167,7 +185,13 @@ pub fn Memory.create_segment(edit self, name: Str, page_count: u64) -> Segment f
   Segment { id }
 }
 
-pub fn Memory.find_segment(self, name: Str) -> Segment? { @segments_by_name.get(name) }
+pub fn Memory.find_segment(self, name: Str) -> Segment? {
+  claim every each: Segment {
+    (result == each) == (@segments.get(each.id) is some(state) and state.name == name)
+  }
+
+  @segments_by_name.get(name)
+}
 
 // Frees the frames, name and number of a segment that no task has attached.
 pub fn Memory.destroy_segment(edit self, segment: Segment) fails Refusal {
@@ -183,6 +207,11 @@ pub fn Memory.destroy_segment(edit self, segment: Segment) fails Refusal {
   claim if succeeds { @segments.is_retired(segment.id) }
   claim every other: Segment {
     other == segment or @size_of(other) == (old self).size_of(other)
+  }
+
+  claim every name: Text {
+    was = (old self).find_segment(name)
+    @find_segment(name) == if succeeds and was == segment { none } else { was }
   }
 
   // No other segment loses a page or a byte.
@@ -253,6 +282,7 @@ pub fn Memory.end_task(edit self, task: Task) fails Refusal {
       if (old @segments).at(number) is some(was) {
         @segments.at(number) is some(state)
           and state.residents == was.residents
+          and state.name == was.name
           and state.page_count == was.page_count
           and state.attachment_count == was.attachment_count - attached[..at].count_of(number)
       } else {
