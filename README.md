@@ -83,6 +83,8 @@ terms.stet defines the words that they use.
 - **A segment's number is reused only after all of its entries and attachments are gone.** A segment
   can be destroyed exactly when no task has it attached. Once a task or a segment is gone, its handle
   is refused for good.
+- **Tasks and segments can be created** until all 2^32 numbers are in use at once. A segment is
+  otherwise refused exactly when its size is bad or its name is taken.
 - **A name leads to its segment.** `find_segment` gives the one live segment that was created with
   that name, or none if there isn't one.
 - **A task reaches just what it has attached.** `attach` and `detach` change just the addresses that
@@ -111,7 +113,6 @@ The proofs stop short of these, which are only tested:
   (test/footprint.sh).
 - `touch` and `write` fill the TLB, and long turns are noticed. Whether the right slots are
   prefetched shows only in the benchmarks' times.
-- `create_task` and `create_segment` accept what they should.
 - Which `Refusal` a call gives, and which free frame a page gets.
 - Calls other than `translate` return. Indexes and counts that aren't proved are checked at run time,
   as are a few facts such as that a freed block is there to move into, and a failed check is a panic.

@@ -152,6 +152,14 @@ pub fn Memory.report(self) -> Report { @table.report() }
 pub fn Memory.create_segment(edit self, name: Str, page_count: u64) -> Segment fails Refusal {
   claim if fails { identical(self, old self) }
 
+  claim if not 1 <= page_count <= 1 << 52 {
+    fails :bad_size
+  } else if (old self).find_segment(name) is not none {
+    fails :name_taken
+  } else {
+    succeeds or (fails :out_of_numbers and @segments.is_full())
+  }
+
   claim if succeeds {
     (old self).size_of(result) is none and @size_of(result) == page_count
   }
@@ -160,10 +168,7 @@ pub fn Memory.create_segment(edit self, name: Str, page_count: u64) -> Segment f
     (succeeds and other == result) or @size_of(other) == (old self).size_of(other)
   }
 
-  // It's found by its name, which no other live segment had.
-  claim if succeeds {
-    (old self).find_segment(name) is none and @find_segment(name) == result
-  }
+  claim if succeeds { @find_segment(name) == result }
 
   claim every other: Text {
     other == name or @find_segment(other) == (old self).find_segment(other)
@@ -248,6 +253,7 @@ pub fn Memory.destroy_segment(edit self, segment: Segment) fails Refusal {
 pub fn Memory.create_task(edit self) -> Task fails Refusal {
   claim if fails { identical(self, old self) }
 
+  claim succeeds or (fails :out_of_numbers and @tasks.is_full())
   claim if succeeds { not (old self).is_live(result) and @is_live(result) }
   claim every task: Task {
     if not (succeeds and task == result) { @is_live(task) == (old self).is_live(task) }

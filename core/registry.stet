@@ -13,6 +13,11 @@ pub type Registry<T: Owned> { slots: List<Slot<T>>, free_numbers: List<u32>, nex
   claim every j in 0..@free_numbers.size {
     every i in 0..j { @free_numbers[i] != @free_numbers[j] }
   }
+
+  // No number is lost.
+  claim every number: u32 {
+    @at(number) is not none or number >= @slots.size or @free_numbers.has(number)
+  }
   claim @slots.size <= 1 << 32
   claim every slot in @slots { slot.serial < @next_serial }
 
@@ -30,6 +35,10 @@ pub spec fn Registry.keeps_retired(self, earlier: Registry<T>) -> Bool {
   every id: Id<T> {
     if earlier.is_retired(id) { @is_retired(id) }
   }
+}
+
+pub spec fn Registry.is_full(self) -> Bool {
+  every number: u32 { @at(number) is not none }
 }
 
 // Adds up something about each value.
