@@ -99,7 +99,8 @@ terms.stet defines the words that they use.
   range is attached. `write` changes no other byte, and gives frames only to the pages in its range.
 - **Every free frame can be used.** An attached address or range is refused by `touch` or `write` only
   if it has more pages without a frame than there are free frames.
-- **A refused call changes nothing,** not even the buffer of `read`.
+- **A refused call changes nothing,** not even the buffer of `read`, and its `Refusal` gives a true
+  reason. So `:out_of_frames` is never the answer for an address that isn't attached.
 
 The proofs stop short of these, which are only tested:
 - Lookups take few probes, for random addresses and for regular strides. That's an average, and not
@@ -113,7 +114,7 @@ The proofs stop short of these, which are only tested:
   (test/footprint.sh).
 - `touch` and `write` fill the TLB, and long turns are noticed. Whether the right slots are
   prefetched shows only in the benchmarks' times.
-- Which `Refusal` a call gives, and which free frame a page gets.
+- Which free frame a page gets.
 - Calls other than `translate` return. Indexes and counts that aren't proved are checked at run time,
   as are a few facts such as that a freed block is there to move into, and a failed check is a panic.
 

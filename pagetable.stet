@@ -209,6 +209,10 @@ pub fn Memory.destroy_segment(edit self, segment: Segment) fails Refusal {
     every page: PageNumber { not @table.has_page(segment.id.number, page) }
   }
 
+  claim if fails {
+    if @size_of(segment) is none { fails :no_such_segment } else { fails :still_attached }
+  }
+
   claim if succeeds { @segments.is_retired(segment.id) }
   claim every other: Segment {
     other == segment or @size_of(other) == (old self).size_of(other)
@@ -271,7 +275,7 @@ pub fn Memory.create_task(edit self) -> Task fails Refusal {
 pub fn Memory.end_task(edit self, task: Task) fails Refusal {
   claim if fails { identical(self, old self) }
 
-  claim succeeds == (old self).is_live(task)
+  claim if (old self).is_live(task) { succeeds } else { fails :no_such_task }
   claim if succeeds { @tasks.is_retired(task.id) }
   claim every other: Task {
     @is_live(other) == (other != task and (old self).is_live(other))
@@ -317,6 +321,18 @@ pub fn Memory.attach(edit self, task: Task, segment: Segment, address: u64) fail
         if address <= at < end_address { (old self).page_at(task, at) is none }
       })
 
+  claim if not @is_live(task) {
+    fails :no_such_task
+  } else if @size_of(segment) is none {
+    fails :no_such_segment
+  } else if address % page_size != 0 {
+    fails :misaligned
+  } else if end_address > 1 << 64 {
+    fails :past_end
+  } else {
+    succeeds or fails :overlap
+  }
+
   // The segment's pages appear in order, and no other address of any task changes.
   claim every access: Access {
     now = @page_at(access.task, access.address)
@@ -348,6 +364,14 @@ pub fn Memory.detach(edit self, task: Task, address: u64) fails Refusal {
 
   claim succeeds == (address % page_size == 0 and (old self).page_at(task, address) is some((_, 0)))
 
+  claim if not @is_live(task) {
+    fails :no_such_task
+  } else if address % page_size != 0 {
+    fails :misaligned
+  } else {
+    succeeds or fails :not_attached
+  }
+
   // The pages that were counted from that address are gone, and no other address changes.
   claim every access: Access {
     was = (old self).page_at(access.task, access.address)
@@ -373,6 +397,8 @@ pub inline fn Memory.translate(self, task: Task, address: u64) -> Location? fail
   claim if succeeds and result is some(location) {
     @table.page_in(location.frame) == @resolve(task, address) and location.offset == address % 4096
   }
+
+  claim if fails Refusal(why) { why == @refusal_of_hole(task) }
 
   // A page that has a frame is always found there.
   claim succeeds == (@page_at(task, address) is not none)
@@ -412,7 +438,7 @@ pub inline fn Memory.touch(edit self, task: Task, address: u64) -> Location fail
   claim if @page_at(task, address) is some((number, page)) {
     succeeds or (fails :out_of_frames and not @table.has_page(number, page) and @table.is_full())
   } else {
-    fails
+    fails Refusal(why) and why == @refusal_of_hole(task)
   }
 
   claim never allocates
@@ -465,6 +491,7 @@ fn Memory.give_frame(edit self, number: u32, page: PageNumber) -> u32 fails Refu
 pub fn Memory.read(self, task: Task, address: u64, edit buffer: [u8]) fails Refusal {
   claim succeeds == @has_range(task, address, buffer.size)
   claim if succeeds { @shows(task, address, buffer) } else { buffer == old buffer }
+  claim if fails Refusal(why) { why == @refusal_of_hole(task) }
 
   if not is_in_one_page(address, buffer.size) { return @read_pages(task, address, edit buffer) }
   @read_in_page(task, address, edit buffer)
@@ -522,6 +549,11 @@ pub fn Memory.write(edit self, task: Task, address: u64, bytes: [u8]) fails Refu
   claim @has_placed_only(old self, task, address, bytes.size)
   claim if fails and @has_range(task, address, bytes.size) {
     fails :out_of_frames and @is_short_of_frames(task, address, bytes.size)
+  }
+
+  // A pager is never sent to evict pages for a range that isn't all attached.
+  claim if not @has_range(task, address, bytes.size) {
+    fails Refusal(why) and why == @refusal_of_hole(task)
   }
 
   if not is_in_one_page(address, bytes.size) { return @write_pages(task, address, bytes) }
@@ -593,12 +625,20 @@ fn Memory.write_pages(edit self, task: Task, address: u64, bytes: [u8]) fails Re
     fails :out_of_frames and @is_short_of_frames(task, address, bytes.size)
   }
 
+  claim if not @has_range(task, address, bytes.size) {
+    fails Refusal(why) and why == @refusal_of_hole(task)
+  }
+
   missing = @missing_pages(task, address, bytes.size)
   spec var left = SpecSet.of(missing.keys())
   if missing.size > @table.free_count {
     proof shortage(self, task, address, bytes.size, left)
     fail :out_of_frames
   }
+
+  // The range's last byte is attached, so no piece runs past the last address.
+  prove bytes.size == 0 or @page_at(task, address + (bytes.size - 1)) is not none
+  prove address + bytes.size <= 1 << 64
 
   // No piece is refused, since there's a free frame for each page that's still missing.
   each_piece(address, bytes.size, (at, from, to) => {
@@ -620,6 +660,10 @@ fn Memory.write_pages(edit self, task: Task, address: u64, bytes: [u8]) fails Re
     prove missing.has(page) or (old @table).has_page(page.0, page.1)
     prove left.has(page) or @table.has_page(page.0, page.1)
     prove @table.has_room_for(page.0, page.1)
+    prove @spot_at(task, at) is some(first) and first.number == page.0 and first.page == page.1 by {
+      unfold @spot_at(task, at) 1
+    }
+
     @write_in_page(task, at, bytes[from..to])
     proof piece_is_stored(old self, before, self, task, address, bytes, from, to)
     spec left = left.without(page)
@@ -719,12 +763,22 @@ fn Memory.missing_pages(self, task: Task, address: u64, size: Size) -> Set<(u32,
     fails Refusal {
   claim succeeds == @has_range(task, address, size)
   claim if succeeds { @lacks(task, address, size, result) }
+  claim if fails Refusal(why) { why == @refusal_of_hole(task) }
 
   var missing = Set<(u32, PageNumber)>()
-  each_piece(address, size, (at, from, _) => {
+  each_piece(address, size, (at, from, to) => {
     invariant @has_range(task, address, from) and @lacks(task, address, from, missing)
 
     (number, page) = @resolve(task, at)
+
+    // The whole piece is in that page, so it's the only one that the range may newly meet.
+    prove every n in from..to { @page_at(task, address + n) == (number, page) }
+    prove @page_at(task, address + from) == (number, page)
+    prove every other: (u32, PageNumber) {
+      @meets_page(task, address, to, other)
+        == (other == (number, page) or @meets_page(task, address, from, other))
+    }
+
     if @table.find(number, page) is none { missing.add((number, page)) }
   })
 

@@ -30,6 +30,11 @@ spec fn Memory.has_range(self, task: Task, address: u64, size: Int) -> Bool {
   every n in 0..size { @page_at(task, address + n) is not none }
 }
 
+// Why an address is refused, if a task has nothing there.
+spec fn Memory.refusal_of_hole(self, task: Task) -> Refusal {
+  if @is_live(task) { :not_attached } else { :no_such_task }
+}
+
 // Whether one of a task's addresses is this many bytes into an attachment of the segment.
 internal spec fn Memory.has_attached(
   self,
