@@ -96,7 +96,8 @@ terms.stet defines the words that they use.
   `write` to it changes its bytes. No two frames share written bytes, and a free frame has only
   zeros, so a page never sees what its frame held before.
 - **`read` and `write` move the right bytes,** across pages too. `read` succeeds exactly when its
-  range is attached. `write` changes no other byte, and gives frames only to the pages in its range.
+  range is attached, and never panics or loops. `write` changes no other byte, and gives frames only
+  to the pages in its range.
 - **Every free frame can be used.** An attached address or range is refused by `touch` or `write` only
   if it has more pages without a frame than there are free frames.
 - **A refused call changes nothing,** not even the buffer of `read`, and its `Refusal` gives a true
@@ -115,8 +116,9 @@ The proofs stop short of these, which are only tested:
 - `touch` and `write` fill the TLB, and long turns are noticed. Whether the right slots are
   prefetched shows only in the benchmarks' times.
 - Which free frame a page gets.
-- Calls other than `translate` return. Indexes and counts that aren't proved are checked at run time,
-  as are a few facts such as that a freed block is there to move into, and a failed check is a panic.
+- Calls other than `translate` and `read` return. Indexes and counts that aren't proved are checked
+  at run time, as are a few facts such as that a freed block is there to move into, and a failed
+  check is a panic.
 
 Answers are also compared with an ordinary page table for each task (tests/model.tests), and with a
 plain version (tests/plain.tests). That has sharers with more than 24 attachments, and frees enough

@@ -492,6 +492,8 @@ pub fn Memory.read(self, task: Task, address: u64, edit buffer: [u8]) fails Refu
   claim succeeds == @has_range(task, address, buffer.size)
   claim if succeeds { @shows(task, address, buffer) } else { buffer == old buffer }
   claim if fails Refusal(why) { why == @refusal_of_hole(task) }
+  claim never panics
+  claim terminates
 
   if not is_in_one_page(address, buffer.size) { return @read_pages(task, address, edit buffer) }
   @read_in_page(task, address, edit buffer)
