@@ -588,6 +588,8 @@ inline fn Memory.write_in_page(edit self, task: Task, address: u64, bytes: [u8])
   prove every spot: Spot { @byte_of(spot) == (old self).byte_of(spot) }
   spec before = self
   @ram.write(block, Int(address % page_size), bytes)
+
+  // No other page has this block.
   prove every spot: Spot {
     (spot.number == number and spot.page == page) or @byte_of(spot) == before.byte_of(spot)
   }
@@ -640,7 +642,6 @@ fn Memory.write_pages(edit self, task: Task, address: u64, bytes: [u8]) fails Re
 
   // The range's last byte is attached, so no piece runs past the last address.
   prove bytes.size == 0 or @page_at(task, address + (bytes.size - 1)) is not none
-  prove address + bytes.size <= 1 << 64
 
   // No piece is refused, since there's a free frame for each page that's still missing.
   each_piece(address, bytes.size, (at, from, to) => {
@@ -658,11 +659,13 @@ fn Memory.write_pages(edit self, task: Task, address: u64, bytes: [u8]) fails Re
 
     // This piece's page is in the range, so it had a frame at the start, or was counted as missing.
     prove (old self).page_at(task, address + from) == page
-    prove (old self).meets_page(task, address, bytes.size, page)
     prove missing.has(page) or (old @table).has_page(page.0, page.1)
     prove left.has(page) or @table.has_page(page.0, page.1)
     prove @table.has_room_for(page.0, page.1)
+
+    // write_in_page's claims are about the piece's first byte, which is in that page.
     prove @spot_at(task, at) is some(first) and first.number == page.0 and first.page == page.1 by {
+      // It's opaque, and the search is slow to look inside it.
       unfold @spot_at(task, at) 1
     }
 
@@ -773,9 +776,11 @@ fn Memory.missing_pages(self, task: Task, address: u64, size: Size) -> Set<(u32,
 
     (number, page) = @resolve(task, at)
 
-    // The whole piece is in that page, so it's the only one that the range may newly meet.
+    // The whole piece is in that page.
     prove every n in from..to { @page_at(task, address + n) == (number, page) }
     prove @page_at(task, address + from) == (number, page)
+
+    // So it's the only one that the range may newly meet.
     prove every other: (u32, PageNumber) {
       @meets_page(task, address, to, other)
         == (other == (number, page) or @meets_page(task, address, from, other))
