@@ -43,7 +43,8 @@ demo/main.stet does this with 4,000 tasks: `stet build demo/main.stet -o tmp/dem
 | `report()`, `frame_count()`, `free_frames()` | The report has chain lengths, probes and table bytes, as numbers or text |
 
 A call that's refused fails with a `Refusal`, such as `:not_attached` or `:out_of_frames`. A frame
-number that isn't installed is a panic. Use a Task or a Segment only with the Memory that made it.
+number that isn't installed is a panic. Use a Task or a Segment only with the Memory that made it:
+another Memory takes it for one of its own.
 
 ## How it works
 A task has only its attachments, kept in order, which turn an address into a segment's number and
@@ -82,7 +83,7 @@ terms.stet defines the words that they use.
   same offset. One finds the frame that another has touched, and reads a byte that another wrote.
 - **A segment's number is reused only after all of its entries and attachments are gone.** A segment
   can be destroyed exactly when no task has it attached. Once a task or a segment is gone, its handle
-  is refused for good.
+  is refused for good, except by a `read` or a `write` of no bytes, which always succeeds.
 - **Tasks and segments can be created** until all 2^32 numbers are in use at once. A segment is
   otherwise refused exactly when its size is bad or its name is taken.
 - **A name leads to its segment.** `find_segment` gives the one live segment that was created with
@@ -105,7 +106,7 @@ terms.stet defines the words that they use.
 
 The proofs stop short of these, which are only tested:
 - Lookups take few probes, for random addresses and for regular strides. That's an average, and not
-  a bound on every input.
+  a bound on every input: a task that knows the seed can put all of its pages on one chain.
 - A seed spreads out addresses that were picked to collide without it. Nothing shows that the hash
   stands up to a task that can time its own lookups.
 - A call takes about as long among 131,072 tasks, segments, attachments and pages as among 256, apart
@@ -114,7 +115,8 @@ The proofs stop short of these, which are only tested:
 - Freed pages go back to the host, and its peak stays near the size of the pages that were written
   (test/footprint.sh).
 - `touch` and `write` fill the TLB, and long turns are noticed. Whether the right slots are
-  prefetched shows only in the benchmarks' times.
+  prefetched shows only in the benchmarks' times. A segment's last few slots may not be, nor those
+  that wrap around the end of the TLB.
 - Which free frame a page gets.
 - Calls other than `translate` and `read` return. Indexes and counts that aren't proved are checked
   at run time, as are a few facts such as that a freed block is there to move into, and a failed
