@@ -70,9 +70,9 @@ order, where the TLB is no help. One run gave:
 
 | Simulated memory | Table | Longest chain | A hit | A miss |
 |-|-|-|-|-|
-| 64 MiB | 512 KiB | 5 | 5 ns | 6 ns |
-| 4 GiB | 32 MiB | 7 | 37 ns | 26 ns |
-| 64 GiB | 512 MiB | 8 | 103 ns | 71 ns |
+| 64 MiB | 512 KiB | 5 | 26 ns | 28 ns |
+| 4 GiB | 32 MiB | 7 | 122 ns | 85 ns |
+| 64 GiB | 512 MiB | 8 | 116 ns | 80 ns |
 
 ## What's proved, and what's tested
 These are proved, for calls that return. The claims are in pagetable.stet, proved.stet and core/, and

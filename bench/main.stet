@@ -14,10 +14,16 @@ fn ensure(is_true: Bool, expected: Str) {
   if not is_true { fail Wrong { expected } }
 }
 
-fn timed<E>(label: Str, count: Int, work: fn() fails E) fails E {
-  start = Clock.monotonic()
-  work()
-  nanoseconds = (Clock.monotonic() - start).float_seconds() * 1e9 / F64(count)
+// Each round is timed by itself, or the compiler could run several that are alike as one.
+fn timed<E>(label: Str, pages: Int, rounds: Int, work: fn() fails E) fails E {
+  var total = 0s
+  for _ in 0..rounds {
+    start = Clock.monotonic()
+    work()
+    total += Clock.monotonic() - start
+  }
+
+  nanoseconds = total.float_seconds() * 1e9 / F64(rounds * pages)
   Console.print("{label.pad_end(16)} {nanoseconds.to_fixed(1)} ns a page")
 }
 
@@ -34,7 +40,7 @@ fn run(frame_count: FrameCount) {
     accesses.push(Access { task: tasks[n % task_count], address: rng.next(), frame: 0 })
   }
 
-  timed("first touch", frame_count, () => {
+  timed("first touch", frame_count, 1, () => {
     for edit access in accesses {
       access.frame = memory.touch(access.task, access.address).frame
     }
@@ -49,7 +55,7 @@ fn run(frame_count: FrameCount) {
   ensure(report.longest_chain() <= 12, "short chains")
 
   for task in tasks { memory.end_task(task) }
-  timed("destroy", frame_count, () => {
+  timed("destroy", frame_count, 1, () => {
     for segment in segments { memory.destroy_segment(segment) }
   })
 
@@ -60,22 +66,15 @@ fn run(frame_count: FrameCount) {
 
 fn time_lookups(memory: Memory, accesses: [Access]) {
   rounds = lookups.ceil_div(accesses.size)
-  timed("hit", rounds * accesses.size, () => {
-    for _ in 0..rounds {
-      for access in accesses {
-        ensure(
-          memory.translate(access.task, access.address)?.frame == access.frame,
-          "the same frame",
-        )
-      }
+  timed("hit", accesses.size, rounds, () => {
+    for access in accesses {
+      ensure(memory.translate(access.task, access.address)?.frame == access.frame, "the same frame")
     }
   })
 
-  timed("miss", rounds * accesses.size, () => {
-    for _ in 0..rounds {
-      for access in accesses {
-        ensure(memory.translate(access.task, ~access.address) is none, "a page fault")
-      }
+  timed("miss", accesses.size, rounds, () => {
+    for access in accesses {
+      ensure(memory.translate(access.task, ~access.address) is none, "a page fault")
     }
   })
 }
