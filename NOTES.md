@@ -1,45 +1,56 @@
 # Notes
 
 ## Open questions
-- **Does "space that depends only on installed memory" cover the lists of tasks and segments?** It's
-  taken to mean the page table. A task, a segment and an attachment each need a small record as
-  well, whose size doesn't depend on how many pages it spans or uses.
-- **May a cache stand before the table?** It's taken that it may, as a TLB does in a real machine. Its
-  size depends only on installed memory, and the report leaves out its bytes and its hits.
-- **What happens when memory is full?** The call is refused, and the caller chooses a frame to evict.
-  The package has no swap space, so evicting by itself would lose data.
-- **May a segment be destroyed while it's attached?** No. That's refused until it's detached everywhere.
-- **Must lookups stay quick against a hostile task by default?** It's taken that they needn't. With the
-  default seed, a second's search finds 16,384 pages that share a chain, and a lookup of one takes
-  20 µs. A random seed stops that. It could be required, or the package could draw one, which would
-  need the Random port and make reports differ from run to run.
-- **Must a Memory refuse another Memory's handles?** It doesn't. The first task of one is the first
-  task of any other, so a mixed-up handle can read, end or destroy the wrong thing. To tell them
-  apart, `Memory.new` would need a unique id from its caller, or the Random port.
-- **Should `read` and `write` report a page fault?** They don't, so a page that was evicted reads as
-  zeros, and a write gives it a frame of zeros. A pager has to `translate` each page first, and bring
-  it back. They could instead refuse a page that has no frame.
-- **Should an ended task be refused when it reads or writes no bytes?** It isn't, since no address is
-  used. It could get `:no_such_task`, as it does from every other call.
+- **May swap's bookkeeping be allocated at the start?** It's taken that it may, as the frame table is,
+  since its size mustn't depend on what's in swap. That's 36 bytes a page, so the largest swap area
+  needs a host with 144 GiB, even while it's empty.
 
 ## Rules that must always hold
 1. The frame table never grows, however scattered the addresses are.
 2. Tasks attached to the same segment reach the same frame for the same offset.
-3. A segment's number is reused only after all of its old entries are gone.
+3. A segment's number is reused only after all of its old entries are gone, in swap too.
 4. A task never reaches memory that it hasn't attached, or sees what a frame held for an earlier page.
-5. A page keeps its frame and its bytes until I evict it or destroy its segment, and every free frame
-   can be used.
-6. Lookups take few probes, even when memory is full.
-7. A call that's refused changes nothing.
+5. Paging never loses or changes a byte. Every sharer reads what was last written to a page, wherever
+   it is, until I evict it or destroy its segment. With no swap, it keeps its frame until then too.
+6. Once touched or written, a page is in one frame or one place in swap, never both.
+7. A call is refused as out of frames just when its new pages would make more pages than frames and
+   swap together. A page in swap can always come back.
+8. A pinned page is never paged out, and some frame is always unpinned.
+9. Lookups take few probes, in swap too, even when memory is full.
+10. A call that's refused changes nothing, not even a mark, the hand or a total.
 
 ## Other rules
-- A Memory has from 1 to 2^32 - 1 frames. A segment has from 1 to 2^52 pages, and can't be resized.
+- "Space that depends only on installed memory" means the page table. A task, a segment and an
+  attachment each have a small record too, whose size doesn't depend on the pages that it spans or uses.
+- A cache, the TLB, stands before the table. Its size depends only on installed memory. The report gives
+  its bytes on a line of their own, and leaves it out of the table's bytes and probes.
+- When the frames and swap are both full, a new page is refused, and the caller chooses a frame to evict.
+  The package never discards a page by itself.
+- A segment can't be destroyed until it's detached everywhere.
+- Lookups needn't stay quick against a hostile task, unless the caller passes a random seed.
+- A Memory doesn't refuse another Memory's handles. It takes them for its own.
+- `read`, `load` and `write` report no page fault. A page that was evicted reads as zeros, and a write
+  makes it a new page of zeros.
+- Reading, loading or writing no bytes always succeeds, whatever the address, even for an ended task.
+- A Memory has from 1 to 2^32 - 1 frames, and from 0 to 2^32 - 1 pages of swap. A segment has from 1 to
+  2^52 pages, and can't be resized.
 - No two live segments have the same name. Names are compared exactly, and a destroyed one's is free.
 - A segment is attached whole, at the start of a page, and a task may attach it more than once.
 - `detach` takes the address that `attach` was given, and no other in the segment.
 - Every attachment may be read and written.
-- Addresses don't wrap around, so an attachment, a read or a write that runs past the last is refused.
+- Addresses don't wrap around, so an attachment, a read, a load or a write that runs past the last is
+  refused.
 - A write that comes to the same byte twice, in a segment that's attached twice, leaves the later value.
-- A write needs frames for all of its pages at once. One that spans more pages than are installed is
-  always refused with `:out_of_frames`, however many are evicted.
-- Reading or writing no bytes always succeeds, whatever the task and the address.
+- `touch`, `write`, `pin` and `load` use pages, one by one in address order, so a call may span more pages
+  than there are frames. A used page gets a frame if it has none, and is marked. `load` doesn't use a
+  page that's in neither place. `read`, `translate` and `unpin` use none.
+- A free frame is taken if there is one. Otherwise the hand, which starts at frame 0, goes up and wraps
+  around. It passes a pinned page untouched, unmarks a marked page and passes it, and stops at the first
+  other page. That goes out to swap, and the hand rests on the next frame. Nothing else moves it.
+- Pins are counted, and belong to the page. Any sharer may unpin it, and they outlast detaching and the
+  task's end. Evicting a frame or destroying a segment drops them.
+- `pin` refuses a bad task or address first, then a pin that would leave every frame pinned, and then a
+  new page that there's no room for. So a Memory of one frame can pin nothing, even with no swap.
+- The report's totals only rise. A page that's evicted and then touched counts as new again.
+- A page that was never written takes no 4 KiB of the host, in a frame or in swap.
+- The bytes of paging's bookkeeping depend only on the numbers of frames and swap pages.
