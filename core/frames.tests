@@ -16,6 +16,11 @@ test "a full table refuses only new pages" {
   expect frames.find_or_insert(edit residents, 1) == 0 and frames.find(0, 0) is none
 }
 
+test "a table with no frames takes no bytes, and has no pages" {
+  frames = FrameTable.new(0, 0)
+  expect frames.bytes() == 0 and frames.free_count == 0 and frames.find(0, 0) is none
+}
+
 // Returns a full table whose pages are all on one chain.
 fn one_chain(edit residents: Residents, length: FrameCount) -> FrameTable {
   var frames = FrameTable.new(length, 0), page: u64 = 0

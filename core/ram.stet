@@ -1,25 +1,26 @@
-// The bytes of simulated physical memory. A frame takes real memory only once it's written to, so
-// a simulation can install far more than its host has.
+// The bytes of simulated physical memory and swap. Each frame is a *place*, and so is each slot of
+// swap. A place takes real memory only once it's written to, so a simulation can install far more
+// than its host has.
 
 import ./pool { Pool, block_size }
 
 pub const frame_size = block_size
 
-// The block that stands for every frame that hasn't been written, so that a read needs no branch.
+// The block that stands for every place that hasn't been written, so that a read needs no branch.
 pub const zero_block: u32 = 0
 
 // Spare blocks aren't worth returning to the host until there are this many, which is 1 MiB.
 const few_blocks = 256
 
-// A frame has a block's number, which takes half the cache that a pointer would. `spare` lists the
-// blocks that no frame has, which still hold their old bytes.
+// A place has a block's number, which takes half the cache that a pointer would. `spare` lists the
+// blocks that no place has, which still hold their old bytes.
 pub type Ram { pub readonly block_of: List<u32>, blocks: Pool, spare: List<u32> }
   claim @blocks.size >= 1 and every byte in @blocks.at(zero_block) { byte == 0 }
   claim are_apart(@block_of, @spare, @blocks.size)
   // No block is lost.
   claim @blocks.size == 1 + @spare.size + @block_of.count(block => block != zero_block)
 
-// Whether the blocks exist, no two frames have the same one, and a spare one is no frame's.
+// Whether the blocks exist, no two places have the same one, and a spare one is no place's.
 spec fn are_apart(block_of: [u32], spare: [u32], block_count: Int) -> Bool {
   (every a, block in block_of {
     block < block_count and every b, other in block_of {
@@ -36,31 +37,31 @@ spec fn are_apart(block_of: [u32], spare: [u32], block_count: Int) -> Bool {
     }
 }
 
-// A frame's bytes, which are zeros if it isn't installed.
-pub spec fn Ram.contents(self, frame: u32) -> [u8; frame_size] {
-  @blocks.at(@block_of.get(frame) else zero_block)
+// A place's bytes, which are zeros if it isn't installed.
+pub spec fn Ram.contents(self, place: Int) -> [u8; frame_size] {
+  @blocks.at(@block_of.get(place) else zero_block)
 }
 
 pub spec fn Ram.keeps_contents(self, earlier: Ram) -> Bool {
-  every frame: u32 { @contents(frame) == earlier.contents(frame) }
+  every place: Int { @contents(place) == earlier.contents(place) }
 }
 
-pub fn Ram.new(frame_count: Size) -> Ram {
-  claim result.block_of.size == frame_count
+pub fn Ram.new(place_count: Size) -> Ram {
+  claim result.block_of.size == place_count
     and every block in result.block_of { block == zero_block }
 
-  Ram { block_of: List.filled(frame_count, zero_block), blocks: Pool.new(), spare: [] }
+  Ram { block_of: List.filled(place_count, zero_block), blocks: Pool.new(), spare: [] }
 }
 
-pub fn Ram.bytes(self, frame: u32) -> [u8] { @blocks.at(@block_of[frame])[..] }
+pub fn Ram.bytes(self, place: Int) -> [u8] { @blocks.at(@block_of[place])[..] }
 
 pub inline fn Ram.read(self, block: u32, offset: Int, edit buffer: [u8]) {
   claim if block == zero_block {
     every byte in buffer { byte == 0 }
   }
 
-  claim every frame: u32 {
-    if @block_of.get(frame) == block { buffer == @contents(frame)[offset..offset + buffer.size] }
+  claim every place: Int {
+    if @block_of.get(place) == block { buffer == @contents(place)[offset..offset + buffer.size] }
   }
 
   copy_bytes(@blocks.at(block)[offset..offset + buffer.size], edit buffer)
@@ -69,48 +70,60 @@ pub inline fn Ram.read(self, block: u32, offset: Int, edit buffer: [u8]) {
 pub inline fn Ram.write(edit self, block: u32, offset: Int, bytes: [u8]) {
   require block != zero_block, 0 <= offset <= frame_size - bytes.size
 
-  claim every frame: u32 {
-    was = (old self).contents(frame)
-    if @block_of.get(frame) == block {
-      @contents(frame) == was[..offset] + bytes + was[offset + bytes.size..]
+  claim every place: Int {
+    was = (old self).contents(place)
+    if @block_of.get(place) == block {
+      @contents(place) == was[..offset] + bytes + was[offset + bytes.size..]
     } else {
-      @contents(frame) == was
+      @contents(place) == was
     }
   }
 
   copy_bytes(bytes, edit @blocks.at(block)[offset..offset + bytes.size])
 }
 
-// Gives a frame a block of its own, which holds zeros and can be written.
-pub fn Ram.give_block(edit self, frame: u32) {
-  require @block_of[frame] == zero_block
+// Gives a place a block of its own, which holds zeros and can be written.
+pub fn Ram.give_block(edit self, place: Int) {
+  require @block_of[place] == zero_block
 
   claim @keeps_contents(old self)
-  claim @block_of[frame] != zero_block
-    and @block_of == (old @block_of).with_item_at(frame, @block_of[frame])
+  claim @block_of[place] != zero_block
+    and @block_of == (old @block_of).with_item_at(place, @block_of[place])
 
   if @spare.pop() is some(block) {
     @blocks.at(block).fill(0)
-    @block_of[frame] = block
+    @block_of[place] = block
   } else {
-    @block_of[frame] = u32(@blocks.size)
+    @block_of[place] = u32(@blocks.size)
     @blocks.add_zeros()
   }
 }
 
-pub fn Ram.wipe(edit self, frame: u32) {
-  claim @block_of == (old @block_of).with_item_at(frame, zero_block)
-  claim every other: u32 {
-    other == frame or @contents(other) == (old self).contents(other)
+pub fn Ram.wipe(edit self, place: Int) {
+  claim @block_of == (old @block_of).with_item_at(place, zero_block)
+  claim every other: Int {
+    other == place or @contents(other) == (old self).contents(other)
   }
 
-  block = @block_of[frame]
+  block = @block_of[place]
   if block == zero_block { return }
-  @block_of[frame] = zero_block
+  @block_of[place] = zero_block
   @spare.push(block)
 }
 
-// Compacting scans every frame, so it waits until there's a spare block for each 1,024 of them.
+// Trades two places' bytes, without copying them.
+pub fn Ram.exchange(edit self, a: Int, b: Int) {
+  claim @block_of
+    == (old @block_of).with_item_at(a, (old @block_of)[b]).with_item_at(b, (old @block_of)[a])
+  claim every place: Int {
+    @contents(place)
+      == (old self).contents(if place == a { b } else if place == b { a } else { place })
+  }
+
+  @block_of.swap(a, b)
+}
+
+// Compacting scans every place, so it waits until there's a spare block for each 1,024 of them.
 pub fn Ram.is_worth_compacting(self) -> Bool {
   @spare.size > max(@blocks.size / 2, few_blocks + @block_of.size / 1024)
 }
@@ -118,8 +131,8 @@ pub fn Ram.is_worth_compacting(self) -> Bool {
 // Moves the last blocks into the spare ones, and frees the rest.
 pub fn Ram.compact(edit self) {
   claim @keeps_contents(old self)
-  claim @block_of.size == old @block_of.size and every frame, block in @block_of {
-    (block == zero_block) == ((old @block_of)[frame] == zero_block)
+  claim @block_of.size == old @block_of.size and every place, block in @block_of {
+    (block == zero_block) == ((old @block_of)[place] == zero_block)
   }
 
   kept = @blocks.size - @spare.size
@@ -127,9 +140,9 @@ pub fn Ram.compact(edit self) {
   for edit block in @block_of {
     invariant are_apart(@block_of, gaps, @blocks.size) and every gap in gaps { gap < kept }
 
-    // Each frame's bytes go with it.
-    invariant every frame, was in old @block_of {
-      @blocks.at(@block_of[frame]) == (old @blocks).at(was)
+    // Each place's bytes go with it.
+    invariant every place, was in old @block_of {
+      @blocks.at(@block_of[place]) == (old @blocks).at(was)
     }
 
     if block >= kept {

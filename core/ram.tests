@@ -35,3 +35,13 @@ test "a short copy moves every byte" {
   copy_bytes(from, edit to)
   expect to == from
 }
+
+test "two places trade their bytes, and one that wasn't written gets no block" {
+  var ram = Ram.new(3)
+  ram.write_frame(0, 0, "a")
+  ram.write_frame(1, 0, "b")
+  ram.exchange(0, 1)
+  ram.exchange(1, 2)
+  expect List.filled_by(3, place => ram.bytes(place)[0]) == ['b', 0, 'a']
+  expect ram.blocks.size == 3 and ram.block_of[1] == zero_block
+}
