@@ -2,12 +2,14 @@
 //
 // An address is translated in two steps. The task's attachments turn it into a page of a global
 // segment, and the one inverted page table finds that page's frame. The table knows nothing of
-// tasks, so a shared page needs only one entry. A TLB of fixed size keeps its answers.
+// tasks, so a shared page needs only one entry. A TLB of fixed size keeps its answers. Pages that
+// don't fit in the frames go to swap, where a second table of the same kind finds them.
 
 pub module
 
-part terms, proofs/write
+part paging, terms, proofs/write
 
+import ./core/clock { FrameClock }
 import ./core/frames { FrameTable, Mapping, PageNumber, Residents }
 import ./core/ram { Ram, frame_size, zero_block }
 import ./core/registry { Id, Registry }
@@ -19,6 +21,7 @@ import ./core/turn { Turn }
 pub const page_size = frame_size
 
 pub type FrameCount = frames.FrameCount
+pub type SwapSize = frames.TableSize
 pub type Report = report.Report
 
 // A handle is refused once its task or segment is gone. Use it only with the Memory that made it.
@@ -55,10 +58,19 @@ pub Refusal is Shown {
   fn text(self) -> Text { @message }
 }
 
-type SegmentState { name: Text, page_count: u64, residents: Residents, attachment_count: Size = 0 }
+// `residents` lists the segment's frames, and `swapped` its slots in swap.
+type SegmentState {
+  name: Text,
+  page_count: u64,
+  residents: Residents,
+  swapped: Residents,
+  attachment_count: Size = 0,
+}
 
 pub type Memory {
   table: FrameTable,
+  swap: FrameTable,
+  clock: FrameClock,
   tlb: Tlb,
   turn: Turn,
   ram: Ram,
@@ -124,17 +136,19 @@ pub type Memory {
     @ram.keeps_contents(old @ram)
   }
 
-// The whole table is allocated here. If tasks might pick addresses that collide on purpose, pass a
-// random seed for the hash.
-pub fn Memory.new(frame_count: FrameCount, seed: u64 = 0) -> Memory {
+// The whole table is allocated here, and so is swap's. If tasks might pick addresses that collide
+// on purpose, pass a random seed for the hash.
+pub fn Memory.new(frame_count: FrameCount, seed: u64 = 0, swap_pages: SwapSize = 0) -> Memory {
   claim result.frame_count() == frame_count and result.free_frames() == frame_count
   claim result.table.bytes() == 32 * frame_count
 
   Memory {
     table: FrameTable.new(frame_count, seed),
+    swap: FrameTable.new(swap_pages, seed),
+    clock: FrameClock.new(frame_count),
     tlb: Tlb.new(frame_count),
     turn: Turn.new(),
-    ram: Ram.new(frame_count),
+    ram: Ram.new(frame_count + swap_pages),
     tasks: Registry.new(),
     segments: Registry.new(),
     segments_by_name: Map(),
@@ -183,8 +197,10 @@ pub fn Memory.create_segment(edit self, name: Str, page_count: u64) -> Segment f
 
   if not 1 <= page_count <= space_pages { fail :bad_size }
   if @segments_by_name.has(name) { fail :name_taken }
-  id = @segments.add(number => SegmentState { name, page_count, residents: Residents.new(number) })
-    else fail :out_of_numbers
+  id = @segments.add(number => {
+    no_pages = Residents.new(number)
+    SegmentState { name, page_count, residents: no_pages, swapped: no_pages }
+  }) else fail :out_of_numbers
 
   @segments_by_name[name] = Segment { id }
   Segment { id }
@@ -198,7 +214,7 @@ pub fn Memory.find_segment(self, name: Str) -> Segment? {
   @segments_by_name.get(name)
 }
 
-// Frees the frames, name and number of a segment that no task has attached.
+// Frees the frames, swap, name and number of a segment that no task has attached.
 pub fn Memory.destroy_segment(edit self, segment: Segment) fails Refusal {
   claim if fails { identical(self, old self) }
 
@@ -246,6 +262,11 @@ pub fn Memory.destroy_segment(edit self, segment: Segment) fails Refusal {
     }
 
     release(edit @table, edit @tlb, edit @ram, edit state.residents, frame)
+  }
+
+  while state.swapped.newest() is some(slot) {
+    @swap.remove(edit state.swapped, slot)
+    @ram.wipe(place_of_slot(@table, slot))
   }
 
   _ = @segments_by_name.swap_remove(state.name)
@@ -386,7 +407,8 @@ pub fn Memory.detach(edit self, task: Task, address: u64) fails Refusal {
   @segments.numbered(number).attachment_count -= 1
 }
 
-// Returns none for a page fault, where the address is attached but its page has no frame.
+// Returns none for a page fault, where the address is attached but its page has no frame. It's
+// new, or in swap.
 pub inline fn Memory.translate(self, task: Task, address: u64) -> Location? fails Refusal {
   // A task reaches only what it has attached, and only in a frame that holds that very page.
   claim succeeds
@@ -422,7 +444,7 @@ inline fn Memory.frame_of(self, number: u32, page: PageNumber) -> u32? {
   @tlb.find(number, page) else @table.find(number, page)
 }
 
-// Translates an address, and first gives its page a free frame if it has none.
+// Translates an address, and first gives its page a frame if it has none.
 pub inline fn Memory.touch(edit self, task: Task, address: u64) -> Location fails Refusal {
   claim if fails { identical(self, old self) }
   claim if succeeds { @translate(task, address) == result }
@@ -444,7 +466,7 @@ pub inline fn Memory.touch(edit self, task: Task, address: u64) -> Location fail
   claim never allocates
 
   (number, page) = @resolve(task, address)
-  frame = @make_resident(number, page)
+  frame = @use_page(number, page)
   @count_call(task)
   location_in(frame, address)
 }
@@ -461,8 +483,8 @@ fn Memory.prefetch_slots(self, task: Task, most_slots: Size) {
     .each_segment((number, page_count) => @tlb.prefetch(number, page_count, most_slots))
 }
 
-// Returns a page's frame, and gives it a free one if it has none.
-inline fn Memory.make_resident(edit self, number: u32, page: PageNumber) -> u32 fails Refusal {
+// Marks a page and returns its frame, which it's given if it has none.
+inline fn Memory.use_page(edit self, number: u32, page: PageNumber) -> u32 fails Refusal {
   claim succeeds == (old self).table.has_room_for(number, page)
   claim if succeeds {
     @table.holds(result, number, page) and @table.has_placed((old self).table, number, page)
@@ -470,24 +492,19 @@ inline fn Memory.make_resident(edit self, number: u32, page: PageNumber) -> u32 
     identical(self, old self)
   }
 
-  if @tlb.find(number, page) is some(known) { return known }
+  if @tlb.find(number, page) is some(known) {
+    @clock.mark(known)
+    return known
+  }
+
   frame = @table.find(number, page) else @give_frame(number, page)
   @tlb.remember(number, page, frame, @ram.block_of)
+  @clock.mark(frame)
   frame
 }
 
-// This is apart from make_resident so that a hit doesn't wait for the segment's record.
-fn Memory.give_frame(edit self, number: u32, page: PageNumber) -> u32 fails Refusal {
-  claim if fails { identical(self, old self) }
-  claim if succeeds { @table.holds(result, number, page) }
-
-  edit residents = @segments.numbered(number).residents
-  if residents.segment != number { panic("a segment's list has its number") }
-  @table.find_or_insert(edit residents, page) else fail :out_of_frames
-}
-
-// Fills a buffer from a task's memory. A page that has no frame reads as zeros, and isn't given
-// one.
+// Fills a buffer from a task's memory, and changes nothing. A page in swap is read where it is, and
+// one that's in neither place reads as zeros.
 pub fn Memory.read(self, task: Task, address: u64, edit buffer: [u8]) fails Refusal {
   claim succeeds == @has_range(task, address, buffer.size)
   claim if succeeds { @shows(task, address, buffer) } else { buffer == old buffer }
@@ -518,7 +535,9 @@ inline fn Memory.block_of(self, number: u32, page: PageNumber) -> u32 {
   }
 
   if @tlb.block(number, page) is some(known) { return known }
-  if @frame_of(number, page) is some(frame) { @ram.block_of[frame] } else { zero_block }
+  if @frame_of(number, page) is some(frame) { return @ram.block_of[frame] }
+  slot = @swap.find(number, page) else return zero_block
+  @ram.block_of[place_of_slot(@table, slot)]
 }
 
 fn Memory.read_pages(self, task: Task, address: u64, edit buffer: [u8]) fails Refusal {
@@ -539,8 +558,8 @@ fn Memory.read_pages(self, task: Task, address: u64, edit buffer: [u8]) fails Re
   })
 }
 
-// Stores bytes in a task's memory, and gives frames to the pages that need them. If any of those
-// pages is refused, nothing is written.
+// Stores bytes in a task's memory, and uses their pages in order. If any of those pages is refused,
+// nothing is written.
 pub fn Memory.write(edit self, task: Task, address: u64, bytes: [u8]) fails Refusal {
   claim if succeeds {
     @has_stored(old self, task, address, bytes)
@@ -597,7 +616,7 @@ inline fn Memory.write_in_page(edit self, task: Task, address: u64, bytes: [u8])
   prove @has_stored_at(before, Spot { number, page, offset: Int(address % page_size) }, bytes)
 }
 
-// Returns a page's own block, and first gives it a frame and a block if it needs them.
+// Uses a page and returns its own block, which it's given if it has none.
 inline fn Memory.make_writable(edit self, number: u32, page: PageNumber) -> u32 fails Refusal {
   claim succeeds == (old self).table.has_room_for(number, page)
   claim if succeeds {
@@ -606,8 +625,8 @@ inline fn Memory.make_writable(edit self, number: u32, page: PageNumber) -> u32 
     identical(self, old self)
   }
 
+  frame = @use_page(number, page)
   if @tlb.block(number, page) is some(known) and known != zero_block { return known }
-  frame = @make_resident(number, page)
   if @ram.block_of[frame] == zero_block {
     @tlb.forget(number, page)
     @ram.give_block(frame)
@@ -635,7 +654,7 @@ fn Memory.write_pages(edit self, task: Task, address: u64, bytes: [u8]) fails Re
 
   missing = @missing_pages(task, address, bytes.size)
   spec var left = SpecSet.of(missing.keys())
-  if missing.size > @table.free_count {
+  if missing.size > @room() {
     proof shortage(self, task, address, bytes.size, left)
     fail :out_of_frames
   }
@@ -762,8 +781,8 @@ fn release(
   pool.wipe(frame)
 }
 
-// Returns the pages of a range that have no frame. It's a set because a range can meet a page
-// twice, if its segment is attached twice.
+// Returns the pages of a range that are in neither a frame nor swap. It's a set because a range can
+// meet a page twice, if its segment is attached twice.
 fn Memory.missing_pages(self, task: Task, address: u64, size: Size) -> Set<(u32, PageNumber)>
     fails Refusal {
   claim succeeds == @has_range(task, address, size)
@@ -786,7 +805,7 @@ fn Memory.missing_pages(self, task: Task, address: u64, size: Size) -> Set<(u32,
         == (other == (number, page) or @meets_page(task, address, from, other))
     }
 
-    if @table.find(number, page) is none { missing.add((number, page)) }
+    if not @has_page(number, page) { missing.add((number, page)) }
   })
 
   missing

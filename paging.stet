@@ -1,0 +1,70 @@
+// Moves pages between the frames and swap. A move changes the tables' entries and hands over the
+// page's block, so no byte is copied.
+
+part of pagetable
+
+// The number of new pages that would fit.
+fn Memory.room(self) -> Int { @table.free_count + @swap.free_count }
+
+// Whether a page is in a frame or in swap.
+inline fn Memory.has_page(self, number: u32, page: PageNumber) -> Bool {
+  @frame_of(number, page) is not none or @swap.find(number, page) is not none
+}
+
+// In Ram, the slots of swap come after the frames.
+fn place_of_slot(frame_table: FrameTable, slot: u32) -> Int {
+  frame_table.frame_count() + Int(slot)
+}
+
+// Gives a frame to a page that has none. This is apart from `use_page` so that a hit doesn't wait
+// for the segment's record.
+fn Memory.give_frame(edit self, number: u32, page: PageNumber) -> u32 fails Refusal {
+  is_frame_free = @table.free_count > 0
+  if @swap.find(number, page) is some(slot) {
+    return if is_frame_free { @page_in(slot) } else { @trade(@clock.next_victim(), slot) }
+  }
+
+  if @room() == 0 { fail :out_of_frames }
+  if not is_frame_free { @page_out(@clock.next_victim()) }
+  @add_page(number, page)
+}
+
+// Puts a new page in a free frame.
+fn Memory.add_page(edit self, number: u32, page: PageNumber) -> u32 {
+  @table.insert(edit @segments.numbered(number).residents, page)
+}
+
+// Moves a slot's page to a free frame.
+fn Memory.page_in(edit self, slot: u32) -> u32 {
+  (number, page) = @swap.occupant(slot) else panic("the slot is in use")
+  edit state = @segments.numbered(number)
+  @swap.remove(edit state.swapped, slot)
+  frame = @table.insert(edit state.residents, page)
+  @ram.exchange(frame, place_of_slot(@table, slot))
+  frame
+}
+
+// Moves a frame's page to a free slot.
+fn Memory.page_out(edit self, frame: u32) {
+  (number, page) = @table.occupant(frame) else panic("the frame is in use")
+  edit state = @segments.numbered(number)
+  @tlb.forget(number, page)
+  @table.remove(edit state.residents, frame)
+  slot = @swap.insert(edit state.swapped, page)
+  @ram.exchange(frame, place_of_slot(@table, slot))
+}
+
+// Has a frame's page and a slot's change places, which works even when nothing is free.
+fn Memory.trade(edit self, frame: u32, slot: u32) -> u32 {
+  (out_number, out_page) = @table.occupant(frame) else panic("the frame is in use")
+  (in_number, in_page) = @swap.occupant(slot) else panic("the slot is in use")
+  @tlb.forget(out_number, out_page)
+
+  // Each table gives out the entry that it freed last.
+  @table.remove(edit @segments.numbered(out_number).residents, frame)
+  _ = @table.insert(edit @segments.numbered(in_number).residents, in_page)
+  @swap.remove(edit @segments.numbered(in_number).swapped, slot)
+  _ = @swap.insert(edit @segments.numbered(out_number).swapped, out_page)
+  @ram.exchange(frame, place_of_slot(@table, slot))
+  frame
+}
