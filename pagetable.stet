@@ -11,7 +11,7 @@ part paging, terms, proofs/write
 
 import ./core/clock { FrameClock }
 import ./core/frames { FrameTable, Mapping, PageNumber, Residents }
-import ./core/ram { Ram, frame_size, zero_block }
+import ./core/ram { Ram, frame_size, place_bytes, zero_block }
 import ./core/registry { Id, Registry }
 import ./core/report
 import ./core/space { AddressSpace, Attachment, space_pages }
@@ -23,6 +23,8 @@ pub const page_size = frame_size
 pub type FrameCount = frames.FrameCount
 pub type SwapSize = frames.TableSize
 pub type Report = report.Report
+pub type Paging = report.Paging
+pub type Totals = report.Totals
 
 // A handle is refused once its task or segment is gone. Use it only with the Memory that made it.
 pub type Task { id: Id<AddressSpace> }
@@ -71,6 +73,7 @@ pub type Memory {
   table: FrameTable,
   swap: FrameTable,
   clock: FrameClock,
+  totals: Totals,
   tlb: Tlb,
   turn: Turn,
   ram: Ram,
@@ -146,6 +149,7 @@ pub fn Memory.new(frame_count: FrameCount, seed: u64 = 0, swap_pages: SwapSize =
     table: FrameTable.new(frame_count, seed),
     swap: FrameTable.new(swap_pages, seed),
     clock: FrameClock.new(frame_count),
+    totals: Totals {},
     tlb: Tlb.new(frame_count),
     turn: Turn.new(),
     ram: Ram.new(frame_count + swap_pages),
@@ -159,8 +163,18 @@ pub fn Memory.frame_count(self) -> Size { @table.frame_count() }
 
 pub fn Memory.free_frames(self) -> Size { @table.free_count }
 
-// Measures the table. That's quick, unless a chain has 16 entries or more, when all are walked.
-pub fn Memory.report(self) -> Report { @table.report() }
+// Measures it all. That's quick, unless a chain has 16 entries or more, when all are walked.
+pub fn Memory.report(self) -> Report {
+  swap_pages = @swap.frame_count()
+  paging = Paging {
+    swap_pages,
+    swap_in_use: swap_pages - @swap.free_count,
+    totals: @totals,
+    bytes: @swap.bytes() + swap_pages * place_bytes + @clock.bytes(),
+  }
+
+  report.measure(@table, @tlb.bytes(), paging)
+}
 
 // A new segment holds no frames, however large it is.
 pub fn Memory.create_segment(edit self, name: Str, page_count: u64) -> Segment fails Refusal {

@@ -269,3 +269,29 @@ test "touches and writes count toward a long turn" {
 
   expect memory.turn.count(task.id.number + 1) == 400
 }
+
+// The bytes that a new Memory allocates, less those that it reports, and its frames' block numbers.
+fn unreported_bytes(frame_count: FrameCount, swap_pages: SwapSize) -> Int {
+  var memory = Memory.new(1)
+  allocated = sim.bytes_allocated(() => { memory = Memory.new(frame_count, 0, swap_pages) })
+  measured = memory.report()
+  expect measured.table_bytes == 32 * frame_count and measured.paging.swap_pages == swap_pages
+  allocated - measured.table_bytes - measured.tlb_bytes - measured.paging.bytes - 4 * frame_count
+}
+
+test "the report has all the bytes that grow with the frames and swap" {
+  expect unreported_bytes(each(100, 1000), each(0, 100, 70_000)) == unreported_bytes(64, 0)
+}
+
+test "pages that were never written take none of the host, and are found in swap in few probes" {
+  var memory = Memory.new(4, swap_pages: 2048)
+  (task, _) = task_with(edit memory, "all", 1 << 52, 0)
+  stride_bits = each(0, 1, 9, 18, 40)
+  allocated = sim.bytes_allocated(() => {
+    for n in 0..u64(2052) { _ = memory.touch(task, (n << stride_bits) * page_size) }
+  })
+
+  chains = report.measure(memory.swap, 0, Paging {})
+  expect allocated == 0 and chains.frames_in_use() == 2048 and chains.longest_chain() <= 8
+  expect chains.probes_per_hit() is some(mean) and mean < 1.35
+}

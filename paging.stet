@@ -31,6 +31,7 @@ fn Memory.give_frame(edit self, number: u32, page: PageNumber) -> u32 fails Refu
 
 // Puts a new page in a free frame.
 fn Memory.add_page(edit self, number: u32, page: PageNumber) -> u32 {
+  @totals.new_pages += 1
   @table.insert(edit @segments.numbered(number).residents, page)
 }
 
@@ -41,6 +42,7 @@ fn Memory.page_in(edit self, slot: u32) -> u32 {
   @swap.remove(edit state.swapped, slot)
   frame = @table.insert(edit state.residents, page)
   @ram.exchange(frame, place_of_slot(@table, slot))
+  @totals.pages_in += 1
   frame
 }
 
@@ -52,6 +54,7 @@ fn Memory.page_out(edit self, frame: u32) {
   @table.remove(edit state.residents, frame)
   slot = @swap.insert(edit state.swapped, page)
   @ram.exchange(frame, place_of_slot(@table, slot))
+  @totals.pages_out += 1
 }
 
 // Has a frame's page and a slot's change places, which works even when nothing is free.
@@ -66,5 +69,7 @@ fn Memory.trade(edit self, frame: u32, slot: u32) -> u32 {
   @swap.remove(edit @segments.numbered(in_number).swapped, slot)
   _ = @swap.insert(edit @segments.numbered(out_number).swapped, out_page)
   @ram.exchange(frame, place_of_slot(@table, slot))
+  @totals.pages_in += 1
+  @totals.pages_out += 1
   frame
 }

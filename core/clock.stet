@@ -11,6 +11,8 @@ pub fn FrameClock.new(frame_count: FrameCount) -> FrameClock {
   FrameClock { marks: List.filled(frame_count, false), hand: 0 }
 }
 
+pub fn FrameClock.bytes(self) -> Int { @marks.size }
+
 pub inline fn FrameClock.mark(edit self, frame: u32) { @marks[frame] = true }
 
 // Moves the hand just past the next frame that's unmarked, and returns that frame.

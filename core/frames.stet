@@ -2,8 +2,6 @@
 // hashing it to an anchor and following a chain that runs through the entries. Swap has a table
 // of its own, whose "frames" are its slots, and which may have none.
 
-import ./report { Report }
-
 // Ends a list of frames. Links are 32 bits wide, so this is also the most frames that a table has.
 pub const no_frame: u32 = 0xffff_ffff
 
@@ -401,9 +399,8 @@ pub fn FrameTable.remove(edit self, edit residents: Residents, frame: u32) {
   @order = proof_only(@order.moved(frame, free_list))
 }
 
-pub fn FrameTable.report(self) -> Report {
-  Report.new(@entries.size, @bytes(), @counted_chains() else @walked_chains())
-}
+// Item n is the number of chains that have n entries. It ends at the longest chain.
+pub fn FrameTable.chains_by_length(self) -> List<Int> { @counted_chains() else @walked_chains() }
 
 // Returns the number of chains of each length, or none if one is too long to have been counted.
 fn FrameTable.counted_chains(self) -> List<Int>? {

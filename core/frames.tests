@@ -1,4 +1,7 @@
 import sim
+import ./report { Paging, Report, measure }
+
+fn FrameTable.report(self) -> Report { measure(self, 0, Paging {}) }
 
 test "a page is found in its own segment, and in no other" {
   var frames = FrameTable.new(4, 0), residents = Residents.new(1)

@@ -9,6 +9,9 @@ pub const frame_size = block_size
 // The block that stands for every place that hasn't been written, so that a read needs no branch.
 pub const zero_block: u32 = 0
 
+// What a place takes of the host before it's written.
+pub const place_bytes = 4
+
 // Spare blocks aren't worth returning to the host until there are this many, which is 1 MiB.
 const few_blocks = 256
 

@@ -1,5 +1,18 @@
-// Measurements of a frame table. A probe is the reading of one entry, after the lookup's one
-// anchor.
+// Measurements of a frame table, and of what's beside it. A probe is the reading of one entry,
+// after the lookup's one anchor.
+
+import ./frames { FrameTable }
+
+// Running totals. A page is new when it gets a frame without coming in from swap.
+pub data Totals { new_pages: Int = 0, pages_in: Int = 0, pages_out: Int = 0 }
+
+pub data Paging {
+  swap_pages: Int = 0,
+  swap_in_use: Int = 0,
+  totals: Totals = Totals {},
+  // Swap's table, its slots' block numbers, and the clock.
+  bytes: Int = 0,
+}
 
 pub type Report {
   pub readonly frame_count: Size,
@@ -7,16 +20,18 @@ pub type Report {
   pub readonly table_bytes: Int,
   // Item n is the number of chains that have n entries. It ends at the longest chain.
   pub readonly chains_by_length: List<Int>,
+  pub readonly tlb_bytes: Int,
+  pub readonly paging: Paging,
 } where chains_by_length.size >= 1
 
-internal fn Report.new(
-  frame_count: Size,
-  table_bytes: Int,
-  take chains_by_length: List<Int>,
-) -> Report {
-  require chains_by_length.size >= 1
-
-  Report { frame_count, table_bytes, chains_by_length }
+pub fn measure(frame_table: FrameTable, tlb_bytes: Int, paging: Paging) -> Report {
+  Report {
+    frame_count: frame_table.frame_count(),
+    table_bytes: frame_table.bytes(),
+    chains_by_length: frame_table.chains_by_length(),
+    tlb_bytes,
+    paging,
+  }
 }
 
 pub fn Report.frames_in_use(self) -> Int { @sum_over_chains(length => length) }
@@ -60,6 +75,15 @@ pub Report is Shown {
       row = "{length.text().pad_start(12)} {chains.with_commas().pad_start(10)}  {bar}"
       lines.push(row.trim_end())
     }
+
+    lines.append([
+      "swap in use      {@paging.swap_in_use.with_commas()} of {@paging.swap_pages.with_commas()}",
+      "new pages        {@paging.totals.new_pages.with_commas()}",
+      "pages in         {@paging.totals.pages_in.with_commas()}",
+      "pages out        {@paging.totals.pages_out.with_commas()}",
+      "TLB bytes        {@tlb_bytes.with_commas()}",
+      "paging bytes     {@paging.bytes.with_commas()}",
+    ])
 
     lines.join("\n")
   }

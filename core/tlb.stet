@@ -9,6 +9,7 @@ import ./frames { FrameCount, Mapping, PageNumber, no_frame }
 // has the number of the frame's block too, which saves a read or a write another cache line.
 type Slot { segment: u32, frame: u32, block: u32 }
 
+const slot_bytes = 12
 const slots_per_cache_line = 5
 
 const empty = Slot { segment: 0, frame: no_frame, block: 0 }
@@ -26,6 +27,8 @@ pub fn Tlb.new(frame_count: FrameCount) -> Tlb {
   spacing = u64(size * 618_033_989 / 1_000_000_000) | 1
   Tlb { slots: List.filled(size, empty), spacing, far: FarTlb.new(frame_count, size, spacing) }
 }
+
+pub fn Tlb.bytes(self) -> Int { @slots.size * slot_bytes + @far.bytes() }
 
 pub spec fn Tlb.has(self, entry: Mapping) -> Bool {
   if entry.page < @slots.size {

@@ -39,18 +39,31 @@ fn Machine.held(self) -> List<u64> {
   })
 }
 
+// New, in and out.
+fn totals_of(memory: Memory) -> (Int, Int, Int) {
+  totals = memory.report().paging.totals
+  (totals.new_pages, totals.pages_in, totals.pages_out)
+}
+
+fn Machine.totals(self) -> (Int, Int, Int) { totals_of(@memory) }
+
+fn Machine.swap_in_use(self) -> Int { @memory.report().paging.swap_in_use }
+
 const reference_string = [0, 1, 2, 3, 0, 1, 4, 0, 1, 2, 3, 4]
 
 test "1: the clock, with three frames" {
   var machine = Machine.new(3, 8)
   machine.touch(reference_string)
   expect machine.held() == [4, 2, 3]
+    and machine.swap_in_use() == 2
+    and machine.totals() == (5, 4, 6)
 }
 
 test "1: the clock, with four frames" {
   var machine = Machine.new(4, 8)
   machine.touch(reference_string)
-  expect machine.held() == [3, 4, 1, 2]
+  expect machine.held() == [3, 4, 1, 2] and machine.swap_in_use() == 1
+  expect machine.totals() == (5, 5, 6)
 }
 
 type Look = write | touch | read | translate
