@@ -572,6 +572,19 @@ fn Memory.read_pages(self, task: Task, address: u64, edit buffer: [u8]) fails Re
   })
 }
 
+// Reads, and uses the pages in order, so that those in swap come back. It makes no new page.
+pub fn Memory.load(edit self, task: Task, address: u64, edit buffer: [u8]) fails Refusal {
+  // Paging changes no byte, so the reading can all come first, and with it any refusal.
+  @read(task, address, edit buffer)
+  each_piece(address, buffer.size, (at, _, _) => @use_unless_new(task, at))
+}
+
+inline fn Memory.use_unless_new(edit self, task: Task, address: u64) fails Refusal {
+  (number, page) = @resolve(task, address)
+  if @has_page(number, page) { _ = @use_page(number, page) }
+  @count_call(task)
+}
+
 // Stores bytes in a task's memory, and uses their pages in order. If any of those pages is refused,
 // nothing is written.
 pub fn Memory.write(edit self, task: Task, address: u64, bytes: [u8]) fails Refusal {

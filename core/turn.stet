@@ -10,7 +10,7 @@ const slots_per_call = 4
 // With more than this from each segment, they would push each other out of the processor's cache.
 const most_slots = 1024
 
-// The task that touched or wrote last, and how many such calls it has made in a row.
+// The task that used a page last, and how many such calls it has made in a row.
 pub type Turn { task: u32, calls: Size }
 
 pub fn Turn.new() -> Turn { Turn { task: 0, calls: 0 } }

@@ -1,6 +1,7 @@
 // Paging as a user sees it. The numbered tests are the cases of the ticket that asked for it.
 
 import pagetable { Memory, Segment, Task, page_size }
+import random
 
 // One task, which has a segment of 16 pages at address 0.
 type Machine { memory: Memory, task: Task, segment: Segment }
@@ -27,6 +28,12 @@ fn Machine.write(edit self, first: Int, letters: Str) {
 fn Machine.read(self, n: Int) -> u8 {
   var seen = [u8(0xee)]
   @memory.read(@task, page(n), edit seen)
+  seen[0]
+}
+
+fn Machine.load(edit self, n: Int) -> u8 {
+  var seen = [u8(0xee)]
+  @memory.load(@task, page(n), edit seen)
   seen[0]
 }
 
@@ -66,7 +73,7 @@ test "1: the clock, with four frames" {
   expect machine.totals() == (5, 5, 6)
 }
 
-type Look = write | touch | read | translate
+type Look = load | write | touch | read | translate
 
 test "2: a page that was used gets a second chance" {
   var machine = Machine.new(3, 8)
@@ -75,6 +82,7 @@ test "2: a page that was used gets a second chance" {
 
   look = each(Look.all)
   match look {
+    :load => _ = machine.load(1)
     :write => machine.write(1, "B")
     :touch => machine.touch([1])
     :read => _ = machine.read(1)
@@ -83,6 +91,101 @@ test "2: a page that was used gets a second chance" {
 
   machine.touch([4])
   expect machine.held() == if look is :read | :translate { [3, 4, 2] } else { [3, 1, 4] }
+}
+
+test "3: both full" {
+  var machine = Machine.new(2, 1)
+  machine.write(0, "abc")
+  expect machine.held() == [2, 1] and machine.totals() == (3, 0, 1)
+
+  before = machine.memory.report()
+  expect machine.write(3, "d") fails :out_of_frames
+  expect machine.frame_of(0) is none and machine.read(0) == 'a'
+  expect machine.load(3) == 0
+  expect machine.memory.report() == before
+
+  expect machine.load(0) == 'a'
+  expect machine.held() == [2, 0] and machine.totals() == (3, 1, 2)
+
+  _ = machine.memory.evict(1)
+  expect machine.read(0) == 0 and machine.read(1) == 'b'
+  machine.write(3, "d")
+  expect machine.frame_of(3) == 1
+}
+
+test "4: a call may span more pages than there are frames" {
+  var machine = Machine.new(1, 3)
+  bytes = List.filled_by(16_385, n => u8(n % 251))
+  expect machine.memory.write(machine.task, 0, bytes) fails :out_of_frames
+  expect machine.totals() == (0, 0, 0)
+  machine.memory.write(machine.task, 0, bytes[..16_384])
+  expect machine.totals() == (4, 0, 3)
+
+  var seen = List.filled(65_537, u8(0xee))
+  expect machine.memory.load(machine.task, 0, edit seen) fails :not_attached
+  expect seen.all(byte => byte == 0xee) and machine.totals() == (4, 0, 3)
+  machine.memory.load(machine.task, 0, edit seen[..16_384])
+  expect seen[..16_384] == bytes[..16_384] and machine.totals() == (4, 4, 7)
+}
+
+test "5: sharers see a page go out and come back" {
+  var machine = Machine.new(2, 4)
+  (second, base) = (machine.memory.create_task(), u64(0x7000_0000_0000))
+  machine.memory.attach(second, machine.segment, base)
+  machine.write(0, "abc")
+  expect machine.frame_of(0) is none and machine.memory.translate(second, base) is none
+
+  var seen = [u8(0)]
+  machine.memory.load(second, base, edit seen)
+  expect seen == ['a']
+  expect machine.frame_of(0) == 1 and machine.memory.translate(second, base)?.frame == 1
+  expect machine.frame_of(1) is none and machine.memory.translate(second, base + page(1)) is none
+  expect machine.totals() == (3, 1, 2)
+}
+
+fn sizes_of(memory: Memory) -> (Int, Int, Int) {
+  report = memory.report()
+  (report.table_bytes, report.tlb_bytes, report.paging.bytes)
+}
+
+test "8: four times overcommitted" {
+  set_time_limit(120s)
+  var memory = Memory.new(16_384, swap_pages: 49_152), rng = random.new(1)
+  var written = List<(Task, u64)>()
+  sizes = sizes_of(memory)
+  expect sizes.0 == 524_288
+  for n in 0..1024 {
+    task = memory.create_task()
+    memory.attach(task, memory.create_segment("{n}", 1 << 40), 0)
+    for region in 0..64 {
+      address = page((region << 34) + 1 + rng.below((1 << 34) - 1))
+      memory.write(task, address, u64(written.size + 1).le_bytes())
+      written.push((task, address))
+    }
+
+    expect sizes_of(memory) == sizes
+  }
+
+  expect totals_of(memory) == (65_536, 0, 49_152)
+  expect memory.touch(written[0].0, 0) fails :out_of_frames
+
+  for n, (task, address) in written {
+    var seen = [u8(0); 8]
+    memory.load(task, address, edit seen)
+    expect seen == u64(n + 1).le_bytes()
+  }
+
+  expect totals_of(memory) == (65_536, 65_536, 114_688) and sizes_of(memory) == sizes
+}
+
+test "loading no bytes succeeds, and uses no page" {
+  var machine = Machine.new(1, 1), nothing = List<u8>()
+  machine.write(0, "ab")
+  machine.memory.load(machine.task, 0, edit nothing)
+  machine.memory.end_task(machine.task)
+  machine.memory.load(machine.task, 0, edit nothing)
+  expect machine.totals() == (2, 0, 1)
+  expect machine.load(0) fails :no_such_task
 }
 
 test "a page comes back with its bytes, whether or not the frames and swap are full" {
