@@ -54,6 +54,8 @@ pub table Refusal | message: Str {
   not_attached    | "no segment is attached at that address"
   out_of_frames   | "there aren't enough free frames"
   out_of_numbers  | "all 2^32 task or segment numbers are in use"
+  all_pinned      | "that would leave every frame pinned"
+  not_pinned      | "the page isn't pinned"
 }
 
 pub Refusal is Shown {
@@ -169,6 +171,7 @@ pub fn Memory.report(self) -> Report {
   paging = Paging {
     swap_pages,
     swap_in_use: swap_pages - @swap.free_count,
+    pinned_pages: @clock.pinned_count,
     totals: @totals,
     bytes: @swap.bytes() + swap_pages * place_bytes + @clock.bytes(),
   }
@@ -228,7 +231,7 @@ pub fn Memory.find_segment(self, name: Str) -> Segment? {
   @segments_by_name.get(name)
 }
 
-// Frees the frames, swap, name and number of a segment that no task has attached.
+// Frees the frames, swap, pins, name and number of a segment that no task has attached.
 pub fn Memory.destroy_segment(edit self, segment: Segment) fails Refusal {
   claim if fails { identical(self, old self) }
 
@@ -276,6 +279,7 @@ pub fn Memory.destroy_segment(edit self, segment: Segment) fails Refusal {
     }
 
     release(edit @table, edit @tlb, edit @ram, edit state.residents, frame)
+    @clock.drop_pins(frame)
   }
 
   while state.swapped.newest() is some(slot) {
@@ -483,6 +487,26 @@ pub inline fn Memory.touch(edit self, task: Task, address: u64) -> Location fail
   frame = @use_page(number, page)
   @count_call(task)
   location_in(frame, address)
+}
+
+// Touches an address, and keeps its page in that frame until each pin is undone, by any task.
+pub fn Memory.pin(edit self, task: Task, address: u64) -> Location fails Refusal {
+  if @pinned_frame(task, address) is none and @clock.is_last_unpinned() { fail :all_pinned }
+  location = @touch(task, address)
+  @clock.pin(location.frame)
+  location
+}
+
+// Undoes one pin of the page at an address. This doesn't use the page.
+pub fn Memory.unpin(edit self, task: Task, address: u64) fails Refusal {
+  frame = @pinned_frame(task, address) else fail :not_pinned
+  @clock.unpin(frame)
+}
+
+// Returns the frame of the page at an address, or none if that page isn't pinned.
+fn Memory.pinned_frame(self, task: Task, address: u64) -> u32? fails Refusal {
+  frame = try @translate(task, address)?.frame
+  if @clock.is_pinned(frame) { frame } else { none }
 }
 
 inline fn Memory.count_call(edit self, task: Task) {
@@ -748,8 +772,8 @@ pub fn Memory.frame_bytes(self, frame: u32) -> [u8] {
   @ram.bytes(frame)
 }
 
-// Frees a frame and discards its bytes, for all tasks at once. Returns the page that it held, or
-// none if it was already free.
+// Frees a frame and discards its page, pins and all, for all tasks at once. Returns that page, or
+// none if the frame was already free.
 pub fn Memory.evict(edit self, frame: u32) -> Page? {
   require frame < @frame_count()
 
@@ -765,6 +789,7 @@ pub fn Memory.evict(edit self, frame: u32) -> Page? {
   page = try @occupant(frame)
   edit state = @segments.numbered(page.segment.id.number)
   release(edit @table, edit @tlb, edit @ram, edit state.residents, frame)
+  @clock.drop_pins(frame)
   @free_spare_blocks()
   page
 }

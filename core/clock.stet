@@ -1,29 +1,78 @@
 // The clock that picks which page goes out to swap. A page is marked when it's used, and a hand
-// goes around the frames, looking for one that hasn't been used since it last passed.
+// goes around the frames, looking for one that isn't pinned and hasn't been used since it last
+// passed.
 
 import ./frames { FrameCount }
 
+// A mark, and a count of pins.
+const bytes_per_frame = 1 + 8
+
 // The hand only moves when no frame is free, so a free frame's mark means nothing.
-pub type FrameClock { marks: List<Bool>, hand: u32 }
-  claim @hand < @marks.size <= 0xffff_ffff
+pub type FrameClock {
+  marks: List<Bool>,
+  pub readonly pins: List<Size>,
+  pub readonly pinned_count: Size,
+  hand: u32,
+}
+  claim @hand < @marks.size <= 0xffff_ffff and @pins.size == @marks.size
+  claim @pinned_count == @pins.count(count => count > 0)
+  // The hand always has a frame to stop at.
+  claim @pinned_count < @pins.size
 
 pub fn FrameClock.new(frame_count: FrameCount) -> FrameClock {
-  FrameClock { marks: List.filled(frame_count, false), hand: 0 }
+  FrameClock {
+    marks: List.filled(frame_count, false),
+    pins: List.filled(frame_count, 0),
+    pinned_count: 0,
+    hand: 0,
+  }
 }
 
-pub fn FrameClock.bytes(self) -> Int { @marks.size }
+pub fn FrameClock.bytes(self) -> Int { @marks.size * bytes_per_frame }
 
 pub inline fn FrameClock.mark(edit self, frame: u32) { @marks[frame] = true }
 
-// Moves the hand just past the next frame that's unmarked, and returns that frame.
+pub fn FrameClock.is_pinned(self, frame: u32) -> Bool { @pins[frame] > 0 }
+
+// Whether pinning one more frame would leave them all pinned.
+pub fn FrameClock.is_last_unpinned(self) -> Bool { @pinned_count + 1 == @pins.size }
+
+pub fn FrameClock.pin(edit self, frame: u32) {
+  require @is_pinned(frame) or not @is_last_unpinned()
+
+  if not @is_pinned(frame) { @pinned_count += 1 }
+  @pins[frame] += 1
+}
+
+pub fn FrameClock.unpin(edit self, frame: u32) {
+  require @is_pinned(frame)
+
+  if @pins[frame] == 1 { @drop_pins(frame) } else { @pins[frame] -= 1 }
+}
+
+pub fn FrameClock.drop_pins(edit self, frame: u32) {
+  // The first test saves a cache miss for each frame that's freed, in a program that pins nothing.
+  if @pinned_count == 0 or not @is_pinned(frame) { return }
+  @pins[frame] = 0
+  @pinned_count -= 1
+}
+
+// Moves the hand just past the next frame that's unpinned and unmarked, and returns that frame.
 pub fn FrameClock.next_victim(edit self) -> u32 {
+  claim result < @pins.size and not @is_pinned(result)
   claim terminates
 
+  spec unpinned = @pins.find(0) else never
   loop {
-    decreases @marks.count(is_marked => is_marked)
+    // Each step takes off a mark, or comes closer to a frame that isn't pinned.
+    decreases (
+      @marks.count(is_marked => is_marked),
+      if @hand <= unpinned { unpinned - @hand } else { unpinned + @pins.size - @hand },
+    )
 
     frame = @hand
     @hand = if frame + 1 < @marks.size { frame + 1 } else { 0 }
+    if @is_pinned(frame) { continue }
     if not @marks[frame] { return frame }
     @marks[frame] = false
   }

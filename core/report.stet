@@ -9,6 +9,7 @@ pub data Totals { new_pages: Int = 0, pages_in: Int = 0, pages_out: Int = 0 }
 pub data Paging {
   swap_pages: Int = 0,
   swap_in_use: Int = 0,
+  pinned_pages: Int = 0,
   totals: Totals = Totals {},
   // Swap's table, its slots' block numbers, and the clock.
   bytes: Int = 0,
@@ -78,6 +79,7 @@ pub Report is Shown {
 
     lines.append([
       "swap in use      {@paging.swap_in_use.with_commas()} of {@paging.swap_pages.with_commas()}",
+      "pinned pages     {@paging.pinned_pages.with_commas()}",
       "new pages        {@paging.totals.new_pages.with_commas()}",
       "pages in         {@paging.totals.pages_in.with_commas()}",
       "pages out        {@paging.totals.pages_out.with_commas()}",

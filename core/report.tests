@@ -8,6 +8,7 @@ test "a report counts the probes along each chain" {
     paging: Paging {
       swap_pages: 2000,
       swap_in_use: 1500,
+      pinned_pages: 3,
       totals: Totals { new_pages: 1505, pages_in: 30, pages_out: 1530 },
       bytes: 72_045,
     },
@@ -25,6 +26,7 @@ test "a report counts the probes along each chain" {
                2          0
                3          1  ######
     swap in use      1,500 of 2,000
+    pinned pages     3
     new pages        1,505
     pages in         30
     pages out        1,530

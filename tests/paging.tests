@@ -37,6 +37,12 @@ fn Machine.load(edit self, n: Int) -> u8 {
   seen[0]
 }
 
+fn Machine.pin(edit self, n: Int) -> u32 { @memory.pin(@task, page(n)).frame }
+
+fn Machine.unpin(edit self, n: Int) { @memory.unpin(@task, page(n)) }
+
+fn Machine.pinned_pages(self) -> Int { @memory.report().paging.pinned_pages }
+
 fn Machine.frame_of(self, n: Int) -> u32? { @memory.translate(@task, page(n))?.frame }
 
 // The page in each frame, where all are in use.
@@ -143,6 +149,41 @@ test "5: sharers see a page go out and come back" {
   expect machine.totals() == (3, 1, 2)
 }
 
+test "6: pins" {
+  var machine = Machine.new(2, 4)
+  expect machine.pin(0) == 0
+  expect machine.pin(0) == 0
+  expect machine.pinned_pages() == 1
+  expect machine.pin(1) fails :all_pinned
+  expect machine.frame_of(1) is none
+
+  machine.touch([1, 2, 3])
+  machine.unpin(0)
+  machine.touch([4])
+  expect machine.held() == [0, 4]
+
+  machine.unpin(0)
+  expect machine.unpin(0) fails :not_pinned
+  machine.touch([5])
+  expect machine.held() == [5, 4] and machine.totals() == (6, 0, 4)
+}
+
+test "7: destroying" {
+  var machine = Machine.new(2, 2)
+  _ = machine.pin(0)
+  machine.write(1, "xxx")
+  machine.memory.detach(machine.task, 0)
+  machine.memory.destroy_segment(machine.segment)
+  expect machine.memory.free_frames() == 2 and machine.swap_in_use() == 0
+  expect machine.pinned_pages() == 0 and machine.totals() == (4, 0, 2)
+
+  next = machine.memory.create_segment("next", 16)
+  machine.memory.attach(machine.task, next, 0)
+  expect next.number() == machine.segment.number()
+  for n in 0..4 { expect machine.read(n) == 0 and machine.load(n) == 0 }
+  machine.write(4, "wxyz")
+}
+
 fn sizes_of(memory: Memory) -> (Int, Int, Int) {
   report = memory.report()
   (report.table_bytes, report.tlb_bytes, report.paging.bytes)
@@ -227,4 +268,45 @@ test "destroying a segment frees its pages in swap, and no other segment's" {
   machine.touch([16, 17])
   expect machine.touch([18]) fails :out_of_frames
   expect [15, 0, 16, 17].map(n => machine.read(n)) == ['a', 'b', 0, 0]
+}
+
+test "a pin outlasts its task, and a sharer can undo it" {
+  var machine = Machine.new(2, 4)
+  _ = machine.pin(0)
+  if each(true, false) { machine.memory.detach(machine.task, 0) }
+  machine.memory.end_task(machine.task)
+  machine.task = machine.memory.create_task()
+  machine.memory.attach(machine.task, machine.segment, page(100))
+  machine.touch([101, 102, 103])
+  expect machine.held() == [0, 3]
+  machine.unpin(100)
+  expect machine.pinned_pages() == 0
+}
+
+test "evicting a frame drops all of its pins" {
+  var machine = Machine.new(2, each(0, 4))
+  for _ in 0..2 { _ = machine.pin(0) }
+  _ = machine.memory.evict(0)
+  machine.touch([0])
+  expect machine.pinned_pages() == 0
+  expect machine.unpin(0) fails :not_pinned
+}
+
+test "a bad task or address is refused first, then a pin too many, and then a page too many" {
+  var machine = Machine.new(3, 1)
+  machine.touch([0, 1, 2, 3])
+  expect machine.pin(4) fails :out_of_frames
+  expect machine.unpin(each(0, 1, 4)) fails :not_pinned
+  for n in [0, 1] { _ = machine.pin(n) }
+  for n in [2, 3, 4] { expect machine.pin(n) fails :all_pinned }
+  expect machine.pin(16) fails :not_attached
+  expect machine.unpin(16) fails :not_attached
+  machine.memory.end_task(machine.task)
+  expect machine.pin(2) fails :no_such_task
+  expect machine.unpin(2) fails :no_such_task
+}
+
+test "a single frame can't be pinned" {
+  var machine = Machine.new(1, each(0, 1))
+  expect machine.pin(0) fails :all_pinned
 }
