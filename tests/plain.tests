@@ -1,17 +1,29 @@
 // Compares the package's answers with those of a plain version, which searches lists and moves one
 // byte at a time. Unlike model.tests, it says which frame each page gets, has tasks with dozens of
-// attachments, reads and writes ranges of any size, and frees enough pages to compact their pool.
+// attachments, reads and writes ranges of any size, pages to swap, and frees enough pages to
+// compact their pool.
 
-import pagetable { Location, Memory, Page, Refusal, Segment, Task }
+import pagetable { Location, Memory, Page, Refusal, Segment, Task, Totals }
 import random
 import sim
 
 type Mapping { start: u64, size: u64, segment: Segment }
-type Held { page: Page, frame: u32, bytes: List<u8> }
+type Held { page: Page, frame: u32, bytes: List<u8>, is_marked: Bool = false, pins: Int = 0 }
+type Swapped { page: Page, bytes: List<u8> }
 
 // `mappings` are those of the task that's running. `held` has the oldest page first, and the last
 // of `free` is the next frame.
-type Plain { mappings: List<Mapping> = [], held: List<Held> = [], free: List<u32> }
+type Plain {
+  mappings: List<Mapping> = [],
+  held: List<Held> = [],
+  free: List<u32>,
+  swap_pages: Int,
+  swapped: List<Swapped> = [],
+  hand: u32 = 0,
+  totals: Totals = Totals {},
+}
+
+fn Plain.frame_count(self) -> Int { @held.size + @free.size }
 
 fn Plain.page_at(self, address: u64, plus: Int = 0) -> Page fails Refusal {
   page = (address.checked_add(u64(plus)) else fail :not_attached) / 4096
@@ -27,36 +39,101 @@ fn Plain.translate(self, address: u64) -> Location? fails Refusal {
   Location { frame: @held[at].frame, offset: Int(address % 4096) }
 }
 
-fn Plain.make_resident(edit self, page: Page) -> Int fails Refusal {
-  if @position(page) is some(at) { return at }
-  frame = @free.pop() else fail :out_of_frames
-  @held.push(Held { page, frame, bytes: List.filled(4096, u8(0)) })
+fn Plain.slot(self, page: Page) -> Int? { @swapped.find_where(swapped => swapped.page == page) }
+
+fn Plain.is_new(self, page: Page) -> Bool { @position(page) is none and @slot(page) is none }
+
+fn Plain.byte_of(self, page: Page, offset: Int) -> u8 {
+  if @position(page) is some(at) { return @held[at].bytes[offset] }
+  if @slot(page) is some(at) { @swapped[at].bytes[offset] } else { 0 }
+}
+
+fn Plain.check_room(self, pages: [Page]) fails Refusal {
+  var new_pages = List<Page>()
+  for page in pages {
+    if @is_new(page) { new_pages.push_unique(page) }
+  }
+
+  if @held.size + @swapped.size + new_pages.size > @frame_count() + @swap_pages {
+    fail :out_of_frames
+  }
+}
+
+fn Plain.run_clock(edit self) -> u32 {
+  loop {
+    frame = @hand
+    @hand = u32((frame + 1) % @frame_count())
+    at = @held.find_where(held => held.frame == frame) else panic("no frame is free")
+    if @held[at].pins > 0 { continue }
+    if replace(edit @held[at].is_marked, false) { continue }
+    victim = @held.remove(at)
+    @swapped.push(Swapped { page: victim.page, bytes: victim.bytes })
+    @totals.pages_out += 1
+    return frame
+  }
+}
+
+// Returns where the page is in `held`.
+fn Plain.use(edit self, page: Page) -> Int {
+  at = @position(page) else @give_frame(page)
+  @held[at].is_marked = true
+  at
+}
+
+fn Plain.give_frame(edit self, page: Page) -> Int {
+  frame = @free.pop() else @run_clock()
+  if @slot(page) is some(at) {
+    @held.push(Held { page, frame, bytes: @swapped.remove(at).bytes })
+    @totals.pages_in += 1
+  } else {
+    @held.push(Held { page, frame, bytes: List.filled(4096, u8(0)) })
+    @totals.new_pages += 1
+  }
+
   @held.size - 1
 }
 
 fn Plain.touch(edit self, address: u64) -> Location fails Refusal {
-  at = @make_resident(@page_at(address))
+  page = @page_at(address)
+  @check_room([page])
+  at = @use(page)
   Location { frame: @held[at].frame, offset: Int(address % 4096) }
+}
+
+fn Plain.pin(edit self, address: u64) -> Location fails Refusal {
+  page = @page_at(address)
+  others = @held.count(held => held.pins > 0 and held.page != page)
+  if others + 1 == @frame_count() { fail :all_pinned }
+  location = @touch(address)
+  at = @position(page) else panic("it was just touched")
+  @held[at].pins += 1
+  location
+}
+
+fn Plain.unpin(edit self, address: u64) fails Refusal {
+  at = @position(@page_at(address)) else fail :not_pinned
+  if @held[at].pins == 0 { fail :not_pinned }
+  @held[at].pins -= 1
 }
 
 fn Plain.read(self, address: u64, edit buffer: [u8]) fails Refusal {
   pages = List.filled_by(buffer.size, n => @page_at(address, n))
+  for n, page in pages { buffer[n] = @byte_of(page, Int((address + u64(n)) % 4096)) }
+}
+
+fn Plain.load(edit self, address: u64, edit buffer: [u8]) fails Refusal {
+  pages = List.filled_by(buffer.size, n => @page_at(address, n))
   for n, page in pages {
-    offset = Int((address + u64(n)) % 4096)
-    buffer[n] = if @position(page) is some(at) { @held[at].bytes[offset] } else { 0 }
+    if not @is_new(page) { _ = @use(page) }
+    buffer[n] = @byte_of(page, Int((address + u64(n)) % 4096))
   }
 }
 
 fn Plain.write(edit self, address: u64, bytes: [u8]) fails Refusal {
   pages = List.filled_by(bytes.size, n => @page_at(address, n))
-  var missing = List<Page>()
-  for page in pages {
-    if @position(page) is none { missing.push_unique(page) }
-  }
-
-  if missing.size > @free.size { fail :out_of_frames }
+  @check_room(pages)
   for n, page in pages {
-    at = @make_resident(page)
+    at = @use(page)
     @held[at].bytes[Int((address + u64(n)) % 4096)] = bytes[n]
   }
 }
@@ -69,6 +146,7 @@ fn Plain.evict(edit self, frame: u32) -> Page? {
 
 fn Plain.destroy(edit self, segment: Segment) {
   for held in reverse @held.filter(held => held.page.segment == segment) { _ = @evict(held.frame) }
+  @swapped.retain(swapped => swapped.page.segment != segment)
 }
 
 type Outcome<T: Owned> = returned(T) | refused(Refusal)
@@ -85,10 +163,10 @@ fn refusal_of(call: fn() fails Refusal) -> Refusal? {
 type Waiting { task: Task, mappings: List<Mapping> = [] }
 type Pair { memory: Memory, task: Task, waiting: List<Waiting> = [], plain: Plain, rng: random.Rng }
 
-fn Pair.new(frame_count: Int, seed: u64, take rng: random.Rng) -> Pair {
-  var memory = Memory.new(frame_count, seed)
+fn Pair.new(frame_count: Int, seed: u64, take rng: random.Rng, swap_pages: Int = 0) -> Pair {
+  var memory = Memory.new(frame_count, seed, swap_pages)
   task = memory.create_task()
-  plain = Plain { free: List.filled_by(frame_count, n => u32(frame_count - 1 - n)) }
+  plain = Plain { free: List.filled_by(frame_count, n => u32(frame_count - 1 - n)), swap_pages }
   Pair { memory, task, plain, rng }
 }
 
@@ -154,7 +232,7 @@ fn Pair.any_bytes(edit self) -> List<u8> {
 
 fn Pair.step(edit self) {
   address = @any_address()
-  match @rng.below(20) {
+  match @rng.below(26) {
     0 => @attach_new()
     1 => @detach()
     2..=4 => {
@@ -175,12 +253,30 @@ fn Pair.step(edit self) {
         == refusal_of(() => @plain.read(address, edit expected))
       expect seen == expected
     }
+    13..=15 => {
+      var seen = @any_bytes()
+      var expected = copy seen
+      expect refusal_of(() => @memory.load(@task, address, edit seen))
+        == refusal_of(() => @plain.load(address, edit expected))
+      expect seen == expected
+    }
+    16 => {
+      expected = outcome(() => @plain.pin(address))
+      expect outcome(() => @memory.pin(@task, address)) == expected
+    }
+    17..=18 => {
+      expected = refusal_of(() => @plain.unpin(address))
+      expect refusal_of(() => @memory.unpin(@task, address)) == expected
+    }
     else => @write(address, @any_bytes())
   }
 
   expect outcome(() => @memory.translate(@task, address))
     == outcome(() => @plain.translate(address))
   expect @memory.free_frames() == @plain.free.size
+  paging = @memory.report().paging
+  expect paging.totals == @plain.totals and paging.swap_in_use == @plain.swapped.size
+  expect paging.pinned_pages == @plain.held.count(held => held.pins > 0)
 }
 
 test "every answer is the plain version's" (seed: u64) {
@@ -189,7 +285,7 @@ test "every answer is the plain version's" (seed: u64) {
   attachments = rng.below(100)
   var pair = Pair.new(frame_count, seed, rng)
   for _ in 0..attachments { pair.attach_new() }
-  for _ in 0..150 { pair.step() }
+  for _ in 0..200 { pair.step() }
   expect pair.memory.report().frames_in_use() == pair.plain.held.size
 }
 
@@ -230,10 +326,11 @@ fn Pair.compare_all(edit self) {
   for _ in 0..=@waiting.size {
     for mapping in @plain.mappings {
       for page in mapping.start..mapping.start + mapping.size {
-        held = @plain.position(@plain.page_at(page * 4096))
+        plain_page = @plain.page_at(page * 4096)
+        held = @plain.position(plain_page)
         var seen = [u8(0xee); 8]
         @memory.read(@task, page * 4096, edit seen)
-        expect seen[..] == if held is some(at) { @plain.held[at].bytes[..8] } else { zeros[..] }
+        expect seen[..] == List.filled_by(8, offset => @plain.byte_of(plain_page, offset))
         expect @memory.translate(@task, page * 4096)?.frame == held.map(at => @plain.held[at].frame)
       }
     }
@@ -247,14 +344,36 @@ fn Pair.compare_all(edit self) {
   }
 }
 
-const zeros = [u8(0); 8]
+test "sharers that page in a few frames get the plain answers" (seed: u64) {
+  var rng = random.new(seed)
+  (frame_count, swap_pages) = (1 + rng.below(6), 1 + rng.below(12))
+  var pair = Pair.new(frame_count, seed, rng, swap_pages)
+  for _ in 0..2 {
+    while pair.plain.mappings.size < 6 { pair.attach_new() }
+    pair.start_sharer()
+    for _ in 0..150 {
+      if pair.rng.below(5) == 0 { pair.switch_task() }
+      pair.step()
+    }
+
+    pair.compare_all()
+    pair.end_task()
+  }
+}
 
 fn Pair.host_bytes(self) -> Int {
   sim.bytes_allocated(() => { _ = copy @memory })
 }
 
 test "sharers with many attachments get the plain answers as their pool is compacted" (seed: u64) {
-  var pair = Pair.new(600, seed, random.new(seed))
+  compact_twice(Pair.new(600, seed, random.new(seed)))
+}
+
+test "so do those whose pages are mostly in swap" (seed: u64) {
+  compact_twice(Pair.new(20, seed, random.new(seed), swap_pages: 580))
+}
+
+fn compact_twice(take pair: Pair) {
   while pair.plain.mappings.size < 40 { pair.attach_new() }
   for _ in 0..2 {
     // These pages take the first blocks, so freeing them moves those that are written later.
@@ -289,7 +408,7 @@ test "sharers with many attachments get the plain answers as their pool is compa
     pair.compare_all()
 
     pair.start_sharer()
-    for _ in 0..100 {
+    for _ in 0..130 {
       if pair.rng.below(5) == 0 { pair.switch_task() }
       pair.step()
     }
