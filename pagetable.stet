@@ -531,13 +531,13 @@ inline fn Memory.use_page(edit self, number: u32, page: PageNumber) -> u32 fails
   }
 
   if @tlb.find(number, page) is some(known) {
-    @clock.mark(known)
+    @mark(known)
     return known
   }
 
   frame = @table.find(number, page) else @give_frame(number, page)
   @tlb.remember(number, page, frame, @ram.block_of)
-  @clock.mark(frame)
+  @mark(frame)
   frame
 }
 
@@ -574,7 +574,7 @@ inline fn Memory.block_of(self, number: u32, page: PageNumber) -> u32 {
 
   if @tlb.block(number, page) is some(known) { return known }
   if @frame_of(number, page) is some(frame) { return @ram.block_of[frame] }
-  slot = @swap.find(number, page) else return zero_block
+  slot = @slot_of(number, page) else return zero_block
   @ram.block_of[place_of_slot(@table, slot)]
 }
 

@@ -8,7 +8,19 @@ fn Memory.room(self) -> Int { @table.free_count + @swap.free_count }
 
 // Whether a page is in a frame or in swap.
 inline fn Memory.has_page(self, number: u32, page: PageNumber) -> Bool {
-  @frame_of(number, page) is not none or @swap.find(number, page) is not none
+  @frame_of(number, page) is not none or @slot_of(number, page) is not none
+}
+
+// Returns the slot that holds a page.
+inline fn Memory.slot_of(self, number: u32, page: PageNumber) -> u32? {
+  if @has_swap() { @swap.find(number, page) } else { none }
+}
+
+fn Memory.has_swap(self) -> Bool { @swap.frame_count() > 0 }
+
+// With no swap the hand never moves, so a mark would only cost a cache miss.
+inline fn Memory.mark(edit self, frame: u32) {
+  if @has_swap() { @clock.mark(frame) }
 }
 
 // In Ram, the slots of swap come after the frames.
@@ -20,7 +32,7 @@ fn place_of_slot(frame_table: FrameTable, slot: u32) -> Int {
 // for the segment's record.
 fn Memory.give_frame(edit self, number: u32, page: PageNumber) -> u32 fails Refusal {
   is_frame_free = @table.free_count > 0
-  if @swap.find(number, page) is some(slot) {
+  if @slot_of(number, page) is some(slot) {
     return if is_frame_free { @page_in(slot) } else { @trade(@clock.next_victim(), slot) }
   }
 
