@@ -17,7 +17,8 @@ const segment_count = 8
 // Freeing all but these leaves under half of the pages, which are then worth moving together.
 const kept_segments = 3
 
-type Way = destroy | evict_rising | evict_falling | evict_shuffled
+// Only `destroy_in_swap` has swap, which then holds most of the pages.
+type Way = destroy | destroy_in_swap | evict_rising | evict_falling | evict_shuffled
 type Owner { task: Task, segment: Segment }
 
 data Wrong { expected: Text }
@@ -40,7 +41,7 @@ fn new_owner(edit memory: Memory, name: Str) -> Owner {
 fn free_pages(edit memory: Memory, owners: [Owner], way: Way) {
   var frames = List.filled_by(memory.frame_count(), n => u32(n)), rng = random.new(1)
   match way {
-    :destroy => for owner in owners {
+    :destroy | :destroy_in_swap => for owner in owners {
       memory.end_task(owner.task)
       memory.destroy_segment(owner.segment)
     }
@@ -58,7 +59,8 @@ fn free_pages(edit memory: Memory, owners: [Owner], way: Way) {
 
 fn run(written: Int, way: Way) {
   pages = written / page_size
-  var memory = Memory.new(pages)
+  frame_count = if way is :destroy_in_swap { pages / 8 } else { pages }
+  var memory = Memory.new(frame_count, swap_pages: pages - frame_count)
   owners = List.filled_by(segment_count, n => new_owner(edit memory, "{n}"))
   for page in 0..pages {
     memory.write(owners[page % segment_count].task, address_of(page), u64(page).le_bytes())
@@ -79,7 +81,7 @@ fn run(written: Int, way: Way) {
   if left > most_extra { fail Wrong { expected: "memory to go back to the host" } }
 
   // The Memory is still in use, so it wasn't dropping it that gave its memory back.
-  if memory.free_frames() != pages { fail Wrong { expected: "every frame free" } }
+  if memory.free_frames() != frame_count { fail Wrong { expected: "every frame free" } }
 }
 
 fn main() {

@@ -71,11 +71,39 @@ fn time_calls(edit times: Times, numbers: [Int]) {
   time(edit times, "destroy_segment", numbers, n => memory.destroy_segment(segments[n]))
 }
 
+// One segment has four pages for each frame, and so fills the frames and swap.
+fn time_paging(edit times: Times, numbers: [Int]) {
+  frame_count = numbers.size / 4
+  var memory = Memory.new(frame_count, swap_pages: 3 * frame_count), buffer = [u8(0); 8]
+  (task, segment) = (memory.create_task(), memory.create_segment("all", u64(numbers.size)))
+  memory.attach(task, segment, 0)
+  time(edit times, "touch, paging", numbers, n => { _ = memory.touch(task, address(n)) })
+  time(edit times, "read, in swap", numbers, n => memory.read(task, address(n), edit buffer))
+  time(edit times, "load", numbers, n => memory.load(task, address(n), edit buffer))
+
+  // Up to half of the frames are pinned, and the hand has to pass those.
+  time(edit times, "pin", numbers, n => {
+    if n % 8 == 0 { _ = memory.pin(task, address(n)) }
+  })
+
+  time(edit times, "load, past pins", numbers, n => memory.load(task, address(n), edit buffer))
+  time(edit times, "unpin", numbers, n => {
+    if n % 8 == 0 { memory.unpin(task, address(n)) }
+  })
+
+  memory.end_task(task)
+  time(edit times, "destroy_segment, in swap", [0], _ => memory.destroy_segment(segment))
+}
+
 // Makes each call `many` times in all, among `count` of everything.
 fn times_among(count: Int, order: Order) -> Times {
   var times = Times()
   numbers = numbers_in(order, count)
-  for _ in 0..many / count { time_calls(edit times, numbers) }
+  for _ in 0..many / count {
+    time_calls(edit times, numbers)
+    time_paging(edit times, numbers)
+  }
+
   times
 }
 
