@@ -7,7 +7,7 @@
 
 pub module
 
-part paging, terms, proofs/write
+part paging, terms, proofs/paging, proofs/write
 
 import ./core/clock { FrameClock }
 import ./core/frames { FrameTable, Mapping, PageNumber, Residents }
@@ -85,19 +85,45 @@ pub type Memory {
 }
   // The frame table never grows.
   claim every method { @table.bytes() == (old self).table.bytes() }
+  // Nor does paging's bookkeeping.
+  claim every method {
+    @swap.bytes() == (old self).swap.bytes() and @clock.bytes() == (old self).clock.bytes()
+  }
+  claim @clock.pins.size == @table.frame_count()
+  claim @ram.block_of.size == @table.frame_count() + @swap.frame_count()
+  // No page is in both a frame and swap.
+  claim every slot: u32 {
+    if @swap.page_in(slot) is some((number, page)) { not @table.has_page(number, page) }
+  }
+
+  // A free frame has no pins, so its next page starts with none.
+  claim every frame: u32 {
+    @table.page_in(frame) is not none or @clock.pins_of(frame) == 0
+  }
   // The TLB is never stale.
   claim is_fresh(@tlb, @table, @ram.block_of)
-  // A free frame has only zeros, so its next page never sees an earlier one's bytes.
-  claim are_free_frames_wiped(@table, @ram.block_of)
+  // A free frame or slot has only zeros, so its next page never sees an earlier one's bytes.
+  claim are_free_places_wiped(@table, 0, @ram.block_of)
+  claim are_free_places_wiped(@swap, @table.frame_count(), @ram.block_of)
   // An entry never outlives its segment, so a number that's free to be reused has none.
   claim every frame: u32 {
     if @table.page_in(frame) is some((number, _)) { @segments.at(number) is not none }
   }
 
-  // A segment's list has all of its frames.
+  claim every slot: u32 {
+    if @swap.page_in(slot) is some((number, _)) { @segments.at(number) is not none }
+  }
+
+  // A segment's lists have all of its frames, and all of its slots.
   claim every number: u32 {
     if @segments.at(number) is some(state) {
       state.residents.segment == number and @table.lists(state.residents)
+    }
+  }
+
+  claim every number: u32 {
+    if @segments.at(number) is some(state) {
+      state.swapped.segment == number and @swap.lists(state.swapped)
     }
   }
 
@@ -133,12 +159,18 @@ pub type Memory {
     @tasks.keeps_retired(old @tasks) and @segments.keeps_retired(old @segments)
   }
 
-  // No other call takes a page out of its frame.
-  claim every method except [evict, destroy_segment] { @table.keeps_pages((old self).table) }
+  // No other call takes a pinned page out of its frame, or any page if there's no swap.
+  claim every method except [evict, destroy_segment] { @keeps_pinned(old self) }
+  claim every method except [evict, destroy_segment] {
+    @has_swap() or @table.keeps_pages((old self).table)
+  }
 
-  // No other call changes a frame's bytes.
+  // No other call adds or removes a pin.
+  claim every method except [pin, unpin, evict, destroy_segment] { @clock.pins == old @clock.pins }
+
+  // No other call changes a page's bytes, wherever it moves the page.
   claim every method except [write, write_in_page, write_pages, evict, destroy_segment] {
-    @ram.keeps_contents(old @ram)
+    @keeps_bytes(old self)
   }
 
 // The whole table is allocated here, and so is swap's. If tasks might pick addresses that collide
@@ -146,6 +178,7 @@ pub type Memory {
 pub fn Memory.new(frame_count: FrameCount, seed: u64 = 0, swap_pages: SwapSize = 0) -> Memory {
   claim result.frame_count() == frame_count and result.free_frames() == frame_count
   claim result.table.bytes() == 32 * frame_count
+  claim result.room() == frame_count + swap_pages and result.has_swap() == (swap_pages > 0)
 
   Memory {
     table: FrameTable.new(frame_count, seed),
@@ -209,7 +242,7 @@ pub fn Memory.create_segment(edit self, name: Str, page_count: u64) -> Segment f
   claim if succeeds {
     (old @segments).at(result.id.number) is none
       and not is_attached(@tasks, result.id.number)
-      and every page: PageNumber { not @table.has_page(result.id.number, page) }
+      and every page: PageNumber { @is_new(result.id.number, page) }
   }
 
   if not 1 <= page_count <= space_pages { fail :bad_size }
@@ -239,7 +272,7 @@ pub fn Memory.destroy_segment(edit self, segment: Segment) fails Refusal {
   claim succeeds
     == ((old self).size_of(segment) is not none and not is_attached(@tasks, segment.id.number))
   claim if succeeds {
-    every page: PageNumber { not @table.has_page(segment.id.number, page) }
+    every page: PageNumber { @is_new(segment.id.number, page) }
   }
 
   claim if fails {
@@ -256,7 +289,20 @@ pub fn Memory.destroy_segment(edit self, segment: Segment) fails Refusal {
     @find_segment(name) == if succeeds and was == segment { none } else { was }
   }
 
-  // No other segment loses a page or a byte.
+  // No other segment loses a page, a pin or a byte.
+  claim every spot: Spot {
+    spot.number == segment.id.number or @byte_of(spot) == (old self).byte_of(spot)
+  }
+
+  claim every frame: u32 {
+    @table.page_in(frame) is none or @clock.pins_of(frame) == (old @clock).pins_of(frame)
+  }
+
+  claim every slot: u32 {
+    was = (old self).swap.page_in(slot)
+    @swap.page_in(slot) == if succeeds and was?.0 == segment.id.number { none } else { was }
+  }
+
   claim every frame: u32 {
     @table.page_in(frame) is none or @ram.contents(frame) == (old @ram).contents(frame)
   }
@@ -278,17 +324,43 @@ pub fn Memory.destroy_segment(edit self, segment: Segment) fails Refusal {
         or (@table.page_in(other) is none and was?.0 == segment.id.number)
     }
 
+    invariant every place: Int {
+      is_freed = 0 <= place < @table.frame_count() and @table.page_in(u32(place)) is none
+      is_freed or @ram.contents(place) == (old @ram).contents(place)
+    }
+
     release(edit @table, edit @tlb, edit @ram, edit state.residents, frame)
     @clock.drop_pins(frame)
   }
 
   while state.swapped.newest() is some(slot) {
+    invariant state.swapped.segment == segment.id.number and @swap.lists(state.swapped)
+    invariant every other: u32 {
+      was = (old @swap).page_in(other)
+      @swap.page_in(other) == was or (@swap.page_in(other) is none and was?.0 == segment.id.number)
+    }
+
+    invariant every frame: u32 {
+      @table.page_in(frame) is none or @ram.contents(frame) == (old @ram).contents(frame)
+    }
+
+    invariant every other: u32 {
+      place = place_of_slot(@table, other)
+      @swap.page_in(other) is none or @ram.contents(place) == (old @ram).contents(place)
+    }
+
     @swap.remove(edit state.swapped, slot)
     @ram.wipe(place_of_slot(@table, slot))
   }
 
   _ = @segments_by_name.swap_remove(state.name)
   @segments.remove(segment.id)
+  prove every spot: Spot {
+    if spot.number != segment.id.number { @byte_of(spot) == (old self).byte_of(spot) }
+  } by {
+    page_stays(old self, self, spot)
+  }
+
   @free_spare_blocks()
 }
 
@@ -474,9 +546,13 @@ pub inline fn Memory.touch(edit self, task: Task, address: u64) -> Location fail
     (succeeds and frame == result.frame) or @table.page_in(frame) == (old self).table.page_in(frame)
   }
 
-  // An attached address is refused only if its page has no frame, and every frame is in use.
+  // An attached address is refused just when its page is new, and the frames and swap are full.
   claim if @page_at(task, address) is some((number, page)) {
-    succeeds or (fails :out_of_frames and not @table.has_page(number, page) and @table.is_full())
+    if (old self).is_new(number, page) and (old @table).is_full() and (old @swap).is_full() {
+      fails :out_of_frames
+    } else {
+      succeeds and @has_placed(old self, number, page)
+    }
   } else {
     fails Refusal(why) and why == @refusal_of_hole(task)
   }
@@ -491,6 +567,24 @@ pub inline fn Memory.touch(edit self, task: Task, address: u64) -> Location fail
 
 // Touches an address, and keeps its page in that frame until each pin is undone, by any task.
 pub fn Memory.pin(edit self, task: Task, address: u64) -> Location fails Refusal {
+  claim if fails { identical(self, old self) }
+  claim if succeeds { @translate(task, address) == result }
+  claim every frame: u32 {
+    @clock.pins_of(frame) == (old @clock).pins_of(frame) + Int(succeeds and frame == result.frame)
+  }
+
+  claim if @page_at(task, address) is some((number, page)) {
+    if (old self).pins_on(number, page) == 0 and old @clock.pinned_count == @frame_count() - 1 {
+      fails :all_pinned
+    } else if (old self).has_room_for(number, page) {
+      succeeds and @has_placed(old self, number, page)
+    } else {
+      fails :out_of_frames
+    }
+  } else {
+    fails Refusal(why) and why == @refusal_of_hole(task)
+  }
+
   if @pinned_frame(task, address) is none and @clock.is_last_unpinned() { fail :all_pinned }
   location = @touch(task, address)
   @clock.pin(location.frame)
@@ -499,6 +593,20 @@ pub fn Memory.pin(edit self, task: Task, address: u64) -> Location fails Refusal
 
 // Undoes one pin of the page at an address. This doesn't use the page.
 pub fn Memory.unpin(edit self, task: Task, address: u64) fails Refusal {
+  claim if fails { identical(self, old self) }
+  claim identical(self, Memory { ..old self, clock: @clock })
+  claim every frame: u32 {
+    @clock.pins_of(frame)
+      == (old @clock).pins_of(frame)
+        - Int(succeeds and @table.page_in(frame) == @page_at(task, address))
+  }
+
+  claim if @page_at(task, address) is some((number, page)) {
+    if (old self).pins_on(number, page) > 0 { succeeds } else { fails :not_pinned }
+  } else {
+    fails Refusal(why) and why == @refusal_of_hole(task)
+  }
+
   frame = @pinned_frame(task, address) else fail :not_pinned
   @clock.unpin(frame)
 }
@@ -523,9 +631,9 @@ fn Memory.prefetch_slots(self, task: Task, most_slots: Size) {
 
 // Marks a page and returns its frame, which it's given if it has none.
 inline fn Memory.use_page(edit self, number: u32, page: PageNumber) -> u32 fails Refusal {
-  claim succeeds == (old self).table.has_room_for(number, page)
+  claim if (old self).has_room_for(number, page) { succeeds } else { fails :out_of_frames }
   claim if succeeds {
-    @table.holds(result, number, page) and @table.has_placed((old self).table, number, page)
+    @table.holds(result, number, page) and @has_placed(old self, number, page)
   } else {
     identical(self, old self)
   }
@@ -566,11 +674,7 @@ inline fn Memory.read_in_page(self, task: Task, address: u64, edit buffer: [u8])
 
 // Returns the block that a page is read from.
 inline fn Memory.block_of(self, number: u32, page: PageNumber) -> u32 {
-  claim if @table.has_page(number, page) {
-    @owns_block(number, page, result)
-  } else {
-    result == zero_block
-  }
+  claim if @is_new(number, page) { result == zero_block } else { @owns_block(number, page, result) }
 
   if @tlb.block(number, page) is some(known) { return known }
   if @frame_of(number, page) is some(frame) { return @ram.block_of[frame] }
@@ -598,12 +702,31 @@ fn Memory.read_pages(self, task: Task, address: u64, edit buffer: [u8]) fails Re
 
 // Reads, and uses the pages in order, so that those in swap come back. It makes no new page.
 pub fn Memory.load(edit self, task: Task, address: u64, edit buffer: [u8]) fails Refusal {
+  claim succeeds == @has_range(task, address, buffer.size)
+  claim if succeeds {
+    (old self).shows(task, address, buffer)
+  } else {
+    buffer == old buffer and identical(self, old self)
+  }
+
+  claim if fails Refusal(why) { why == @refusal_of_hole(task) }
+  claim @has_same_pages(old self)
+
   // Paging changes no byte, so the reading can all come first, and with it any refusal.
   @read(task, address, edit buffer)
-  each_piece(address, buffer.size, (at, _, _) => @use_unless_new(task, at))
+  prove buffer.size == 0 or @page_at(task, address + (buffer.size - 1)) is not none
+  each_piece(address, buffer.size, (at, from, _) => {
+    invariant identical(@tasks, old @tasks) and @has_same_pages(old self)
+
+    prove (old self).page_at(task, address + from) is not none
+    @use_unless_new(task, at)
+  })
 }
 
 inline fn Memory.use_unless_new(edit self, task: Task, address: u64) fails Refusal {
+  claim succeeds == (@page_at(task, address) is not none)
+  claim @has_same_pages(old self)
+
   (number, page) = @resolve(task, address)
   if @has_page(number, page) { _ = @use_page(number, page) }
   @count_call(task)
@@ -630,7 +753,7 @@ pub fn Memory.write(edit self, task: Task, address: u64, bytes: [u8]) fails Refu
 
   if not is_in_one_page(address, bytes.size) { return @write_pages(task, address, bytes) }
   spec before = self
-  proof if @page_at(task, address) is some(page) and not @table.has_room_for(page.0, page.1) {
+  proof if @page_at(task, address) is some(page) and not @has_room_for(page.0, page.1) {
     shortage(self, task, address, bytes.size, SpecSet.of([page]))
   }
 
@@ -641,9 +764,9 @@ pub fn Memory.write(edit self, task: Task, address: u64, bytes: [u8]) fails Refu
 inline fn Memory.write_in_page(edit self, task: Task, address: u64, bytes: [u8]) fails Refusal {
   claim if fails { identical(self, old self) }
   claim if (old self).spot_at(task, address) is some(first) {
-    if (old self).table.has_room_for(first.number, first.page) {
+    if (old self).has_room_for(first.number, first.page) {
       succeeds
-        and @table.has_placed((old self).table, first.number, first.page)
+        and @has_placed(old self, first.number, first.page)
         and @has_stored_at(old self, first, bytes)
     } else {
       fails :out_of_frames
@@ -669,9 +792,9 @@ inline fn Memory.write_in_page(edit self, task: Task, address: u64, bytes: [u8])
 
 // Uses a page and returns its own block, which it's given if it has none.
 inline fn Memory.make_writable(edit self, number: u32, page: PageNumber) -> u32 fails Refusal {
-  claim succeeds == (old self).table.has_room_for(number, page)
+  claim if (old self).has_room_for(number, page) { succeeds } else { fails :out_of_frames }
   claim if succeeds {
-    @owns_block(number, page, result) and @table.has_placed((old self).table, number, page)
+    @owns_block(number, page, result) and @has_placed(old self, number, page)
   } else {
     identical(self, old self)
   }
@@ -713,13 +836,15 @@ fn Memory.write_pages(edit self, task: Task, address: u64, bytes: [u8]) fails Re
   // The range's last byte is attached, so no piece runs past the last address.
   prove bytes.size == 0 or @page_at(task, address + (bytes.size - 1)) is not none
 
-  // No piece is refused, since there's a free frame for each page that's still missing.
+  // No piece is refused, since there's room for each page that's still missing.
   each_piece(address, bytes.size, (at, from, to) => {
-    invariant left.size() <= @table.free_count
-    invariant every page in missing { left.has(page) or @table.has_page(page.0, page.1) }
+    invariant left.size() <= @room()
+    invariant every page in missing { left.has(page) or not @is_new(page.0, page.1) }
 
-    // A page that had a frame at the start has it still.
-    invariant @table.keeps_pages(old @table) and identical(@tasks, old @tasks)
+    // No page has been lost.
+    invariant identical(@tasks, old @tasks) and every page: (u32, PageNumber) {
+      (old self).is_new(page.0, page.1) or not @is_new(page.0, page.1)
+    }
 
     // The pieces before this one have been stored.
     invariant 0 <= from <= bytes.size and @has_stored(old self, task, address, bytes[..from])
@@ -727,11 +852,11 @@ fn Memory.write_pages(edit self, task: Task, address: u64, bytes: [u8]) fails Re
     spec before = self
     spec page = @page_at(task, at) else never
 
-    // This piece's page is in the range, so it had a frame at the start, or was counted as missing.
+    // This piece's page is in the range, so it wasn't new at the start, or was counted as missing.
     prove (old self).page_at(task, address + from) == page
-    prove missing.has(page) or (old @table).has_page(page.0, page.1)
-    prove left.has(page) or @table.has_page(page.0, page.1)
-    prove @table.has_room_for(page.0, page.1)
+    prove missing.has(page) or not (old self).is_new(page.0, page.1)
+    prove left.has(page) or not @is_new(page.0, page.1)
+    prove @has_room_for(page.0, page.1)
 
     // write_in_page's claims are about the piece's first byte, which is in that page.
     prove @spot_at(task, at) is some(first) and first.number == page.0 and first.page == page.1 by {
@@ -786,16 +911,42 @@ pub fn Memory.evict(edit self, frame: u32) -> Page? {
     other == frame or @ram.contents(other) == (old @ram).contents(other)
   }
 
+  claim identical(@swap, old @swap) and every other: u32 {
+    other == frame or @clock.pins_of(other) == (old @clock).pins_of(other)
+  }
+
+  claim every spot: Spot {
+    is_evicted = (old @table).holds(frame, spot.number, spot.page)
+    @byte_of(spot) == if is_evicted { 0 } else { (old self).byte_of(spot) }
+  }
+
   page = try @occupant(frame)
   edit state = @segments.numbered(page.segment.id.number)
   release(edit @table, edit @tlb, edit @ram, edit state.residents, frame)
   @clock.drop_pins(frame)
+  prove every spot: Spot {
+    if not (old @table).holds(frame, spot.number, spot.page) {
+      @byte_of(spot) == (old self).byte_of(spot)
+    }
+  } by {
+    page_stays(old self, self, spot)
+  }
+
+  prove @is_new(page.segment.id.number, page.index)
+  prove every spot: Spot {
+    if (old @table).holds(frame, spot.number, spot.page) { @byte_of(spot) == 0 }
+  } by {
+    unfold @byte_of(spot) 1
+  }
+
   @free_spare_blocks()
   page
 }
 
 // Returns memory to the host, once enough of it is spare.
 fn Memory.free_spare_blocks(edit self) {
+  claim @ram.keeps_contents(old @ram)
+
   if not @ram.is_worth_compacting() { return }
   @ram.compact()
   @tlb.forget_blocks()
@@ -819,7 +970,7 @@ fn release(
   }
 
   claim pool.block_of == (old pool.block_of).with_item_at(frame, zero_block)
-  claim every other: u32 {
+  claim every other: Int {
     other == frame or pool.contents(other) == (old pool).contents(other)
   }
 

@@ -8,6 +8,8 @@ fn Memory.room(self) -> Int { @table.free_count + @swap.free_count }
 
 // Whether a page is in a frame or in swap.
 inline fn Memory.has_page(self, number: u32, page: PageNumber) -> Bool {
+  claim result == not @is_new(number, page)
+
   @frame_of(number, page) is not none or @slot_of(number, page) is not none
 }
 
@@ -31,6 +33,15 @@ fn place_of_slot(frame_table: FrameTable, slot: u32) -> Int {
 // Gives a frame to a page that has none. This is apart from `use_page` so that a hit doesn't wait
 // for the segment's record.
 fn Memory.give_frame(edit self, number: u32, page: PageNumber) -> u32 fails Refusal {
+  proved require not @table.has_page(number, page)
+
+  claim if (old self).has_room_for(number, page) { succeeds } else { fails :out_of_frames }
+  claim if succeeds {
+    @table.holds(result, number, page) and @has_placed(old self, number, page)
+  } else {
+    identical(self, old self)
+  }
+
   is_frame_free = @table.free_count > 0
   if @slot_of(number, page) is some(slot) {
     return if is_frame_free { @page_in(slot) } else { @trade(@clock.next_victim(), slot) }
@@ -43,23 +54,41 @@ fn Memory.give_frame(edit self, number: u32, page: PageNumber) -> u32 fails Refu
 
 // Puts a new page in a free frame.
 fn Memory.add_page(edit self, number: u32, page: PageNumber) -> u32 {
+  proved require @is_new(number, page), @table.free_count > 0
+
+  claim @table.holds(result, number, page) and @has_placed(old self, number, page)
+
   @totals.new_pages += 1
   @table.insert(edit @segments.numbered(number).residents, page)
 }
 
 // Moves a slot's page to a free frame.
 fn Memory.page_in(edit self, slot: u32) -> u32 {
+  proved require @swap.page_in(slot) is not none, @table.free_count > 0
+
+  claim (old @swap).page_in(slot) is some((number, page))
+    and @table.holds(result, number, page)
+    and @has_placed(old self, number, page)
+
   (number, page) = @swap.occupant(slot) else panic("the slot is in use")
   edit state = @segments.numbered(number)
   @swap.remove(edit state.swapped, slot)
   frame = @table.insert(edit state.residents, page)
   @ram.exchange(frame, place_of_slot(@table, slot))
   @totals.pages_in += 1
+  proof exchange_loses_nothing(old self, self, frame, slot)
   frame
 }
 
 // Moves a frame's page to a free slot.
 fn Memory.page_out(edit self, frame: u32) {
+  proved require @table.page_in(frame) is not none, @clock.pins_of(frame) == 0, @swap.free_count > 0
+
+  claim @has_same_pages(old self) and @table.free_count == old @table.free_count + 1
+  claim every other: u32 {
+    @table.page_in(other) == if other == frame { none } else { (old @table).page_in(other) }
+  }
+
   (number, page) = @table.occupant(frame) else panic("the frame is in use")
   edit state = @segments.numbered(number)
   @tlb.forget(number, page)
@@ -67,10 +96,18 @@ fn Memory.page_out(edit self, frame: u32) {
   slot = @swap.insert(edit state.swapped, page)
   @ram.exchange(frame, place_of_slot(@table, slot))
   @totals.pages_out += 1
+  proof exchange_loses_nothing(old self, self, frame, slot)
 }
 
 // Has a frame's page and a slot's change places, which works even when nothing is free.
 fn Memory.trade(edit self, frame: u32, slot: u32) -> u32 {
+  proved require @table.page_in(frame) is not none, @clock.pins_of(frame) == 0
+  proved require @swap.page_in(slot) is not none
+
+  claim (old @swap).page_in(slot) is some((number, page))
+    and @table.holds(result, number, page)
+    and @has_placed(old self, number, page)
+
   (out_number, out_page) = @table.occupant(frame) else panic("the frame is in use")
   (in_number, in_page) = @swap.occupant(slot) else panic("the slot is in use")
   @tlb.forget(out_number, out_page)
@@ -78,10 +115,35 @@ fn Memory.trade(edit self, frame: u32, slot: u32) -> u32 {
   // Each table gives out the entry that it freed last.
   @table.remove(edit @segments.numbered(out_number).residents, frame)
   _ = @table.insert(edit @segments.numbered(in_number).residents, in_page)
+  prove every other: u32 {
+    @table.page_in(other)
+      == if other == frame { (in_number, in_page) } else { (old @table).page_in(other) }
+  }
+
   @swap.remove(edit @segments.numbered(in_number).swapped, slot)
   _ = @swap.insert(edit @segments.numbered(out_number).swapped, out_page)
+  prove every other: u32 {
+    @swap.page_in(other)
+      == if other == slot { (out_number, out_page) } else { (old @swap).page_in(other) }
+  }
+
+  prove every other: u32 {
+    other == frame or not (old @table).holds(other, out_number, out_page)
+  }
+
+  prove every other: u32 {
+    other == slot or not (old @swap).holds(other, in_number, in_page)
+  }
+
+  prove every a: u32 {
+    every b: u32 {
+      @swap.page_in(a) is none or @swap.page_in(a) != @table.page_in(b)
+    }
+  }
+
   @ram.exchange(frame, place_of_slot(@table, slot))
   @totals.pages_in += 1
   @totals.pages_out += 1
+  proof exchange_loses_nothing(old self, self, frame, slot)
   frame
 }

@@ -65,16 +65,61 @@ spec fn attachments_of(tasks: Registry<AddressSpace>, number: u32) -> Int {
   tasks.sum(addresses => addresses.count_of(number))
 }
 
-spec fn Memory.owns_block(self, number: u32, page: PageNumber, block: u32) -> Bool {
-  any frame: u32 {
-    @table.holds(frame, number, page) and @ram.block_of.get(frame) == block
+// Whether a page is in neither a frame nor swap.
+spec fn Memory.is_new(self, number: u32, page: PageNumber) -> Bool {
+  not @table.has_page(number, page) and not @swap.has_page(number, page)
+}
+
+spec fn Memory.has_room_for(self, number: u32, page: PageNumber) -> Bool {
+  not @is_new(number, page) or @room() > 0
+}
+
+// Where in Ram a page is, or none if it's new.
+spec fn Memory.place_of(self, number: u32, page: PageNumber) -> Int? {
+  if @table.find(number, page) is some(frame) { return Int(frame) }
+  place_of_slot(@table, try @swap.find(number, page))
+}
+
+// Whether the same pages are new as in an earlier memory, and there's as much room for them.
+spec fn Memory.has_same_pages(self, earlier: Memory) -> Bool {
+  @room() == earlier.room()
+    and every page: (u32, PageNumber) { @is_new(page.0, page.1) == earlier.is_new(page.0, page.1) }
+}
+
+// Whether this is an earlier memory with a page in a frame, no other page put in one, and none
+// lost.
+spec fn Memory.has_placed(self, earlier: Memory, number: u32, page: PageNumber) -> Bool {
+  @table.has_page(number, page)
+    and @room() == earlier.room() - Int(earlier.is_new(number, page))
+    and (every other: (u32, PageNumber) {
+      other == (number, page) or @is_new(other.0, other.1) == earlier.is_new(other.0, other.1)
+    })
+    and every frame: u32 {
+      @table.page_in(frame) == earlier.table.page_in(frame) or @table.holds(frame, number, page)
+    }
+}
+
+// The number of pins on a page.
+spec fn Memory.pins_on(self, number: u32, page: PageNumber) -> Int {
+  if @table.find(number, page) is some(frame) { @clock.pins_of(frame) } else { 0 }
+}
+
+// Whether each page that was pinned in an earlier memory is in the same frame now.
+spec fn Memory.keeps_pinned(self, earlier: Memory) -> Bool {
+  every frame: u32 {
+    if earlier.clock.pins_of(frame) > 0 { @table.page_in(frame) == earlier.table.page_in(frame) }
   }
 }
 
-spec fn are_free_frames_wiped(frame_table: FrameTable, block_of: [u32]) -> Bool {
-  block_of.size == frame_table.frame_count() and every frame: u32 {
-    if frame < block_of.size and frame_table.page_in(frame) is none {
-      block_of[frame] == zero_block
+spec fn Memory.owns_block(self, number: u32, page: PageNumber, block: u32) -> Bool {
+  @place_of(number, page) is some(place) and @ram.block_of.get(place) == block
+}
+
+// Whether a table's free entries have no block, where the table's places start at `first`.
+spec fn are_free_places_wiped(frame_table: FrameTable, first: Int, block_of: [u32]) -> Bool {
+  every frame: u32 {
+    if frame < frame_table.frame_count() and frame_table.page_in(frame) is none {
+      block_of.get(first + frame) == zero_block
     }
   }
 }
@@ -87,14 +132,18 @@ spec fn is_fresh(cache: Tlb, frame_table: FrameTable, block_of: [u32]) -> Bool {
   }
 }
 
-// A byte of a segment's page, which is 0 if the page has no frame.
+// A byte of a segment's page, wherever that is. It's 0 if the page is new.
 spec fn Memory.byte_of(self, spot: Spot) -> u8 {
   opaque
-  if @table.find(spot.number, spot.page) is some(frame) {
-    @ram.contents(frame)[spot.offset]
+  if @place_of(spot.number, spot.page) is some(place) {
+    @ram.contents(place)[spot.offset]
   } else {
     0
   }
+}
+
+spec fn Memory.keeps_bytes(self, earlier: Memory) -> Bool {
+  every spot: Spot { @byte_of(spot) == earlier.byte_of(spot) }
 }
 
 // Whether these are the bytes that a task has from an address on.
@@ -146,7 +195,7 @@ spec fn Memory.has_placed_only(self, earlier: Memory, task: Task, address: u64, 
   }
 }
 
-// Whether these are just the pages of a range that have no frame.
+// Whether these are just the pages of a range that are new.
 spec fn Memory.lacks(
   self,
   task: Task,
@@ -155,12 +204,11 @@ spec fn Memory.lacks(
   missing: Set<(u32, PageNumber)>,
 ) -> Bool {
   every page: (u32, PageNumber) {
-    missing.has(page)
-      == (@meets_page(task, address, size, page) and not @table.has_page(page.0, page.1))
+    missing.has(page) == (@meets_page(task, address, size, page) and @is_new(page.0, page.1))
   }
 }
 
-// Whether a range has more pages with no frame than there are free frames.
+// Whether a range has more new pages than there's room for, in the frames and swap together.
 spec fn Memory.is_short_of_frames(self, task: Task, address: u64, size: Int) -> Bool {
   any missing: SpecSet<(u32, PageNumber)> { @exceeds_frames(task, address, size, missing) }
 }
@@ -172,7 +220,7 @@ spec fn Memory.exceeds_frames(
   size: Int,
   missing: SpecSet<(u32, PageNumber)>,
 ) -> Bool {
-  missing.size() > @table.free_count and every page in missing.keys() {
-    @meets_page(task, address, size, page) and not @table.has_page(page.0, page.1)
+  missing.size() > @room() and every page in missing.keys() {
+    @meets_page(task, address, size, page) and @is_new(page.0, page.1)
   }
 }

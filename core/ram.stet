@@ -49,6 +49,13 @@ pub spec fn Ram.keeps_contents(self, earlier: Ram) -> Bool {
   every place: Int { @contents(place) == earlier.contents(place) }
 }
 
+pub spec fn Ram.has_exchanged(self, earlier: Ram, a: Int, b: Int) -> Bool {
+  every place: Int {
+    @contents(place)
+      == earlier.contents(if place == a { b } else if place == b { a } else { place })
+  }
+}
+
 pub fn Ram.new(place_count: Size) -> Ram {
   claim result.block_of.size == place_count
     and every block in result.block_of { block == zero_block }
@@ -118,10 +125,7 @@ pub fn Ram.wipe(edit self, place: Int) {
 pub fn Ram.exchange(edit self, a: Int, b: Int) {
   claim @block_of
     == (old @block_of).with_item_at(a, (old @block_of)[b]).with_item_at(b, (old @block_of)[a])
-  claim every place: Int {
-    @contents(place)
-      == (old self).contents(if place == a { b } else if place == b { a } else { place })
-  }
+  claim @has_exchanged(old self, a, b)
 
   @block_of.swap(a, b)
 }
