@@ -714,8 +714,11 @@ pub fn Memory.load(edit self, task: Task, address: u64, edit buffer: [u8]) fails
 
   // Paging changes no byte, so the reading can all come first, and with it any refusal.
   @read(task, address, edit buffer)
+
+  // The range's last byte is attached, so no piece runs past the last address.
   prove buffer.size == 0 or @page_at(task, address + (buffer.size - 1)) is not none
   each_piece(address, buffer.size, (at, from, _) => {
+    // No page has been made or lost, and what was attached still is.
     invariant identical(@tasks, old @tasks) and @has_same_pages(old self)
 
     prove (old self).page_at(task, address + from) is not none
@@ -1000,7 +1003,6 @@ fn Memory.missing_pages(self, task: Task, address: u64, size: Size) -> Set<(u32,
 
     // The whole piece is in that page.
     prove every n in from..to { @page_at(task, address + n) == (number, page) }
-    prove @page_at(task, address + from) == (number, page)
 
     // So it's the only one that the range may newly meet.
     prove every other: (u32, PageNumber) {

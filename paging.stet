@@ -127,6 +127,7 @@ fn Memory.trade(edit self, frame: u32, slot: u32) -> u32 {
       == if other == slot { (out_number, out_page) } else { (old @swap).page_in(other) }
   }
 
+  // Neither page was anywhere else, so no page is in both tables now.
   prove every other: u32 {
     other == frame or not (old @table).holds(other, out_number, out_page)
   }

@@ -55,8 +55,6 @@ proof fn exchange_loses_nothing(before: Memory, after: Memory, frame: u32, slot:
 
   prove every spot: Spot { after.byte_of(spot) == before.byte_of(spot) } by {
     page_follows(before, after, frame, slot, spot.number, spot.page)
-    unfold after.byte_of(spot) 1
-    unfold before.byte_of(spot) 1
   }
 }
 
@@ -92,13 +90,6 @@ proof fn page_follows(
       after.swap.holds(was, number, page)
     }
   } else {
-    prove not before.swap.holds(slot, number, page) and not before.table.holds(frame, number, page)
-    prove every other: u32 {
-      not before.table.holds(other, number, page) and not before.swap.holds(other, number, page)
-    }
-
-    prove every other: u32 { not after.table.holds(other, number, page) }
-    prove every other: u32 { not after.swap.holds(other, number, page) }
     prove if after.table.find(number, page) is some(at) { after.table.holds(at, number, page) }
     prove if after.swap.find(number, page) is some(at) { after.swap.holds(at, number, page) }
   }
