@@ -1,7 +1,8 @@
 # pagetable
 An inverted page table: one hashed table with an entry for each frame of simulated physical memory.
 It takes 32 bytes a frame, however many tasks there are and however they scatter their 4 KiB pages
-over their 64-bit address spaces. A cache of its answers, the TLB, takes up to 22 more.
+over their 64-bit address spaces. A cache of its answers, the TLB, takes up to 22 more. Pages that
+don't fit in the frames can go to a swap area.
 
 All memory belongs to *segments*, which are named runs of pages. Tasks share one by attaching it,
 each at an address of its choice. Private memory is a segment that only one task attaches.
@@ -31,20 +32,64 @@ demo/main.stet does this with 4,000 tasks: `stet build demo/main.stet -o tmp/dem
 
 | Call | What it does |
 |-|-|
-| `Memory.new(frames, seed = 0)` | Allocates the whole table. Pass a random seed if tasks might aim for collisions |
+| `Memory.new(frames, seed = 0, swap_pages = 0)` | Allocates the whole table, and swap's. Pass a random seed if tasks might aim for collisions |
 | `create_segment(name, pages)`, `find_segment(name)` | Makes a segment that holds no frames yet, or finds one |
-| `destroy_segment(segment)` | Frees its frames, and then its number. It has to be detached everywhere |
+| `destroy_segment(segment)` | Frees its frames, its swap and its pins, and then its number. It has to be detached everywhere |
 | `create_task()`, `end_task(task)` | Ending a task detaches its segments, which keep their pages |
 | `attach(task, segment, address)`, `detach(task, address)` | Puts a segment into a task's address space, or takes it out |
 | `translate(task, address)` | Returns the frame and offset, or none if the page has no frame |
-| `touch(task, address)` | The same, but gives the page a frame of zeros if it needs one |
-| `read(task, address, edit buffer)`, `write(task, address, bytes)` | Copies bytes, across pages too. A page with no frame reads as zeros |
-| `occupant(frame)`, `frame_bytes(frame)`, `evict(frame)` | For a pager of your own. Evicting discards the bytes |
-| `report()`, `frame_count()`, `free_frames()` | The report has chain lengths, probes and table bytes, as numbers or text |
+| `touch(task, address)` | The same, but first brings the page in from swap, or makes a new one of zeros |
+| `read(task, address, edit buffer)`, `write(task, address, bytes)` | Copies bytes, across pages too. A page in neither a frame nor swap reads as zeros. `read` changes nothing, and `write` uses pages as `touch` does |
+| `load(task, address, edit buffer)` | Reads, and uses the pages too, so those in swap come back. It makes no new page |
+| `pin(task, address)`, `unpin(task, address)` | Touches a page and keeps it in its frame, or undoes one such pin |
+| `occupant(frame)`, `frame_bytes(frame)`, `evict(frame)` | For a pager of your own. Evicting discards the page, pins and all, and doesn't send it to swap |
+| `report()`, `frame_count()`, `free_frames()` | The report has chain lengths, probes, table bytes, `tlb_bytes` and `paging`, as numbers or text |
 
 A call that's refused fails with a `Refusal`, such as `:not_attached` or `:out_of_frames`. A frame
 number that isn't installed is a panic. Use a Task or a Segment only with the Memory that made it:
 another Memory takes it for one of its own.
+
+## Paging
+With swap, a Memory holds as many pages as its frames and swap together, and only a new page beyond
+that gets `:out_of_frames`. Use `load` for a simulated program's reads, and `read` to look without
+disturbing anything.
+
+```stet
+import local/pagetable { Memory, page_size }
+
+fn main() {
+  var memory = Memory.new(2, swap_pages: 4)
+  task = memory.create_task()
+  memory.attach(task, memory.create_segment("heap", 16), 0)
+
+  device = memory.pin(task, 0)  // Page 0 stays in device.frame.
+  memory.write(task, page_size, "one")
+  memory.write(task, 2 * page_size, "two")  // Page 1 goes out to swap.
+  Console.print("{memory.translate(task, page_size) is none}")  // true
+
+  var seen = [u8(0); 3]
+  memory.load(task, page_size, edit seen)  // It comes back, and page 2 goes out.
+  Console.print(seen.utf8_lossy())  // one
+  Console.print("{memory.translate(task, 0) == device}")  // true
+  memory.unpin(task, 0)
+
+  paging = memory.report().paging
+  Console.print("{paging.swap_in_use} in swap, {paging.totals.pages_out} out")  // 1 in swap, 2 out
+}
+```
+
+`report().paging` has `swap_pages`, `swap_in_use`, `pinned_pages`, the `bytes` of its bookkeeping,
+and `totals` of `new_pages`, `pages_in` and `pages_out`.
+
+**How long a translation stays good.** With swap, a Location is good only until the next `touch`,
+`write`, `load` or `pin` by any task, since that may give its frame to another page. A pinned page's
+is good until its last `unpin`, and with no swap, every page's stays good. Either way, evicting its
+frame or destroying its segment ends it.
+
+A clock picks the page that goes out: the next one, from where its hand rests, that isn't pinned and
+hasn't been used since the hand last passed. Pins are counted, and belong to the page, so any sharer
+may undo them. A pin that would leave every frame pinned gets `:all_pinned`, and undoing one that
+isn't there gets `:not_pinned`. NOTES.md has the exact rules.
 
 ## How it works
 A task has only its attachments, kept in order, which turn an address into a segment's number and
@@ -52,14 +97,19 @@ a page of it. That pair is hashed to an anchor (there are twice as many as frame
 runs from it through the frames' entries (core/frames.stet). So a shared page has one entry, whoever
 maps it. In full memory, a lookup reads 1.25 entries on average if it hits, and 0.5 if it misses.
 
-A lookup first tries the TLB, which `touch` and `write` fill, and whose size also depends only
+A lookup first tries the TLB, which is filled as pages are used, and whose size also depends only
 on the number of frames. It keeps a segment's pages close together, where the hash scatters them
 (core/tlb.stet and core/far.stet). So when tasks take long turns, each one's slots are prefetched as
 its turn begins (core/turn.stet).
 
-The report's bytes and probes are the table's alone. Beside it and the TLB, a task has a record of
-600 bytes, with room for 24 attachments, and a segment has a smaller one. A frame has 4 bytes that
-lead to its contents, which are allocated when they're first written.
+Swap has a second table of the same kind, with an entry for each of its pages (paging.stet). A page
+goes in or out by handing over its contents, which are never copied. The bookkeeping is 36 bytes for
+each page of swap, and 9 for each frame's mark and pins, all allocated at the start.
+
+The report's `table_bytes` and probes are the frame table's alone. Beside it, the TLB and paging, a
+task has a record of 600 bytes, with room for 24 attachments, and a segment has a smaller one. A frame
+has 4 bytes that lead to its contents, which are allocated when they're first written. So the frames
+and swap together can hold 2^32 - 1 written pages, which take 16 TiB of the host. One more is a panic.
 
 ## Speed
 bench/machine.stet makes a machine simulator's 60 million calls, from 10,000 tasks in 4 GiB of
@@ -74,16 +124,21 @@ order, where the TLB is no help. One run gave:
 | 4 GiB | 32 MiB | 7 | 122 ns | 85 ns |
 | 64 GiB | 512 MiB | 8 | 116 ns | 80 ns |
 
+bench/paging.stet pages 16 GiB through 4 GiB. A `load` that sends one page out and brings another in
+takes about 550 ns, and a `read` from swap 150 ns. The hand steps over each pinned frame in its way,
+so when nearly all are pinned, a fault takes time in proportion to the number of frames.
+
 ## What's proved, and what's tested
-These are proved, for calls that return. The claims are in pagetable.stet, proved.stet and core/, and
-terms.stet defines the words that they use.
+These are proved, for calls that return. The claims are in pagetable.stet, paging.stet, proved.stet
+and core/, and terms.stet defines the words that they use.
 - **The table never grows.** Its size depends only on its number of frames, and no call changes it.
-  `translate` and `touch` never allocate.
+  Nor do swap's table or the clock change size. `translate` and `touch` never allocate.
 - **Sharers agree.** Tasks that have a segment attached get the same answer from `translate` for the
   same offset. One finds the frame that another has touched, and reads a byte that another wrote.
-- **A segment's number is reused only after all of its entries and attachments are gone.** A segment
-  can be destroyed exactly when no task has it attached. Once a task or a segment is gone, its handle
-  is refused for good, except by a `read` or a `write` of no bytes, which always succeeds.
+- **A segment's number is reused only after all of its entries and attachments are gone,** in swap
+  too. A segment can be destroyed exactly when no task has it attached. Once a task or a segment is
+  gone, its handle is refused for good, except by a `read`, `load` or `write` of no bytes, which always
+  succeeds.
 - **Tasks and segments can be created** until all 2^32 numbers are in use at once. A segment is
   otherwise refused exactly when its size is bad or its name is taken.
 - **A name leads to its segment.** `find_segment` gives the one live segment that was created with
@@ -93,35 +148,44 @@ terms.stet defines the words that they use.
 - **A resident page is always found, and is in one frame only.** `translate` refuses exactly the
   addresses that aren't attached, and never panics or loops. It and `touch` give the frame that holds
   the page at that address, whether or not the TLB has it. The TLB is never stale.
-- **A page keeps its frame** until it's evicted or its segment is destroyed, and until then only a
-  `write` to it changes its bytes. No two frames share written bytes, and a free frame has only
-  zeros, so a page never sees what its frame held before.
-- **`read` and `write` move the right bytes,** across pages too. `read` succeeds exactly when its
-  range is attached, and never panics or loops. `write` changes no other byte, and gives frames only
-  to the pages in its range.
-- **Every free frame can be used.** An attached address or range is refused by `touch` or `write` only
-  if it has more pages without a frame than there are free frames.
-- **A refused call changes nothing,** not even the buffer of `read`, and its `Refusal` gives a true
-  reason. So `:out_of_frames` is never the answer for an address that isn't attached.
+- **Paging never loses or changes a byte.** Until a page is evicted or its segment is destroyed, only
+  a `write` to it changes its bytes, wherever it is. It's never in both a frame and swap. No two pages
+  share written bytes, and a free frame has only zeros, so a page never sees what its frame held before.
+- **A pinned page keeps its frame** until it's evicted or its segment is destroyed, and with no swap,
+  so does every page. `pin` adds one pin and `unpin` removes one, and each succeeds exactly when it
+  should. Freeing a frame drops its pins, and nothing else changes them. Some frame is always
+  unpinned, and the hand always stops at one.
+- **`read`, `load` and `write` move the right bytes,** across pages and in swap too. `read` and `load`
+  succeed exactly when their range is attached, and `read` never panics or loops. `load` makes no new
+  page. `write` changes no other byte, and gives frames only to the pages in its range.
+- **All of the frames and swap can be used.** An attached address or range is refused by `touch` or
+  `write` only if it has more new pages than there's room for in both. So a page in swap is never
+  refused.
+- **A refused call changes nothing,** not even a mark, the hand, a total or the buffer of `read` or
+  `load`, and its `Refusal` gives a true reason. So `:out_of_frames` is never the answer for an
+  address that isn't attached.
 
 The proofs stop short of these, which are only tested:
-- Lookups take few probes, for random addresses and for regular strides. That's an average, and not
-  a bound on every input: a task that knows the seed can put all of its pages on one chain.
+- Lookups take few probes, in swap too, for random addresses and regular strides. That's an average,
+  and not a bound on every input: a task that knows the seed can put all of its pages on one chain.
 - A seed spreads out addresses that were picked to collide without it. Nothing shows that the hash
   stands up to a task that can time its own lookups.
 - A call takes about as long among 131,072 tasks, segments, attachments and pages as among 256, apart
-  from cache misses (test/growth.sh).
-- The report is accurate, and the table really takes 32 bytes a frame.
+  from cache misses, with up to half of the frames pinned (test/growth.sh).
+- The report is accurate, its totals and bytes included, and the table really takes 32 bytes a frame.
+- A page that was never written takes no 4 KiB of the host, in swap either.
 - Freed pages go back to the host, and its peak stays near the size of the pages that were written
   (test/footprint.sh).
 - `touch` and `write` fill the TLB, and long turns are noticed. Whether the right slots are
   prefetched shows only in the benchmarks' times. A segment's last few slots may not be, nor those
   that wrap around the end of the TLB.
-- Which free frame a page gets.
+- Which free frame a page gets, that a free one is taken first, which pages are marked, and which
+  unpinned page the clock sends out.
+- `load` brings its pages back, and it and `write` use them in address order.
 - Calls other than `translate` and `read` return. Indexes and counts that aren't proved are checked
   at run time, as are a few facts such as that a freed block is there to move into, and a failed
   check is a panic.
 
 Answers are also compared with an ordinary page table for each task (tests/model.tests), and with a
-plain version (tests/plain.tests). That has sharers with more than 24 attachments, and frees enough
-pages to compact the pool of blocks.
+plain version (tests/plain.tests). That has sharers with more than 24 attachments, its own swap, clock
+and pins, and frees enough pages to compact the pool of blocks.
