@@ -1,9 +1,11 @@
 # Notes
 
 ## Open questions
-- **May swap's bookkeeping be allocated at the start?** It's taken that it may, as the frame table is,
-  since its size mustn't depend on what's in swap. That's 36 bytes a page, so the largest swap area
-  needs a host with 144 GiB, even while it's empty.
+- **What if another task has a segment attached when its owner ends?** The ticket doesn't say. Ending
+  has to succeed, and a segment can't be destroyed while it's attached, so it's taken that the segment
+  waits. The `detach` or `end_task` that takes away its last attachment destroys it.
+- **May a segment that's waiting be found and attached?** It's taken that it may, as it's an ordinary
+  segment until it goes. So its name stays taken, and a new attachment keeps it longer.
 
 ## Rules that must always hold
 1. The frame table never grows, however scattered the addresses are.
@@ -11,13 +13,15 @@
 3. A segment's number is reused only after all of its old entries are gone, in swap too.
 4. A task never reaches memory that it hasn't attached, or sees what a frame held for an earlier page.
 5. Paging never loses or changes a byte. Every sharer reads what was last written to a page, wherever
-   it is, until I evict it or destroy its segment. With no swap, it keeps its frame until then too.
+   it is, until I evict it or its segment is destroyed. With no swap, it keeps its frame until then too.
 6. Once touched or written, a page is in one frame or one place in swap, never both.
 7. A call is refused as out of frames just when its new pages would make more pages than frames and
    swap together. A page in swap can always come back.
 8. A pinned page is never paged out, and some frame is always unpinned.
 9. Lookups take few probes, in swap too, even when memory is full.
 10. A call that's refused changes nothing, not even a mark, the hand or a total.
+11. I never have to destroy an owned segment by hand to get its frames and swap back.
+12. No segment is destroyed for me unless it has an owner, and that owner has ended.
 
 ## Other rules
 - "Space that depends only on installed memory" means the page table. A task, a segment and an
@@ -26,7 +30,15 @@
   its bytes on a line of their own, and leaves it out of the table's bytes and probes.
 - When the frames and swap are both full, a new page is refused, and the caller chooses a frame to evict.
   The package never discards a page by itself.
-- A segment can't be destroyed until it's detached everywhere.
+- A segment can't be destroyed until it's detached everywhere, whether by hand or for me.
+- A segment has one owner at most, which is named when it's created and never changes. A task may own any
+  number, and needn't attach them. While it lives they're ordinary segments, and I may destroy them.
+- A segment is destroyed for me as soon as its owner has ended and no task has it attached, with the
+  same results as by hand. Those that go in one call go in no promised order, which shows only in which
+  free frame or number is given out next.
+- `create_segment` refuses an owner that has ended first, then a bad size, and then a taken name.
+- Ending a live task always succeeds, and doesn't get slower as other tasks and their segments grow in
+  number.
 - Lookups needn't stay quick against a hostile task, unless the caller passes a random seed.
 - A Memory doesn't refuse another Memory's handles. It takes them for its own.
 - `read`, `load` and `write` report no page fault. A page that was evicted reads as zeros, and a write
@@ -48,9 +60,11 @@
   around. It passes a pinned page untouched, unmarks a marked page and passes it, and stops at the first
   other page. That goes out to swap, and the hand rests on the next frame. Nothing else moves it.
 - Pins are counted, and belong to the page. Any sharer may unpin it, and they outlast detaching and the
-  task's end. Evicting a frame or destroying a segment drops them.
+  task's end. Evicting a frame drops them, and so does destroying a segment, by hand or for me.
 - `pin` refuses a bad task or address first, then a pin that would leave every frame pinned, and then a
   new page that there's no room for. So a Memory of one frame can pin nothing, even with no swap.
 - The report's totals only rise. A page that's evicted and then touched counts as new again.
 - A page that was never written takes no 4 KiB of the host, in a frame or in swap.
 - The bytes of paging's bookkeeping depend only on the numbers of frames and swap pages.
+- Swap's bookkeeping may be allocated at the start, as the frame table is. That's 36 bytes a page, so the
+  largest swap area needs a host with 144 GiB, even while it's empty.
