@@ -7,7 +7,7 @@
 
 pub module
 
-part paging, terms, proofs/paging, proofs/write
+part owners, paging, terms, proofs/paging, proofs/write
 
 import ./core/clock { FrameClock }
 import ./core/frames { FrameTable, Mapping, PageNumber, Residents }
@@ -66,6 +66,7 @@ pub Refusal is Shown {
 type SegmentState {
   name: Text,
   page_count: u64,
+  owner: Task?,
   residents: Residents,
   swapped: Residents,
   attachment_count: Size = 0,
@@ -82,6 +83,8 @@ pub type Memory {
   tasks: Registry<AddressSpace>,
   segments: Registry<SegmentState>,
   segments_by_name: Map<Text, Segment>,
+  // The numbers of the segments that a live task owns. One that never owned any has no entry.
+  owned: Map<Task, Set<u32>>,
 }
   // The frame table never grows.
   claim every method { @table.bytes() == (old self).table.bytes() }
@@ -191,6 +194,7 @@ pub fn Memory.new(frame_count: FrameCount, seed: u64 = 0, swap_pages: SwapSize =
     tasks: Registry.new(),
     segments: Registry.new(),
     segments_by_name: Map(),
+    owned: Map(),
   }
 }
 
@@ -212,11 +216,15 @@ pub fn Memory.report(self) -> Report {
   report.measure(@table, @tlb.bytes(), paging)
 }
 
-// A new segment holds no frames, however large it is.
-pub fn Memory.create_segment(edit self, name: Str, page_count: u64) -> Segment fails Refusal {
+// A new segment holds no frames, however large it is. If it has an owner, it's destroyed as soon as
+// that task has ended and no other has it attached.
+pub fn Memory.create_segment(edit self, name: Str, page_count: u64, owner: Task? = none) -> Segment
+    fails Refusal {
   claim if fails { identical(self, old self) }
 
-  claim if not 1 <= page_count <= 1 << 52 {
+  claim if owner is some(task) and not @is_live(task) {
+    fails :no_such_task
+  } else if not 1 <= page_count <= 1 << 52 {
     fails :bad_size
   } else if (old self).find_segment(name) is not none {
     fails :name_taken
@@ -245,14 +253,16 @@ pub fn Memory.create_segment(edit self, name: Str, page_count: u64) -> Segment f
       and every page: PageNumber { @is_new(result.id.number, page) }
   }
 
+  if @has_ended(owner) { fail :no_such_task }
   if not 1 <= page_count <= space_pages { fail :bad_size }
   if @segments_by_name.has(name) { fail :name_taken }
   id = @segments.add(number => {
     no_pages = Residents.new(number)
-    SegmentState { name, page_count, residents: no_pages, swapped: no_pages }
+    SegmentState { name, page_count, owner, residents: no_pages, swapped: no_pages }
   }) else fail :out_of_numbers
 
   @segments_by_name[name] = Segment { id }
+  if owner is some(task) { @owned.get_or_insert(task, Set()).add(id.number) }
   Segment { id }
 }
 
@@ -353,6 +363,10 @@ pub fn Memory.destroy_segment(edit self, segment: Segment) fails Refusal {
     @ram.wipe(place_of_slot(@table, slot))
   }
 
+  if state.owner is some(owner) and edit @owned.get(owner) is some(numbers) {
+    numbers.swap_remove(segment.id.number)
+  }
+
   _ = @segments_by_name.swap_remove(state.name)
   @segments.remove(segment.id)
   prove every spot: Spot {
@@ -382,7 +396,8 @@ pub fn Memory.create_task(edit self) -> Task fails Refusal {
   Task { id }
 }
 
-// Detaches all of a task's segments, which keep their pages until they're destroyed.
+// Detaches all of a task's segments, and destroys those that it owns and no other task has
+// attached.
 pub fn Memory.end_task(edit self, task: Task) fails Refusal {
   claim if fails { identical(self, old self) }
 
@@ -415,6 +430,7 @@ pub fn Memory.end_task(edit self, task: Task) fails Refusal {
   }
 
   @tasks.remove(task.id)
+  if @owned.swap_remove(task) is some(numbers) { @destroy_abandoned(numbers.into_list()) }
 }
 
 // Makes a whole segment appear in a task, starting at an address. It may appear at several.

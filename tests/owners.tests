@@ -1,0 +1,128 @@
+// Owned segments as a user sees them. The numbered tests are the cases of the ticket that asked for
+// them.
+
+import pagetable { Memory, Segment, Task, Totals, page_size }
+
+const high: u64 = 0x7000_0000_0000
+
+fn page(n: Int) -> u64 { u64(n * page_size) }
+
+// Creates a segment of 16 pages that a task owns, and attaches it to that task.
+fn attach_own(edit memory: Memory, task: Task, name: Str, address: u64) -> Segment {
+  segment = memory.create_segment(name, 16, owner: task)
+  memory.attach(task, segment, address)
+  segment
+}
+
+// Returns a new task that has a segment at address 0.
+fn sharer_of(edit memory: Memory, segment: Segment) -> Task {
+  task = memory.create_task()
+  memory.attach(task, segment, 0)
+  task
+}
+
+fn byte_at(memory: Memory, task: Task, address: u64) -> u8 {
+  var seen = [u8(0xee)]
+  memory.read(task, address, edit seen)
+  seen[0]
+}
+
+test "1: a heap and a stack" {
+  var memory = Memory.new(2, swap_pages: 2)
+  task = memory.create_task()
+  heap = attach_own(edit memory, task, "heap", 0)
+  stack = attach_own(edit memory, task, "stack", high)
+  _ = memory.pin(task, 0)
+  for address in [page(1), page(2), high] { memory.write(task, address, "x") }
+  before = memory.report().paging
+  expect before.swap_in_use == 2 and before.totals == Totals { new_pages: 4, pages_out: 2 }
+
+  memory.end_task(task)
+  after = memory.report().paging
+  expect memory.free_frames() == 2 and after.swap_in_use == 0 and after.pinned_pages == 0
+  expect after.totals == before.totals
+  expect memory.find_segment("heap") is none and memory.find_segment("stack") is none
+  expect memory.destroy_segment(heap) fails :no_such_segment
+  expect memory.destroy_segment(stack) fails :no_such_segment
+}
+
+test "2: no owner" {
+  var memory = Memory.new(4)
+  task = memory.create_task()
+  heap = attach_own(edit memory, task, "heap", 0)
+  board = memory.create_segment("board", 16)
+  memory.attach(task, board, high)
+  memory.write(task, 0, "h")
+  memory.write(task, high, "b")
+  memory.end_task(task)
+  expect memory.free_frames() == 3
+
+  next = sharer_of(edit memory, board)
+  expect byte_at(memory, next, 0) == 'b'
+  expect attach_own(edit memory, next, "heap", high).number() == heap.number()
+  expect byte_at(memory, next, high) == 0
+}
+
+test "3: not attached" {
+  var memory = Memory.new(4)
+  task = memory.create_task()
+  a = memory.create_segment("a", 16, owner: task)
+  b = attach_own(edit memory, task, "b", 0)
+  memory.write(task, 0, "b")
+  memory.detach(task, 0)
+  expect memory.find_segment("a") == a and memory.find_segment("b") == b
+  expect memory.free_frames() == 3
+
+  for address in [page(16), high] { memory.attach(task, b, address) }
+  expect byte_at(memory, task, page(16)) == 'b' and byte_at(memory, task, high) == 'b'
+  memory.end_task(task)
+  expect memory.find_segment("a") is none and memory.find_segment("b") is none
+  expect memory.free_frames() == 4
+}
+
+test "4: destroyed early" {
+  var memory = Memory.new(4)
+  task = memory.create_task()
+  first = memory.create_segment("tmp", 16, owner: task)
+  memory.destroy_segment(first)
+  second = memory.create_segment("tmp", 16)
+  expect second.number() == first.number()
+  memory.attach(task, second, 0)
+  memory.write(task, 0, "k")
+  memory.end_task(task)
+  expect memory.find_segment("tmp") == second
+  next = sharer_of(edit memory, second)
+  expect byte_at(memory, next, 0) == 'k'
+}
+
+test "5: refusals" {
+  var memory = Memory.new(4)
+  task = memory.create_task()
+  board = memory.create_segment("board", 16)
+  expect memory.create_segment("board", 16, owner: task) fails :name_taken
+  memory.end_task(task)
+  next = memory.create_task()
+  expect memory.create_segment("board", 0, owner: task) fails :no_such_task
+  expect memory.create_segment("late", 16, owner: task) fails :no_such_task
+  memory.end_task(next)
+  expect memory.find_segment("board") == board and memory.find_segment("late") is none
+}
+
+test "6: many jobs" {
+  set_time_limit(120s)
+  var memory = Memory.new(1024, swap_pages: 3072)
+  first = memory.create_task()
+  kept = List.filled_by(100_000, n => memory.create_segment("{n}", 16, owner: first))
+  for _ in 0..100_000 {
+    job = memory.create_task()
+    memory.attach(job, memory.create_segment("heap", 1 << 30, owner: job), 0)
+    for n in 0..8 { memory.write(job, page(n), "x") }
+    memory.end_task(job)
+  }
+
+  expect memory.free_frames() == 1024
+  expect memory.report().paging.totals == Totals { new_pages: 800_000 }
+  for n, segment in kept { expect memory.find_segment("{n}") == segment }
+  memory.end_task(first)
+  for n in 0..kept.size { expect memory.find_segment("{n}") is none }
+}
