@@ -396,8 +396,8 @@ pub fn Memory.create_task(edit self) -> Task fails Refusal {
   Task { id }
 }
 
-// Detaches all of a task's segments, and destroys those that it owns and no other task has
-// attached.
+// Detaches all of a task's segments. Then each that it had attached or owned is destroyed, if its
+// owner has ended and no other task has it attached.
 pub fn Memory.end_task(edit self, task: Task) fails Refusal {
   claim if fails { identical(self, old self) }
 
@@ -430,7 +430,8 @@ pub fn Memory.end_task(edit self, task: Task) fails Refusal {
   }
 
   @tasks.remove(task.id)
-  if @owned.swap_remove(task) is some(numbers) { @destroy_abandoned(numbers.into_list()) }
+  owned = @owned.swap_remove(task)?.keys() else []
+  @destroy_abandoned(attached + owned)
 }
 
 // Makes a whole segment appear in a task, starting at an address. It may appear at several.
@@ -485,7 +486,8 @@ pub fn Memory.attach(edit self, task: Task, segment: Segment, address: u64) fail
   state.attachment_count += 1
 }
 
-// Undoes the attach that was given this address. The segment keeps its pages.
+// Undoes the attach that was given this address. The segment keeps its pages, unless that was its
+// last attachment and its owner has ended, when it's destroyed.
 pub fn Memory.detach(edit self, task: Task, address: u64) fails Refusal {
   claim if fails { identical(self, old self) }
 
@@ -511,6 +513,7 @@ pub fn Memory.detach(edit self, task: Task, address: u64) fails Refusal {
   edit addresses = @tasks.get(task.id) else fail :no_such_task
   number = addresses.detach(page_starting_at(address)) else fail :not_attached
   @segments.numbered(number).attachment_count -= 1
+  @destroy_abandoned([number])
 }
 
 // Returns none for a page fault, where the address is attached but its page has no frame. It's

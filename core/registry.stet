@@ -61,6 +61,11 @@ pub fn Registry.get(self, id: Id<T>) -> edit T? {
   if slot.serial == id.serial { try slot.value } else { none }
 }
 
+// Whether any value has a number now.
+pub fn Registry.has(self, number: u32) -> Bool {
+  number < @slots.size and @slots[number].value is not none
+}
+
 // Returns the value that has a number now.
 pub fn Registry.numbered(self, number: u32) -> edit T {
   @slots[number].value else panic("a number isn't kept after its value is removed")
@@ -68,7 +73,7 @@ pub fn Registry.numbered(self, number: u32) -> edit T {
 
 // Returns the Id that has a number now.
 pub fn Registry.id_of(self, number: u32) -> Id<T> {
-  require number < @slots.size and @slots[number].value is not none
+  require @has(number)
 
   Id { number, serial: @slots[number].serial }
 }

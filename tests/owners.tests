@@ -126,3 +126,94 @@ test "6: many jobs" {
   memory.end_task(first)
   for n in 0..kept.size { expect memory.find_segment("{n}") is none }
 }
+
+// Takes away a task's one attachment, at address 0, in each way that there is.
+fn leave(edit memory: Memory, task: Task) {
+  if each(true, false) { memory.detach(task, 0) } else { memory.end_task(task) }
+}
+
+test "a sharer keeps a segment's bytes and pins after its owner ends, until it leaves" {
+  var memory = Memory.new(2, swap_pages: 2)
+  owner = memory.create_task()
+  board = attach_own(edit memory, owner, "board", 0)
+  sharer = sharer_of(edit memory, board)
+  pinned = memory.pin(owner, 0)
+  for n, letter in "abc".bytes { memory.write(owner, page(n), [letter]) }
+  before = memory.report()
+  memory.end_task(owner)
+  expect memory.report() == before and memory.translate(sharer, 0) == pinned
+  for n, letter in "abc".bytes { expect byte_at(memory, sharer, page(n)) == letter }
+  expect memory.destroy_segment(board) fails :still_attached
+
+  leave(edit memory, sharer)
+  after = memory.report().paging
+  expect memory.free_frames() == 2 and after.swap_in_use == 0 and after.pinned_pages == 0
+  expect memory.find_segment("board") is none
+  expect memory.destroy_segment(board) fails :no_such_segment
+  expect memory.create_segment("board", 16).number() == board.number()
+}
+
+test "a segment that outlives its owner keeps its name, and waits for a later sharer too" {
+  var memory = Memory.new(4)
+  owner = memory.create_task()
+  board = memory.create_segment("board", 16, owner)
+  early = sharer_of(edit memory, board)
+  memory.write(early, 0, "b")
+  memory.end_task(owner)
+  expect memory.find_segment("board") == board
+  expect memory.create_segment("board", 16) fails :name_taken
+
+  // This task has the owner's old number.
+  late = sharer_of(edit memory, board)
+  leave(edit memory, early)
+  expect byte_at(memory, late, 0) == 'b'
+  leave(edit memory, late)
+  expect memory.find_segment("board") is none and memory.free_frames() == 4
+}
+
+test "a segment waits for the last of one task's attachments, however many it has" {
+  var memory = Memory.new(4)
+  (owner, sharer) = (memory.create_task(), memory.create_task())
+  board = memory.create_segment("board", 1, owner)
+  count = each(2, 24, 60)
+  for n in 0..count { memory.attach(sharer, board, page(n)) }
+  memory.write(sharer, 0, "b")
+  memory.end_task(owner)
+  if each(true, false) {
+    memory.end_task(sharer)
+  } else {
+    for n in 0..count {
+      expect byte_at(memory, sharer, page(n)) == 'b'
+      memory.detach(sharer, page(n))
+    }
+  }
+
+  expect memory.find_segment("board") is none and memory.free_frames() == 4
+}
+
+test "a sharer's leaving doesn't destroy a segment whose owner lives" {
+  var memory = Memory.new(4)
+  owner = memory.create_task()
+  board = memory.create_segment("board", 16, owner)
+  sharer = sharer_of(edit memory, board)
+  memory.write(sharer, 0, "b")
+  leave(edit memory, sharer)
+  memory.attach(owner, board, 0)
+  expect byte_at(memory, owner, 0) == 'b'
+}
+
+test "two tasks that share each other's segments leave nothing behind" {
+  var memory = Memory.new(4)
+  tasks = [memory.create_task(), memory.create_task()]
+  for n, task in tasks {
+    memory.attach(tasks[1 - n], attach_own(edit memory, task, "{n}", 0), high)
+    memory.write(task, 0, [u8(1 + n)])
+  }
+
+  first = each(0, 1)
+  memory.end_task(tasks[first])
+  expect memory.free_frames() == 2 and byte_at(memory, tasks[1 - first], high) == 1 + first
+  memory.end_task(tasks[1 - first])
+  expect memory.free_frames() == 4
+  expect memory.find_segment("0") is none and memory.find_segment("1") is none
+}
