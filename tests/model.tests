@@ -12,7 +12,9 @@ const reachable_pages = 10
 type PlainPage = (Int, Int)
 
 type PlainTask { handle: Task, pages: Map<Int, PlainPage> = Map(), is_alive: Bool = true }
-type PlainSegment { handle: Segment, name: Text, size: Int, is_alive: Bool = true }
+
+// `owner` is a position in Model.tasks.
+type PlainSegment { handle: Segment, name: Text, size: Int, owner: Int?, is_alive: Bool = true }
 type PlainFrame { frame: u32, first_byte: u8 }
 
 type Model {
@@ -26,27 +28,48 @@ fn refusal_of(call: fn() fails Refusal) -> Refusal? {
   none
 }
 
-fn Model.create_segment(edit self, edit memory: Memory, name: Str, size: Int) {
+fn Model.create_segment(edit self, edit memory: Memory, name: Str, size: Int, owner: Int? = none) {
   namesake = @segments.first_where(other => other.is_alive and other.name == name)?.handle
   expect memory.find_segment(name) == namesake
-  if namesake is none {
-    @segments.push(PlainSegment { handle: memory.create_segment(name, u64(size)), name, size })
+  task = owner.map(who => @tasks[who].handle)
+  if @has_ended(owner) {
+    expect memory.create_segment(name, u64(size), task) fails :no_such_task
+  } else if namesake is none {
+    handle = memory.create_segment(name, u64(size), task)
+    @segments.push(PlainSegment { handle, name, size, owner })
   } else {
-    expect memory.create_segment(name, u64(size)) fails :name_taken
+    expect memory.create_segment(name, u64(size), task) fails :name_taken
+  }
+}
+
+fn Model.has_ended(self, owner: Int?) -> Bool { owner is some(who) and not @tasks[who].is_alive }
+
+fn Model.is_attached(self, which: Int) -> Bool {
+  @tasks.any(task => task.pages.any((_, page) => page.0 == which))
+}
+
+fn Model.discard(edit self, which: Int) {
+  @segments[which].is_alive = false
+  @resident.retain((page, _) => page.0 != which)
+}
+
+// This looks at every segment, after every step.
+fn Model.discard_abandoned(edit self) {
+  for which in 0..@segments.size {
+    if @has_ended(@segments[which].owner) and not @is_attached(which) { @discard(which) }
   }
 }
 
 fn Model.destroy_segment(edit self, edit memory: Memory, which: Int) {
-  edit segment = @segments[which]
+  segment = @segments[which]
   refusal = refusal_of(() => memory.destroy_segment(segment.handle))
   if not segment.is_alive {
     expect refusal == :no_such_segment
-  } else if @tasks.any(task => task.pages.any((_, page) => page.0 == which)) {
+  } else if @is_attached(which) {
     expect refusal == :still_attached
   } else {
     expect refusal is none
-    segment.is_alive = false
-    @resident.retain((page, _) => page.0 != which)
+    @discard(which)
   }
 }
 
@@ -133,6 +156,12 @@ fn Model.compare_frames(self, memory: Memory) {
   expect memory.free_frames() == frame_count - @resident.size
 }
 
+fn Model.compare_names(self, memory: Memory) {
+  for segment in @segments {
+    expect (memory.find_segment(segment.name) == segment.handle) == segment.is_alive
+  }
+}
+
 fn Model.compare_addresses(self, memory: Memory, task: PlainTask) {
   for at in 0..reachable_pages {
     address = u64(at * 4096)
@@ -155,6 +184,14 @@ fn Model.compare_addresses(self, memory: Memory, task: PlainTask) {
 fn recent(edit rng: random.Rng, size: Int) -> Int { size - 1 - rng.below(min(size, 3)) }
 
 test "it behaves like a page table for each task" (seed: u64) {
+  compare_steps(seed, has_owners: false)
+}
+
+test "it does so when most segments have owners, and tasks come and go more often" (seed: u64) {
+  compare_steps(seed, has_owners: true)
+}
+
+fn compare_steps(seed: u64, has_owners: Bool) {
   var memory = Memory.new(frame_count, seed), model = Model {}, rng = random.new(seed)
   model.tasks.push(PlainTask { handle: memory.create_task() })
   model.create_segment(edit memory, "first", 3)
@@ -162,17 +199,20 @@ test "it behaves like a page table for each task" (seed: u64) {
     who = recent(edit rng, model.tasks.size)
     which = recent(edit rng, model.segments.size)
     at = rng.below(reachable_pages - 3)
-    match rng.below(24) {
-      0 => model.tasks.push(PlainTask { handle: memory.create_task() })
-      1 => model.end_task(edit memory, who)
+    match rng.below(if has_owners { 32 } else { 24 }) {
+      0 | 24..=25 => model.tasks.push(PlainTask { handle: memory.create_task() })
+      1 | 26..=27 => model.end_task(edit memory, who)
       2..=3 => model.create_segment(edit memory, "{rng.below(8)}", 1 + rng.below(3))
       4..=6 => model.destroy_segment(edit memory, rng.below(model.segments.size))
       7..=11 => model.attach(edit memory, who, which, at)
       12..=14 => model.detach(edit memory, who, at)
       15 => model.evict(edit memory, u32(rng.below(frame_count)))
+      28..=31 => model.create_segment(edit memory, "{rng.below(8)}", 1 + rng.below(3), owner: who)
       else => model.write(edit memory, who, at, u8(1 + rng.below(255)))
     }
 
+    model.discard_abandoned()
+    model.compare_names(memory)
     model.compare_frames(memory)
     for task in model.tasks { model.compare_addresses(memory, task) }
   }

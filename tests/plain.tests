@@ -1,7 +1,7 @@
 // Compares the package's answers with those of a plain version, which searches lists and moves one
 // byte at a time. Unlike model.tests, it says which frame each page gets, has tasks with dozens of
-// attachments, reads and writes ranges of any size, pages to swap, and frees enough pages to
-// compact their pool.
+// attachments, reads and writes ranges of any size, pages to swap, gives segments owners, and frees
+// enough pages to compact their pool.
 
 import pagetable { Location, Memory, Page, Refusal, Segment, Task, Totals }
 import random
@@ -161,7 +161,18 @@ fn refusal_of(call: fn() fails Refusal) -> Refusal? {
 }
 
 type Waiting { task: Task, mappings: List<Mapping> = [] }
-type Pair { memory: Memory, task: Task, waiting: List<Waiting> = [], plain: Plain, rng: random.Rng }
+type Ownership { segment: Segment, name: Text, owner: Task }
+
+// `owned` has the live segments that have an owner. New ones get one only if `has_owners`.
+type Pair {
+  memory: Memory,
+  task: Task,
+  waiting: List<Waiting> = [],
+  has_owners: Bool = false,
+  owned: List<Ownership> = [],
+  plain: Plain,
+  rng: random.Rng,
+}
 
 fn Pair.new(frame_count: Int, seed: u64, take rng: random.Rng, swap_pages: Int = 0) -> Pair {
   var memory = Memory.new(frame_count, seed, swap_pages)
@@ -178,7 +189,18 @@ fn Pair.switch_task(edit self) {
 
 fn Pair.attach_new(edit self) {
   size = u64(1 + @rng.below(if @rng.below(8) == 0 { 40 } else { 3 }))
-  @attach(@memory.create_segment("{@rng.next()}", size), size)
+  @attach(@create_segment("{@rng.next()}", size), size)
+}
+
+fn Pair.live_tasks(self) -> List<Task> { @waiting.map(other => other.task) + [@task] }
+
+// The owner may be any live task.
+fn Pair.create_segment(edit self, name: Str, size: u64) -> Segment {
+  if not @has_owners or @rng.below(4) == 0 { return @memory.create_segment(name, size) }
+  owner = @rng.choice(@live_tasks()) else panic("one is running")
+  segment = @memory.create_segment(name, size, owner)
+  @owned.push(Ownership { segment, name, owner })
+  segment
 }
 
 // Segments lie side by side at both ends of the address space, and are scattered between them.
@@ -201,17 +223,60 @@ fn Pair.detach(edit self) {
   if @plain.mappings.is_empty() { return }
   mapping = @plain.mappings.remove(@rng.below(@plain.mappings.size))
   @memory.detach(@task, mapping.start * 4096)
-  @try_to_destroy(mapping.segment)
+  @clean_up([mapping.segment])
+}
+
+fn Pair.is_attached(self, segment: Segment) -> Bool {
+  mappings = @plain.mappings + @waiting.flat_map(other => other.mappings)
+  mappings.any(mapping => mapping.segment == segment)
+}
+
+// Follows a detach or a task's end. Of the segments that were detached and are still there, it
+// tries to destroy those with no owner, and some of the others.
+fn Pair.clean_up(edit self, detached: [Segment]) {
+  gone = @follow_abandoned()
+  for segment in detached {
+    if gone.has(segment) {
+      expect @memory.destroy_segment(segment) fails :no_such_segment
+    } else if not @owned.any(it => it.segment == segment) or @rng.below(2) == 0 {
+      @try_to_destroy(segment)
+    }
+  }
+}
+
+// Destroys the plain version's segments whose owner has ended and that no task has attached, and
+// returns them. Their order isn't promised, so it's learned from how a copy reuses their numbers.
+fn Pair.follow_abandoned(edit self) -> List<Segment> {
+  gone = @owned
+    .filter(it => not @live_tasks().has(it.owner) and not @is_attached(it.segment))
+    .map(it => it.segment)
+  for it in @owned {
+    expect @memory.find_segment(it.name) == if gone.has(it.segment) { none } else { it.segment }
+  }
+
+  if gone.is_empty() { return gone }
+  var probe = copy @memory
+  reused = List.filled_by(gone.size, n => probe.create_segment("probe {n}", 1).number())
+  expect reused.sorted() == gone.map(segment => segment.number()).sorted()
+  for number in reverse reused {
+    @destroy(gone.first_where(segment => segment.number() == number) else panic("it's one of them"))
+  }
+
+  gone
 }
 
 fn Pair.try_to_destroy(edit self, segment: Segment) {
-  mappings = @plain.mappings + @waiting.flat_map(other => other.mappings)
-  if mappings.any(mapping => mapping.segment == segment) {
+  if @is_attached(segment) {
     expect @memory.destroy_segment(segment) fails :still_attached
   } else {
     @memory.destroy_segment(segment)
-    @plain.destroy(segment)
+    @destroy(segment)
   }
+}
+
+fn Pair.destroy(edit self, segment: Segment) {
+  @plain.destroy(segment)
+  @owned.retain(it => it.segment != segment)
 }
 
 // Picks an address near the edge of a page, in or just outside an attachment. It favors the first
@@ -299,14 +364,14 @@ fn Pair.start_sharer(edit self) {
   }
 }
 
-// Ends the running task, and destroys the segments that it alone had.
+// Ends the running task, and cleans up the segments that it had.
 fn Pair.end_task(edit self) {
   @memory.end_task(@task)
   @switch_task()
   ended = @waiting.pop() else panic("the task that ran last waits last")
   var segments = List<Segment>()
   for mapping in ended.mappings { segments.push_unique(mapping.segment) }
-  for segment in segments { @try_to_destroy(segment) }
+  @clean_up(segments)
 }
 
 fn Pair.write(edit self, address: u64, bytes: [u8]) {
@@ -359,6 +424,30 @@ test "sharers that page in a few frames get the plain answers" (seed: u64) {
     pair.compare_all()
     pair.end_task()
   }
+}
+
+test "so do sharers that own segments, and end in any order" (seed: u64) {
+  var rng = random.new(seed)
+  (frame_count, swap_pages) = (1 + rng.below(8), rng.below(12))
+  var pair = Pair { ..Pair.new(frame_count, seed, rng, swap_pages), has_owners: true }
+  pair.start_sharer()
+  for _ in 0..8 {
+    while pair.plain.mappings.size < 5 { pair.attach_new() }
+    pair.start_sharer()
+    for _ in 0..40 {
+      if pair.rng.below(5) == 0 { pair.switch_task() }
+      pair.step()
+    }
+
+    pair.end_task()
+    pair.compare_all()
+  }
+
+  // Once all of those tasks have ended, nothing is left.
+  pair.waiting.push(Waiting { task: pair.memory.create_task() })
+  while not pair.waiting.is_empty() { pair.end_task() }
+  expect pair.owned.is_empty() and pair.memory.free_frames() == frame_count
+  expect pair.memory.report().paging.swap_in_use == 0
 }
 
 fn Pair.host_bytes(self) -> Int {
