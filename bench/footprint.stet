@@ -18,7 +18,7 @@ const segment_count = 8
 const kept_segments = 3
 
 // Only `destroy_in_swap` has swap, which then holds most of the pages.
-type Way = destroy | destroy_in_swap | evict_rising | evict_falling | evict_shuffled
+type Way = destroy | destroy_in_swap | end_owner | evict_rising | evict_falling | evict_shuffled
 type Owner { task: Task, segment: Segment }
 
 data Wrong { expected: Text }
@@ -32,10 +32,11 @@ fn host_bytes(field: Str) -> Int {
 
 fn address_of(page: Int) -> u64 { u64(page / segment_count * page_size) }
 
-fn new_owner(edit memory: Memory, name: Str) -> Owner {
-  owner = Owner { task: memory.create_task(), segment: memory.create_segment(name, 1 << 52) }
-  memory.attach(owner.task, owner.segment, 0)
-  owner
+fn new_owner(edit memory: Memory, name: Str, way: Way) -> Owner {
+  task = memory.create_task()
+  segment = memory.create_segment(name, 1 << 52, owner: if way is :end_owner { task } else { none })
+  memory.attach(task, segment, 0)
+  Owner { task, segment }
 }
 
 fn free_pages(edit memory: Memory, owners: [Owner], way: Way) {
@@ -44,6 +45,10 @@ fn free_pages(edit memory: Memory, owners: [Owner], way: Way) {
     :destroy | :destroy_in_swap => for owner in owners {
       memory.end_task(owner.task)
       memory.destroy_segment(owner.segment)
+    }
+    :end_owner => {
+      for owner in owners { memory.end_task(owner.task) }
+      return  // Evicting would hide any page that was left.
     }
     :evict_rising => {}
     :evict_falling => frames.reverse()
@@ -61,7 +66,7 @@ fn run(written: Int, way: Way) {
   pages = written / page_size
   frame_count = if way is :destroy_in_swap { pages / 8 } else { pages }
   var memory = Memory.new(frame_count, swap_pages: pages - frame_count)
-  owners = List.filled_by(segment_count, n => new_owner(edit memory, "{n}"))
+  owners = List.filled_by(segment_count, n => new_owner(edit memory, "{n}", way))
   for page in 0..pages {
     memory.write(owners[page % segment_count].task, address_of(page), u64(page).le_bytes())
   }

@@ -95,6 +95,43 @@ fn time_paging(edit times: Times, numbers: [Int]) {
   time(edit times, "destroy_segment, in swap", [0], _ => memory.destroy_segment(segment))
 }
 
+// One task owns a segment for each number. As many others each own a heap, and share one of those.
+fn time_owners(edit times: Times, numbers: [Int]) {
+  var memory = Memory.new(numbers.size), boards = List<Segment>()
+  names = List.filled_by(2 * numbers.size, n => "{n}")
+  owner = memory.create_task()
+  tasks = List.filled_by(numbers.size, _ => memory.create_task())
+  time(edit times, "create_segment, owned", numbers, n => {
+    boards.push(memory.create_segment(names[n], 1, owner))
+  })
+
+  for n, task in tasks {
+    memory.attach(task, memory.create_segment(names[numbers.size + n], 1, owner: task), 0)
+    _ = memory.touch(task, 0)
+    if n % 4 > 0 { memory.attach(task, boards[n], address(1)) }
+  }
+
+  time(edit times, "destroy_segment, owned", numbers, n => {
+    if n % 8 == 0 { memory.destroy_segment(boards[n]) }
+  })
+
+  time(edit times, "end_task, a short job", numbers, _ => {
+    job = memory.create_task()
+    memory.attach(job, memory.create_segment("heap", 1 << 30, owner: job), 0)
+    memory.end_task(job)
+  })
+
+  time(edit times, "end_task, owning many", [0], _ => memory.end_task(owner))
+  time(edit times, "detach, the last sharer", numbers, n => {
+    if n % 2 == 1 { memory.detach(tasks[n], address(1)) }
+  })
+
+  time(edit times, "end_task, owning one", numbers, n => memory.end_task(tasks[n]))
+  if memory.free_frames() < numbers.size or names.any(it => memory.find_segment(it) is not none) {
+    panic("every segment had an owner, and every task has ended")
+  }
+}
+
 // Makes each call `many` times in all, among `count` of everything.
 fn times_among(count: Int, order: Order) -> Times {
   var times = Times()
@@ -102,6 +139,7 @@ fn times_among(count: Int, order: Order) -> Times {
   for _ in 0..many / count {
     time_calls(edit times, numbers)
     time_paging(edit times, numbers)
+    time_owners(edit times, numbers)
   }
 
   times
