@@ -7,7 +7,7 @@
 
 pub module
 
-part owners, paging, terms, proofs/paging, proofs/write
+part owners, paging, terms, proofs/owners, proofs/paging, proofs/write
 
 import ./core/clock { FrameClock }
 import ./core/frames { FrameTable, Mapping, PageNumber, Residents }
@@ -143,16 +143,50 @@ pub type Memory {
     if @segments.get(id) is some(state) { @segments_by_name.get(state.name) == Segment { id } }
   }
 
+  // A live task's set has just the segments that it owns, and an owner that has ended stays so.
+  claim every task: Task {
+    every number: u32 {
+      (@owned.get(task) is some(numbers) and numbers.has(number))
+        == (@tasks.get(task.id) is not none and @segments.at(number)?.owner == task)
+    }
+  }
+
+  claim every number: u32 {
+    if @segments.at(number)?.owner is some(task) {
+      @tasks.get(task.id) is not none or @tasks.is_retired(task.id)
+    }
+  }
+
+  // No call leaves an abandoned segment behind, so none has to be destroyed by hand.
+  claim every method {
+    every number: u32 {
+      if @is_abandoned(number) { (old self).is_abandoned(number) }
+    }
+  }
+
+  // A segment keeps its size and its owner, and only goes by itself if that owner has ended.
+  claim every method except [destroy_segment] {
+    every each: Segment {
+      if (old self).size_of(each) is some(size) {
+        (@size_of(each) == size and @owner_of(each) == (old self).owner_of(each))
+          or ((old self).owner_of(each) is some(task)
+            and not @is_live(task)
+            and @size_of(each) is none)
+      }
+    }
+  }
+
   // No other call changes what any task has at any address.
   claim every method except [create_task, end_task, attach, detach] {
     identical(@tasks, old @tasks)
   }
 
-  // No other call makes or ends a task, or makes, resizes, renames or destroys a segment.
+  // No other call makes or ends a task, or makes, resizes, renames or destroys a segment. Where
+  // end_task and detach are let off, here and below, they claim `has_lost_only_abandoned` instead.
   claim every method except [create_task, end_task] {
     every each: Task { @is_live(each) == (old self).is_live(each) }
   }
-  claim every method except [create_segment, destroy_segment] {
+  claim every method except [create_segment, destroy_segment, end_task, detach, destroy_abandoned] {
     identical(@segments_by_name, old @segments_by_name)
       and every each: Segment { @size_of(each) == (old self).size_of(each) }
   }
@@ -163,18 +197,35 @@ pub type Memory {
   }
 
   // No other call takes a pinned page out of its frame, or any page if there's no swap.
-  claim every method except [evict, destroy_segment] { @keeps_pinned(old self) }
-  claim every method except [evict, destroy_segment] {
+  claim every method except [evict, destroy_segment, end_task, detach, destroy_abandoned] {
+    @keeps_pinned(old self)
+  }
+  claim every method except [evict, destroy_segment, end_task, detach, destroy_abandoned] {
     @has_swap() or @table.keeps_pages((old self).table)
   }
 
   // No other call adds or removes a pin.
-  claim every method except [pin, unpin, evict, destroy_segment] { @clock.pins == old @clock.pins }
+  claim every method except [
+    pin,
+    unpin,
+    evict,
+    destroy_segment,
+    end_task,
+    detach,
+    destroy_abandoned,
+  ] { @clock.pins == old @clock.pins }
 
   // No other call changes a page's bytes, wherever it moves the page.
-  claim every method except [write, write_in_page, write_pages, evict, destroy_segment] {
-    @keeps_bytes(old self)
-  }
+  claim every method except [
+    write,
+    write_in_page,
+    write_pages,
+    evict,
+    destroy_segment,
+    end_task,
+    detach,
+    destroy_abandoned,
+  ] { @keeps_bytes(old self) }
 
 // The whole table is allocated here, and so is swap's. If tasks might pick addresses that collide
 // on purpose, pass a random seed for the hash.
@@ -182,6 +233,7 @@ pub fn Memory.new(frame_count: FrameCount, seed: u64 = 0, swap_pages: SwapSize =
   claim result.frame_count() == frame_count and result.free_frames() == frame_count
   claim result.table.bytes() == 32 * frame_count
   claim result.room() == frame_count + swap_pages and result.has_swap() == (swap_pages > 0)
+  claim every number: u32 { not result.is_abandoned(number) }
 
   Memory {
     table: FrameTable.new(frame_count, seed),
@@ -233,7 +285,9 @@ pub fn Memory.create_segment(edit self, name: Str, page_count: u64, owner: Task?
   }
 
   claim if succeeds {
-    (old self).size_of(result) is none and @size_of(result) == page_count
+    (old self).size_of(result) is none
+      and @size_of(result) == page_count
+      and @owner_of(result) == owner
   }
 
   claim every other: Segment {
@@ -291,7 +345,9 @@ pub fn Memory.destroy_segment(edit self, segment: Segment) fails Refusal {
 
   claim if succeeds { @segments.is_retired(segment.id) }
   claim every other: Segment {
-    other == segment or @size_of(other) == (old self).size_of(other)
+    other == segment
+      or (@size_of(other) == (old self).size_of(other)
+        and @owner_of(other) == (old self).owner_of(other))
   }
 
   claim every name: Text {
@@ -363,12 +419,44 @@ pub fn Memory.destroy_segment(edit self, segment: Segment) fails Refusal {
     @ram.wipe(place_of_slot(@table, slot))
   }
 
+  // Both lists are empty, so just this segment's entries have gone.
+  prove every frame: u32 {
+    was = (old @table).page_in(frame)
+    @table.page_in(frame) == if was?.0 == segment.id.number { none } else { was }
+  }
+
+  prove every slot: u32 {
+    was = (old @swap).page_in(slot)
+    @swap.page_in(slot) == if was?.0 == segment.id.number { none } else { was }
+  }
+
   if state.owner is some(owner) and edit @owned.get(owner) is some(numbers) {
     numbers.swap_remove(segment.id.number)
   }
 
   _ = @segments_by_name.swap_remove(state.name)
   @segments.remove(segment.id)
+  prove every number: u32 {
+    @segments.at(number)?.owner
+      == if number == segment.id.number { none } else { (old @segments).at(number)?.owner }
+  }
+
+  prove every task: Task {
+    every number: u32 {
+      (@owned.get(task) is some(numbers) and numbers.has(number))
+        == (number != segment.id.number and (old @owned).get(task) is some(was) and was.has(number))
+    }
+  }
+
+  prove every frame: u32 {
+    @table.page_in(frame) is none or @ram.contents(frame) == (old @ram).contents(frame)
+  }
+
+  prove every other: u32 {
+    place = place_of_slot(@table, other)
+    @swap.page_in(other) is none or @ram.contents(place) == (old @ram).contents(place)
+  }
+
   prove every spot: Spot {
     if spot.number != segment.id.number { @byte_of(spot) == (old self).byte_of(spot) }
   } by {
@@ -412,6 +500,8 @@ pub fn Memory.end_task(edit self, task: Task) fails Refusal {
       or @page_at(access.task, access.address) == (old self).page_at(access.task, access.address)
   }
 
+  claim @has_lost_only_abandoned(old self)
+
   attached = (@tasks.get(task.id) else fail :no_such_task).segment_list()
   for at, detached in attached {
     invariant every number: u32 {
@@ -420,6 +510,7 @@ pub fn Memory.end_task(edit self, task: Task) fails Refusal {
           and state.residents == was.residents
           and state.name == was.name
           and state.page_count == was.page_count
+          and state.owner == was.owner
           and state.attachment_count == was.attachment_count - attached[..at].count_of(number)
       } else {
         @segments.at(number) is none
@@ -430,8 +521,37 @@ pub fn Memory.end_task(edit self, task: Task) fails Refusal {
   }
 
   @tasks.remove(task.id)
+
+  // The task's attachments are just those that were counted off.
+  prove every number: u32 {
+    attachments_of(@tasks, number) == attachments_of(old @tasks, number) - attached.count_of(number)
+  }
+
+  prove every number: u32 {
+    attachments_of(@tasks, number) == (@segments.at(number)?.attachment_count else 0)
+  }
+
   owned = @owned.swap_remove(task)?.keys() else []
+
+  prove every number: u32 {
+    owned.has(number) == ((old @segments).at(number)?.owner == task)
+  }
+
+  prove every other: Task {
+    (@tasks.get(other.id) is none) == (other == task or (old @tasks).get(other.id) is none)
+  }
+
+  // No other segment has lost its owner or an attachment.
+  prove every number: u32 {
+    if @is_abandoned(number) {
+      (old self).is_abandoned(number) or attached.has(number) or owned.has(number)
+    }
+  }
+
+  prove @has_lost_only_abandoned(old self)
+  spec before = self
   @destroy_abandoned(attached + owned)
+  proof losses_add_up(old self, before, self)
 }
 
 // Makes a whole segment appear in a task, starting at an address. It may appear at several.
@@ -509,6 +629,8 @@ pub fn Memory.detach(edit self, task: Task, address: u64) fails Refusal {
       and (access.address / page_size - page) * page_size == address
     @page_at(access.task, access.address) == if is_detached { none } else { was }
   }
+
+  claim @has_lost_only_abandoned(old self)
 
   edit addresses = @tasks.get(task.id) else fail :no_such_task
   number = addresses.detach(page_starting_at(address)) else fail :not_attached

@@ -13,6 +13,9 @@ spec fn Memory.is_live(self, task: Task) -> Bool { @tasks.get(task.id) is not no
 // A segment's number of pages, or none if it has been destroyed.
 spec fn Memory.size_of(self, segment: Segment) -> u64? { @segments.get(segment.id)?.page_count }
 
+// A segment's owner, or none if it has none or has been destroyed.
+spec fn Memory.owner_of(self, segment: Segment) -> Task? { try @segments.get(segment.id)?.owner }
+
 // The segment number and the page that a task has at an address, if any.
 spec fn Memory.page_at(self, task: Task, address: Int) -> (u32, PageNumber)? {
   if not 0 <= address < 1 << 64 { return none }
@@ -144,6 +147,38 @@ spec fn Memory.byte_of(self, spot: Spot) -> u8 {
 
 spec fn Memory.keeps_bytes(self, earlier: Memory) -> Bool {
   every spot: Spot { @byte_of(spot) == earlier.byte_of(spot) }
+}
+
+// Whether an earlier memory has lost only whole segments, each with an owner that has ended. The
+// others keep their names, frames, slots, pins and bytes.
+spec fn Memory.has_lost_only_abandoned(self, earlier: Memory) -> Bool {
+  (every each: Segment {
+    (@size_of(each) == earlier.size_of(each) and @owner_of(each) == earlier.owner_of(each))
+      or (@size_of(each) is none and earlier.owner_of(each) is some(task) and not @is_live(task))
+  })
+    and (every number: u32 {
+      @segments.at(number) is none or earlier.segments.at(number) is not none
+    })
+    and (every name: Text {
+      was = earlier.find_segment(name)
+      @find_segment(name) == if was is some(each) and @size_of(each) is none { none } else { was }
+    })
+    and (every frame: u32 {
+      @table.page_in(frame) == @unless_destroyed(earlier.table.page_in(frame))
+    })
+    and (every slot: u32 {
+      @swap.page_in(slot) == @unless_destroyed(earlier.swap.page_in(slot))
+    })
+    and (every frame: u32 {
+      @table.page_in(frame) is none or @clock.pins_of(frame) == earlier.clock.pins_of(frame)
+    })
+    and every spot: Spot {
+      @segments.at(spot.number) is none or @byte_of(spot) == earlier.byte_of(spot)
+    }
+}
+
+spec fn Memory.unless_destroyed(self, page: (u32, PageNumber)?) -> (u32, PageNumber)? {
+  if page is some((number, _)) and @segments.at(number) is not none { page } else { none }
 }
 
 // Whether these are the bytes that a task has from an address on.
