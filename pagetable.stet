@@ -532,9 +532,12 @@ pub fn Memory.end_task(edit self, task: Task) fails Refusal {
   }
 
   owned = @owned.swap_remove(task)?.keys() else []
+  prove every number: u32 {
+    if (old @owned).get(task) is some(numbers) and numbers.has(number) { owned.has(number) }
+  }
 
   prove every number: u32 {
-    owned.has(number) == ((old @segments).at(number)?.owner == task)
+    if (old @segments).at(number)?.owner == task { owned.has(number) }
   }
 
   prove every other: Task {

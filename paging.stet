@@ -142,6 +142,12 @@ fn Memory.trade(edit self, frame: u32, slot: u32) -> u32 {
     }
   }
 
+  // Only the segments' lists have changed, so none has been abandoned.
+  prove every number: u32 {
+    @segments.at(number)?.owner == (old @segments).at(number)?.owner
+      and @segments.at(number)?.attachment_count == (old @segments).at(number)?.attachment_count
+  }
+
   @ram.exchange(frame, place_of_slot(@table, slot))
   @totals.pages_in += 1
   @totals.pages_out += 1
