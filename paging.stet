@@ -114,14 +114,30 @@ fn Memory.trade(edit self, frame: u32, slot: u32) -> u32 {
 
   // Each table gives out the entry that it freed last.
   @table.remove(edit @segments.numbered(out_number).residents, frame)
+  prove not @table.has_page(in_number, in_page)
+  prove every number: u32 {
+    if @segments.at(number) is some(state) {
+      state.residents.segment == number and @table.lists(state.residents)
+    }
+  }
+
   _ = @table.insert(edit @segments.numbered(in_number).residents, in_page)
+  prove @table.holds(frame, in_number, in_page)
   prove every other: u32 {
     @table.page_in(other)
       == if other == frame { (in_number, in_page) } else { (old @table).page_in(other) }
   }
 
   @swap.remove(edit @segments.numbered(in_number).swapped, slot)
+  prove not @swap.has_page(out_number, out_page)
+  prove every number: u32 {
+    if @segments.at(number) is some(state) {
+      state.swapped.segment == number and @swap.lists(state.swapped)
+    }
+  }
+
   _ = @swap.insert(edit @segments.numbered(out_number).swapped, out_page)
+  prove @swap.holds(slot, out_number, out_page)
   prove every other: u32 {
     @swap.page_in(other)
       == if other == slot { (out_number, out_page) } else { (old @swap).page_in(other) }
