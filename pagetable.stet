@@ -436,6 +436,8 @@ pub fn Memory.destroy_segment(edit self, segment: Segment) fails Refusal {
 
   _ = @segments_by_name.swap_remove(state.name)
   @segments.remove(segment.id)
+
+  // `page_stays` needs a Memory whose claims hold again, and in which the other pages are intact.
   prove every number: u32 {
     @segments.at(number)?.owner
       == if number == segment.id.number { none } else { (old @segments).at(number)?.owner }
@@ -532,6 +534,8 @@ pub fn Memory.end_task(edit self, task: Task) fails Refusal {
   }
 
   owned = @owned.swap_remove(task)?.keys() else []
+
+  // Those are all that it owned, and no other task has ended.
   prove every number: u32 {
     if (old @owned).get(task) is some(numbers) and numbers.has(number) { owned.has(number) }
   }

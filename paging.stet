@@ -114,7 +114,8 @@ fn Memory.trade(edit self, frame: u32, slot: u32) -> u32 {
 
   // Each table gives out the entry that it freed last.
   @table.remove(edit @segments.numbered(out_number).residents, frame)
-  prove not @table.has_page(in_number, in_page)
+
+  // The lists are still whole. Without this, here and for swap, the search opens the table's code.
   prove every number: u32 {
     if @segments.at(number) is some(state) {
       state.residents.segment == number and @table.lists(state.residents)
