@@ -33,9 +33,9 @@ demo/main.stet does this with 4,000 tasks: `stet build demo/main.stet -o tmp/dem
 | Call | What it does |
 |-|-|
 | `Memory.new(frames, seed = 0, swap_pages = 0)` | Allocates the whole table, and swap's. Pass a random seed if tasks might aim for collisions |
-| `create_segment(name, pages)`, `find_segment(name)` | Makes a segment that holds no frames yet, or finds one |
+| `create_segment(name, pages, owner = none)`, `find_segment(name)` | Makes a segment that holds no frames yet, or finds one. One with an owner is destroyed for you |
 | `destroy_segment(segment)` | Frees its frames, its swap and its pins, and then its number. It has to be detached everywhere |
-| `create_task()`, `end_task(task)` | Ending a task detaches its segments, which keep their pages |
+| `create_task()`, `end_task(task)` | Ending a task detaches its segments, and destroys those that it owns and no other task has attached |
 | `attach(task, segment, address)`, `detach(task, address)` | Puts a segment into a task's address space, or takes it out |
 | `translate(task, address)` | Returns the frame and offset, or none if the page has no frame |
 | `touch(task, address)` | The same, but first brings the page in from swap, or makes a new one of zeros |
@@ -48,6 +48,37 @@ demo/main.stet does this with 4,000 tasks: `stet build demo/main.stet -o tmp/dem
 A call that's refused fails with a `Refusal`, such as `:not_attached` or `:out_of_frames`. A frame
 number that isn't installed is a panic. Use a Task or a Segment only with the Memory that made it:
 another Memory takes it for one of its own.
+
+## Owners
+Name a task as a segment's `owner` when you create it, and you needn't destroy the segment yourself.
+
+```stet
+import local/pagetable { Memory }
+
+fn main() {
+  var memory = Memory.new(1024)
+  job = memory.create_task()
+  heap = memory.create_segment("heap", 1 << 30, owner: job)
+  memory.attach(job, heap, 0)
+  memory.write(job, 0, "scratch")
+
+  memory.end_task(job)  // The heap goes too.
+  Console.print("{memory.free_frames()}")  // 1024
+  Console.print("{memory.find_segment("heap") is none}")  // true
+}
+```
+
+**When it goes.** An owned segment is destroyed as soon as its owner has ended and no task has it
+attached. As with `destroy_segment`, its frames, swap, pins, name and number are freed, and its handle
+is refused.
+- That's during the owner's `end_task`, unless another task has it attached. The owner needn't have
+  attached it.
+- If another task has, the segment stays as it is, and can still be found and attached. The `detach` or
+  `end_task` that takes away its last attachment destroys it.
+- While its owner lives it's an ordinary segment, which you may destroy early.
+
+A task may own any number of segments, and a segment's owner never changes. An owner that has already
+ended gets `:no_such_task`, ahead of a bad size or a taken name.
 
 ## Paging
 With swap, a Memory holds as many pages as its frames and swap together, and only a new page beyond
@@ -84,7 +115,7 @@ and `totals` of `new_pages`, `pages_in` and `pages_out`.
 **How long a translation stays good.** With swap, a Location is good only until the next `touch`,
 `write`, `load` or `pin` by any task, since that may give its frame to another page. A pinned page's
 is good until its last `unpin`, and with no swap, every page's stays good. Either way, evicting its
-frame or destroying its segment ends it.
+frame or destroying its segment ends it, and `end_task` or `detach` may destroy an owned segment.
 
 A clock picks the page that goes out: the next one, from where its hand rests, that isn't pinned and
 hasn't been used since the hand last passed. Pins are counted, and belong to the page, so any sharer
@@ -105,6 +136,9 @@ its turn begins (core/turn.stet).
 Swap has a second table of the same kind, with an entry for each of its pages (paging.stet). A page
 goes in or out by handing over its contents, which are never copied. The bookkeeping is 36 bytes for
 each page of swap, and 9 for each frame's mark and pins, all allocated at the start.
+
+Each task that owns segments has a set of them. So ending a task looks only at those and at its own
+attachments, however many others there are (owners.stet).
 
 The report's `table_bytes` and probes are the frame table's alone. Beside it, the TLB and paging, a
 task has a record of 600 bytes, with room for 24 attachments, and a segment has a smaller one. A frame
@@ -129,8 +163,8 @@ takes about 550 ns, and a `read` from swap 150 ns. The hand steps over each pinn
 so when nearly all are pinned, a fault takes time in proportion to the number of frames.
 
 ## What's proved, and what's tested
-These are proved, for calls that return. The claims are in pagetable.stet, paging.stet, proved.stet
-and core/, and terms.stet defines the words that they use.
+These are proved, for calls that return. The claims are in pagetable.stet, owners.stet, paging.stet,
+proved.stet and core/, and terms.stet defines the words that they use.
 - **The table never grows.** Its size depends only on its number of frames, and no call changes it.
   Nor do swap's table or the clock change size. `translate` and `touch` never allocate.
 - **Sharers agree.** Tasks that have a segment attached get the same answer from `translate` for the
@@ -140,7 +174,12 @@ and core/, and terms.stet defines the words that they use.
   gone, its handle is refused for good, except by a `read`, `load` or `write` of no bytes, which always
   succeeds.
 - **Tasks and segments can be created** until all 2^32 numbers are in use at once. A segment is
-  otherwise refused exactly when its size is bad or its name is taken.
+  otherwise refused exactly when its owner has ended, its size is bad or its name is taken.
+- **An owned segment never has to be destroyed by hand.** After any call, there's no segment whose
+  owner has ended and that no task has attached. Ending a live task always succeeds.
+- **No other segment is destroyed for you.** Only `destroy_segment` takes one that has no owner or a
+  live one, and an owner never changes. `end_task` and `detach` leave each segment that's left with
+  its name, frames, swap, pins and bytes.
 - **A name leads to its segment.** `find_segment` gives the one live segment that was created with
   that name, or none if there isn't one.
 - **A task reaches just what it has attached.** `attach` and `detach` change just the addresses that
@@ -171,7 +210,8 @@ The proofs stop short of these, which are only tested:
 - A seed spreads out addresses that were picked to collide without it. Nothing shows that the hash
   stands up to a task that can time its own lookups.
 - A call takes about as long among 131,072 tasks, segments, attachments and pages as among 256, apart
-  from cache misses, with up to half of the frames pinned (test/growth.sh).
+  from cache misses, with up to half of the frames pinned (test/growth.sh). `end_task` takes time for
+  each segment that the task has attached or owns, and for each page that it frees.
 - The report is accurate, its totals and bytes included, and the table really takes 32 bytes a frame.
 - A page that was never written takes no 4 KiB of the host, in swap either.
 - Freed pages go back to the host, and its peak stays near the size of the pages that were written
@@ -187,5 +227,5 @@ The proofs stop short of these, which are only tested:
   check is a panic.
 
 Answers are also compared with an ordinary page table for each task (tests/model.tests), and with a
-plain version (tests/plain.tests). That has sharers with more than 24 attachments, its own swap, clock
-and pins, and frees enough pages to compact the pool of blocks.
+plain version (tests/plain.tests). That has sharers with more than 24 attachments, its own swap, clock,
+pins and owners, and frees enough pages to compact the pool of blocks.
