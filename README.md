@@ -137,8 +137,8 @@ Swap has a second table of the same kind, with an entry for each of its pages (p
 goes in or out by handing over its contents, which are never copied. The bookkeeping is 36 bytes for
 each page of swap, and 9 for each frame's mark and pins, all allocated at the start.
 
-Each task that owns segments has a set of them. So ending a task looks only at those and at its own
-attachments, however many others there are (owners.stet).
+Each task that owns segments has a set of them. So ending a task finds what to destroy among just
+those and its own attachments, however many others there are (owners.stet).
 
 The report's `table_bytes` and probes are the frame table's alone. Beside it, the TLB and paging, a
 task has a record of 600 bytes, with room for 24 attachments, and a segment has a smaller one. A frame
@@ -163,43 +163,47 @@ takes about 550 ns, and a `read` from swap 150 ns. The hand steps over each pinn
 so when nearly all are pinned, a fault takes time in proportion to the number of frames.
 
 ## What's proved, and what's tested
-These are proved, for calls that return. The claims are in pagetable.stet, owners.stet, paging.stet,
-proved.stet and core/, and terms.stet defines the words that they use.
+The rules below are proved, with two limits. They say what a call does if it returns, and only
+`translate` and `read` are proved never to panic or hang. And they don't protect you from passing one
+Memory's Task or Segment to another.
+
+The claims are in pagetable.stet, owners.stet, paging.stet, proved.stet and core/, and terms.stet
+defines the words that they use.
 - **The table never grows.** Its size depends only on its number of frames, and no call changes it.
   Nor do swap's table or the clock change size. `translate` and `touch` never allocate.
 - **Sharers agree.** Tasks that have a segment attached get the same answer from `translate` for the
   same offset. One finds the frame that another has touched, and reads a byte that another wrote.
 - **A segment's number is reused only after all of its entries and attachments are gone,** in swap
-  too. A segment can be destroyed exactly when no task has it attached. Once a task or a segment is
-  gone, its handle is refused for good, except by a `read`, `load` or `write` of no bytes, which always
-  succeeds.
+  too. A segment can be destroyed exactly when no task has it attached.
+- **A handle is refused for good once its task or segment is gone.** The one exception is a `read`,
+  `load` or `write` of no bytes, which is never refused.
 - **Tasks and segments can be created** until all 2^32 numbers are in use at once. A segment is
   otherwise refused exactly when its owner has ended, its size is bad or its name is taken.
-- **An owned segment never has to be destroyed by hand.** After any call, there's no segment whose
-  owner has ended and that no task has attached. Ending a live task always succeeds.
-- **No other segment is destroyed for you.** Only `destroy_segment` takes one that has no owner or a
-  live one, and an owner never changes. `end_task` and `detach` leave each segment that's left with
-  its name, frames, swap, pins and bytes.
+- **An owned segment never has to be destroyed by hand.** It goes as soon as its owner has ended and no
+  task has it attached, which frees its frames, swap and pins. Ending a live task is never refused.
+- **No other segment is destroyed for you.** If a segment has no owner, or its owner still lives, only
+  `destroy_segment` destroys it. Its owner never changes. Every segment that survives an `end_task` or
+  a `detach` keeps its name, frames, swap, pins and bytes.
 - **A name leads to its segment.** `find_segment` gives the one live segment that was created with
   that name, or none if there isn't one.
 - **A task reaches just what it has attached.** `attach` and `detach` change just the addresses that
   they should, and succeed exactly when they should. No other call changes a live task's addresses.
 - **A resident page is always found, and is in one frame only.** `translate` refuses exactly the
-  addresses that aren't attached, and never panics or loops. It and `touch` give the frame that holds
-  the page at that address, whether or not the TLB has it. The TLB is never stale.
+  addresses that aren't attached. It and `touch` give the frame that holds the page at that address,
+  whether or not the TLB has it. The TLB is never stale.
 - **Paging never loses or changes a byte.** Until a page is evicted or its segment is destroyed, only
   a `write` to it changes its bytes, wherever it is. It's never in both a frame and swap. No two pages
   share written bytes, and a free frame has only zeros, so a page never sees what its frame held before.
-- **A pinned page keeps its frame** until it's evicted or its segment is destroyed, and with no swap,
-  so does every page. `pin` adds one pin and `unpin` removes one, and each succeeds exactly when it
-  should. Freeing a frame drops its pins, and nothing else changes them. Some frame is always
-  unpinned, and the hand always stops at one.
+- **A page keeps its frame while it's pinned,** unless it's evicted or its segment is destroyed. With
+  no swap, it needn't be pinned for that. `pin` adds one pin and `unpin` removes one, and each succeeds
+  exactly when it should. Freeing a frame drops its pins, and nothing else changes them. Some frame is
+  always unpinned, and the clock always finds one.
 - **`read`, `load` and `write` move the right bytes,** across pages and in swap too. `read` and `load`
-  succeed exactly when their range is attached, and `read` never panics or loops. `load` makes no new
-  page. `write` changes no other byte, and gives frames only to the pages in its range.
-- **All of the frames and swap can be used.** An attached address or range is refused by `touch` or
-  `write` only if it has more new pages than there's room for in both. So a page in swap is never
-  refused.
+  succeed exactly when their range is attached. `load` makes no new page. `write` changes no other
+  byte, and gives frames only to the pages in its range.
+- **All of the frames and swap can be used.** `touch` and `write` refuse attached addresses only if
+  their new pages wouldn't fit in the free frames and swap together. So there's always room to bring a
+  page back from swap.
 - **A refused call changes nothing,** not even a mark, the hand, a total or the buffer of `read` or
   `load`, and its `Refusal` gives a true reason. So `:out_of_frames` is never the answer for an
   address that isn't attached.
@@ -211,20 +215,22 @@ The proofs stop short of these, which are only tested:
   stands up to a task that can time its own lookups.
 - A call takes about as long among 131,072 tasks, segments, attachments and pages as among 256, apart
   from cache misses, with up to half of the frames pinned (test/growth.sh). `end_task` takes time for
-  each segment that the task has attached or owns, and for each page that it frees.
+  each segment that the task has attached or owns, and for each page that it frees. These times are
+  averages, and one call can take far longer, as when memory goes back to the host.
 - The report is accurate, its totals and bytes included, and the table really takes 32 bytes a frame.
 - A page that was never written takes no 4 KiB of the host, in swap either.
 - Freed pages go back to the host, and its peak stays near the size of the pages that were written
-  (test/footprint.sh).
+  (test/footprint.sh). They go back all at once, after more than half have been freed. The `end_task`,
+  `detach`, `destroy_segment` or `evict` that does it may have to move all the other written pages,
+  which took 0.5 s for 3 GiB of them.
 - `touch` and `write` fill the TLB, and long turns are noticed. Whether the right slots are
   prefetched shows only in the benchmarks' times. A segment's last few slots may not be, nor those
   that wrap around the end of the TLB.
 - Which free frame a page gets, that a free one is taken first, which pages are marked, and which
   unpinned page the clock sends out.
 - `load` brings its pages back, and it and `write` use them in address order.
-- Calls other than `translate` and `read` return. Indexes and counts that aren't proved are checked
-  at run time, as are a few facts such as that a freed block is there to move into, and a failed
-  check is a panic.
+- Calls other than `translate` and `read` don't panic or hang. They check some indexes, counts and
+  other facts as they run, and would panic if one were wrong.
 
 Answers are also compared with an ordinary page table for each task (tests/model.tests), and with a
 plain version (tests/plain.tests). That has sharers with more than 24 attachments, its own swap, clock,
