@@ -1,12 +1,5 @@
 # Notes
 
-## Open questions
-- **What if another task has a segment attached when its owner ends?** The ticket doesn't say. Ending
-  has to succeed, and a segment can't be destroyed while it's attached, so it's taken that the segment
-  waits. The `detach` or `end_task` that takes away its last attachment destroys it.
-- **May a segment that's waiting be found and attached?** It's taken that it may, as it's an ordinary
-  segment until it goes. So its name stays taken, and a new attachment keeps it longer.
-
 ## Rules that must always hold
 1. The frame table never grows, however scattered the addresses are.
 2. Tasks attached to the same segment reach the same frame for the same offset.
@@ -36,6 +29,10 @@
 - A segment is destroyed for me as soon as its owner has ended and no task has it attached, with the
   same results as by hand. Those that go in one call go in no promised order, which shows only in which
   free frame or number is given out next.
+- If another task has a segment attached when its owner ends, the segment waits. The `detach` or
+  `end_task` that takes away its last attachment destroys it.
+- A segment that's waiting may be found and attached. So its name stays taken, and a new attachment keeps
+  it longer.
 - `create_segment` refuses an owner that has ended first, then a bad size, and then a taken name.
 - Ending a live task always succeeds, and doesn't get slower as other tasks and their segments grow in
   number.
