@@ -2,11 +2,9 @@
 // various ways. It fails if that's ever much more than the pages themselves, if they don't go back
 // to the host, or if a page that's left loses its bytes. It needs Linux.
 
-import io
 import pagetable { Memory, Segment, Task, page_size }
 import random
-
-const mib = 1 << 20
+import ./host { mib }
 
 // The table, the program itself and the allocator's spare room fit in this.
 const most_extra = 96 * mib
@@ -22,13 +20,6 @@ type Way = destroy | destroy_in_swap | end_owner | evict_rising | evict_falling 
 type Owner { task: Task, segment: Segment }
 
 data Wrong { expected: Text }
-
-// Returns one of the sizes that the host reports for this process, in bytes.
-fn host_bytes(field: Str) -> Int {
-  status = io.read("/proc/self/status").utf8_lossy()
-  line = status.lines().first_where(line => line.starts_with(field)) else panic("Linux reports it")
-  (line.words().get(1)?.to_int() else panic("it's a number of KiB")) * 1024
-}
 
 fn address_of(page: Int) -> u64 { u64(page / segment_count * page_size) }
 
@@ -80,7 +71,7 @@ fn run(written: Int, way: Way) {
   }
 
   free_pages(edit memory, owners[..kept_segments], way)
-  (peak, left) = (host_bytes("VmHWM:"), host_bytes("VmRSS:"))
+  (peak, left) = (host.peak_bytes(), host.bytes())
   Console.print("{written / mib} MiB, {way}: a peak of {peak / mib} MiB, and {left / mib} left")
   if peak > written + most_extra { fail Wrong { expected: "a peak near the pages' size" } }
   if left > most_extra { fail Wrong { expected: "memory to go back to the host" } }
