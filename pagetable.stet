@@ -378,6 +378,9 @@ pub fn Memory.destroy_segment(edit self, segment: Segment) fails Refusal {
     @table.page_in(frame) == if succeeds and was?.0 == segment.id.number { none } else { was }
   }
 
+  // A list that grew here would now and then be copied whole, and the call would pause.
+  claim never allocates
+
   edit state = @segments.get(segment.id) else fail :no_such_segment
   if state.attachment_count > 0 { fail :still_attached }
 
@@ -1070,6 +1073,8 @@ pub fn Memory.evict(edit self, frame: u32) -> Page? {
     is_evicted = (old @table).holds(frame, spot.number, spot.page)
     @byte_of(spot) == if is_evicted { 0 } else { (old self).byte_of(spot) }
   }
+
+  claim never allocates
 
   page = try @occupant(frame)
   edit state = @segments.numbered(page.segment.id.number)

@@ -1,7 +1,7 @@
 // Times each single call that frees something, and fails if even one of them pauses, or if a page
 // that's left loses its bytes. It needs Linux, and 4 GiB.
 
-import pagetable { Memory, Task, page_size }
+import pagetable { Memory, Segment, Task, page_size }
 import random
 import ./host { mib }
 
@@ -12,7 +12,13 @@ const longest_pause = 8ms
 // A busy machine can hold up any call, but seldom the same one in each run.
 const tries = 4
 
-type Order = rising | shuffled
+type Order = rising | falling | shuffled
+type Way = end_task | detach | destroy | evict
+
+// The written pages fill the frames, or are mostly in swap, or are few beside the frames.
+type Layout = full | swapped | vast
+
+type Job { task: Task, segment: Segment }
 
 data Wrong { expected: Text }
 
@@ -22,7 +28,12 @@ fn ensure(is_true: Bool, expected: Str) {
 
 fn numbers_in(order: Order, count: Int) -> List<Int> {
   var numbers = List.filled_by(count, n => n), rng = random.new(1)
-  if order is :shuffled { rng.shuffle(edit numbers) }
+  match order {
+    :rising => {}
+    :falling => numbers.reverse()
+    :shuffled => rng.shuffle(edit numbers)
+  }
+
   numbers
 }
 
@@ -54,27 +65,71 @@ fn word_at(memory: Memory, task: Task, page: Int) -> Int {
   Int(seen.load_le64(0))
 }
 
-fn end_tasks(count: Int, order: Order) -> List<Duration> {
-  var memory = Memory.new(8 * count), times = List<Duration>()
-  tasks = List.filled_by(count, _ => memory.create_task())
-  for n, task in tasks {
-    memory.attach(task, memory.create_segment("{n}", 1 << 30, owner: task), 0)
-    for page in 0..8 {
-      memory.write(task, address(page), u64(8 * n + page).le_bytes())
-    }
+fn memory_for(pages: Int, layout: Layout) -> Memory {
+  match layout {
+    :full => Memory.new(pages)
+    :swapped => Memory.new(pages / 8, swap_pages: pages)
+    :vast => Memory.new(64 * pages)
+  }
+}
+
+// A heap that's to go when it's detached has an owner that has already ended.
+fn new_job(edit memory: Memory, n: Int, way: Way) -> Job {
+  task = memory.create_task()
+  owner = if way is :detach { memory.create_task() } else { task }
+  segment = memory.create_segment("{n}", 1 << 30, owner)
+  memory.attach(task, segment, 0)
+  if owner != task { memory.end_task(owner) }
+  for page in 0..8 {
+    memory.write(task, address(page), u64(8 * n + page).le_bytes())
   }
 
+  Job { task, segment }
+}
+
+fn free_heap(edit memory: Memory, job: Job, way: Way, edit times: List<Duration>) {
+  match way {
+    :end_task => time(edit times, () => memory.end_task(job.task))
+    :detach => time(edit times, () => memory.detach(job.task, 0))
+    :destroy => {
+      memory.detach(job.task, 0)
+      time(edit times, () => memory.destroy_segment(job.segment))
+    }
+    :evict => for page in 0..8 {
+      frame = memory.touch(job.task, address(page)).frame
+      time(edit times, () => { _ = memory.evict(frame) })
+    }
+  }
+}
+
+// Each of many tasks writes 8 pages of a heap, and then the heaps are freed one by one.
+fn free_heaps(count: Int, way: Way, order: Order, layout: Layout) -> List<Duration> {
+  var memory = memory_for(8 * count, layout), times = List<Duration>()
+  jobs = List.filled_by(count, n => new_job(edit memory, n, way))
   numbers = numbers_in(order, count)
   (early, late) = (numbers[..count / 4 * 3], numbers[count / 4 * 3..])
-  for n in early { time(edit times, () => memory.end_task(tasks[n])) }
+  for n in early { free_heap(edit memory, jobs[n], way, edit times) }
   for n in late {
     for page in 0..8 {
-      ensure(word_at(memory, tasks[n], page) == 8 * n + page, "its own bytes")
+      ensure(word_at(memory, jobs[n].task, page) == 8 * n + page, "its own bytes")
     }
   }
 
-  for n in late { time(edit times, () => memory.end_task(tasks[n])) }
-  ensure(memory.free_frames() == 8 * count, "every frame free")
+  for n in late { free_heap(edit memory, jobs[n], way, edit times) }
+  ensure(memory.free_frames() == memory.frame_count(), "every frame free")
+  times
+}
+
+// One task owns a mailbox that each of many others has attached, so its end frees nothing.
+fn end_owner_first(count: Int) -> List<Duration> {
+  var memory = Memory.new(1), times = List<Duration>()
+  owner = memory.create_task()
+  for n in 0..count {
+    memory.attach(memory.create_task(), memory.create_segment("{n}", 1, owner), 0)
+  }
+
+  time(edit times, () => memory.end_task(owner))
+  ensure(memory.find_segment("0") is not none, "the mailboxes to stay")
   times
 }
 
@@ -102,14 +157,23 @@ fn evict_beside_swap() -> List<Duration> {
 
 fn main() -> u8 {
   // The peak is the whole process's, so this comes first.
-  var is_ok = never_pauses("evicting beside swap", evict_beside_swap)
-  for order in Order.all {
+  var verdicts: List<Bool> = [never_pauses("evicting beside swap", evict_beside_swap)]
+  for order in [Order.rising, Order.shuffled] {
     for count in [10_000, 100_000] {
-      if not never_pauses("ending {count} tasks, {order}", () => end_tasks(count, order)) {
-        is_ok = false
+      label = "ending {count} tasks, {order}"
+      verdicts.push(never_pauses(label, () => free_heaps(count, :end_task, order, :full)))
+    }
+  }
+
+  for way in Way.all {
+    for order in Order.all {
+      for layout in Layout.all {
+        label = "{way}, {order}, {layout}"
+        verdicts.push(never_pauses(label, () => free_heaps(8192, way, order, layout)))
       }
     }
   }
 
-  if is_ok { 0 } else { 1 }
+  verdicts.push(never_pauses("ending an owner first", () => end_owner_first(1_500_000)))
+  if verdicts.has(false) { 1 } else { 0 }
 }
