@@ -1,0 +1,36 @@
+// Checks how much of the host's memory freed pages keep. It fails if that's ever more than the
+// written pages that are still in use, plus 64 MiB. It needs Linux, and 4 GiB.
+
+import pagetable { Memory, Task, page_size }
+import ./host { mib }
+
+data Wrong { expected: Text }
+
+// Returns a task that has written a byte to each page of a segment that it owns.
+fn new_job(edit memory: Memory, name: Str, pages: Int) -> Task {
+  task = memory.create_task()
+  memory.attach(task, memory.create_segment(name, 1 << 30, owner: task), 0)
+  for page in 0..pages { memory.write(task, u64(page * page_size), "a") }
+  task
+}
+
+// `before` is what the process took before the first write, and `in_use` is in bytes too.
+fn check_kept(before: Int, in_use: Int) {
+  kept = host.bytes() - before - in_use
+  if kept > in_use + 64 * mib {
+    fail Wrong { expected: "less than {kept / mib} MiB kept, with {in_use / mib} MiB in use" }
+  }
+}
+
+fn end_one_job() {
+  var memory = Memory.new(1 << 26)
+  before = host.bytes()
+  memory.end_task(new_job(edit memory, "heap", 65_792))
+  Console.print("one job in 2^26 frames: {(host.bytes() - before) / mib} MiB left")
+  check_kept(before, 0)
+
+  // The Memory is still in use, so it wasn't dropping it that gave its memory back.
+  if memory.free_frames() != 1 << 26 { fail Wrong { expected: "every frame free" } }
+}
+
+fn main() { end_one_job() }
