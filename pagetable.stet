@@ -164,6 +164,11 @@ pub type Memory {
     }
   }
 
+  // No call leaves more freed pages in the pool than there are written pages in use.
+  claim every method {
+    if (old @ram).is_lean() { @ram.is_lean() }
+  }
+
   // A segment keeps its size and its owner, and only goes by itself if that owner has ended.
   claim every method except [destroy_segment] {
     every each: Segment {
@@ -234,6 +239,7 @@ pub fn Memory.new(frame_count: FrameCount, seed: u64 = 0, swap_pages: SwapSize =
   claim result.table.bytes() == 32 * frame_count
   claim result.room() == frame_count + swap_pages and result.has_swap() == (swap_pages > 0)
   claim every number: u32 { not result.is_abandoned(number) }
+  claim result.ram.is_lean()
 
   Memory {
     table: FrameTable.new(frame_count, seed),

@@ -2,6 +2,7 @@
 // written pages that are still in use, plus 64 MiB. It needs Linux, and 4 GiB.
 
 import pagetable { Memory, Task, page_size }
+import random
 import ./host { mib }
 
 data Wrong { expected: Text }
@@ -33,4 +34,28 @@ fn end_one_job() {
   if memory.free_frames() != 1 << 26 { fail Wrong { expected: "every frame free" } }
 }
 
-fn main() { end_one_job() }
+// Jobs of 1 MiB come and go, in rounds of many sizes, and the host is asked after each one's end.
+fn end_many_jobs(frame_count: Int, swap_pages: Int) {
+  var memory = Memory.new(frame_count, swap_pages: swap_pages), rng = random.new(1)
+  before = host.bytes()
+  for count in [20, 33, 65, 97, 130, 250, 520] {
+    var jobs = List.filled_by(count, n => new_job(edit memory, "{n}", mib / page_size))
+    rng.shuffle(edit jobs)
+    while jobs.pop() is some(job) {
+      memory.end_task(job)
+      check_kept(before, jobs.size * mib)
+    }
+  }
+
+  Console.print(
+    "{frame_count} frames, {swap_pages} of swap: {(host.bytes() - before) / mib} MiB left"
+  )
+  if memory.free_frames() != frame_count { fail Wrong { expected: "every frame free" } }
+}
+
+fn main() {
+  end_one_job()
+  for (frame_count, swap_pages) in [(1 << 18, 0), (1 << 26, 0), (1 << 10, 1 << 26)] {
+    end_many_jobs(frame_count, swap_pages)
+  }
+}

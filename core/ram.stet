@@ -56,6 +56,12 @@ pub spec fn Ram.has_exchanged(self, earlier: Ram, a: Int, b: Int) -> Bool {
   }
 }
 
+// Whether the blocks that no place has are no more than those that places do have.
+pub spec fn Ram.is_lean(self) -> Bool {
+  in_use = @block_of.count(block => block != zero_block)
+  @blocks.size - 1 - in_use <= in_use
+}
+
 pub fn Ram.new(place_count: Size) -> Ram {
   claim result.block_of.size == place_count
     and every block in result.block_of { block == zero_block }
