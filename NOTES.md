@@ -15,6 +15,8 @@
 10. A call that's refused changes nothing, not even a mark, the hand or a total.
 11. I never have to destroy an owned segment by hand to get its frames and swap back.
 12. No segment is destroyed for me unless it has an owner, and that owner has ended.
+13. No call that frees pages gets slower because other tasks, segments or written pages are many.
+14. Giving memory back to the host never changes a byte of a page that's still in use.
 
 ## Other rules
 - "Space that depends only on installed memory" means the page table. A task, a segment and an
@@ -34,8 +36,11 @@
 - A segment that's waiting may be found and attached. So its name stays taken, and a new attachment keeps
   it longer.
 - `create_segment` refuses an owner that has ended first, then a bad size, and then a taken name.
-- Ending a live task always succeeds, and doesn't get slower as other tasks and their segments grow in
-  number.
+- Ending a live task always succeeds.
+- Each `end_task`, `detach`, `destroy_segment` and `evict` takes time for what that call itself detaches
+  and frees, plus at most a fixed few milliseconds.
+- Freed pages never take more of the host than the written pages still in use, plus 64 MiB, however large
+  the Memory. The host's peak stays near the size of the written pages.
 - Lookups needn't stay quick against a hostile task, unless the caller passes a random seed.
 - A Memory doesn't refuse another Memory's handles. It takes them for its own.
 - `read`, `load` and `write` report no page fault. A page that was evicted reads as zeros, and a write

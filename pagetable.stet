@@ -963,7 +963,7 @@ inline fn Memory.make_writable(edit self, number: u32, page: PageNumber) -> u32 
   if @tlb.block(number, page) is some(known) and known != zero_block { return known }
   if @ram.block_of[frame] == zero_block {
     @tlb.forget(number, page)
-    @ram.give_block(frame)
+    @ram.give_block(frame, number, page)
     @tlb.remember(number, page, frame, @ram.block_of)
   }
 
@@ -1105,13 +1105,20 @@ pub fn Memory.evict(edit self, frame: u32) -> Page? {
   page
 }
 
-// Returns memory to the host, once enough of it is spare.
+// Returns memory to the host. Every call that frees pages ends with this, so it moves at most two
+// others for each of those.
 fn Memory.free_spare_blocks(edit self) {
-  claim @ram.keeps_contents(old @ram)
+  claim @ram.keeps_contents(old @ram) and @ram.is_lean()
 
-  if not @ram.is_worth_compacting() { return }
-  @ram.compact()
-  @tlb.forget_blocks()
+  while @ram.has_too_many_spare() {
+    if @ram.last_page() is some((number, page)) {
+      place = @place_of(number, page) else panic("a page's block is spare once the page has gone")
+      @tlb.forget(number, page)
+      @ram.shrink(place)
+    } else {
+      @ram.shrink(none)
+    }
+  }
 }
 
 // Takes a frame's page out of the table and the TLB, and discards its bytes.

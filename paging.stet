@@ -30,6 +30,12 @@ fn place_of_slot(frame_table: FrameTable, slot: u32) -> Int {
   frame_table.frame_count() + Int(slot)
 }
 
+// Where in Ram a page is, or none if it's new.
+fn Memory.place_of(self, number: u32, page: PageNumber) -> Int? {
+  if @table.find(number, page) is some(frame) { return Int(frame) }
+  place_of_slot(@table, try @swap.find(number, page))
+}
+
 // Gives a frame to a page that has none. This is apart from `use_page` so that a hit doesn't wait
 // for the segment's record.
 fn Memory.give_frame(edit self, number: u32, page: PageNumber) -> u32 fails Refusal {

@@ -2,6 +2,7 @@
 // swap. A place takes real memory only once it's written to, so a simulation can install far more
 // than its host has.
 
+import ./frames { PageNumber }
 import ./pool { Pool, block_size }
 
 pub const frame_size = block_size
@@ -12,37 +13,42 @@ pub const zero_block: u32 = 0
 // What a place takes of the host before it's written.
 pub const place_bytes = 4
 
-// Spare blocks aren't worth returning to the host until there are this many, which is 1 MiB.
-const few_blocks = 256
+// Spare blocks aren't worth returning to the host until there are this many, which is 512 KiB.
+const few_blocks = 128
 
-// A place has a block's number, which takes half the cache that a pointer would. `spare` lists the
-// blocks that no place has, which still hold their old bytes.
-pub type Ram { pub readonly block_of: List<u32>, blocks: Pool, spare: List<u32> }
-  claim @blocks.size >= 1 and every byte in @blocks.at(zero_block) { byte == 0 }
-  claim are_apart(@block_of, @spare, @blocks.size)
+// A place has a block's number, which takes half the cache that a pointer would. The blocks that no
+// place has are *spare*, and still hold their old bytes.
+pub type Ram { pub readonly block_of: List<u32>, blocks: Pool, spare_count: Size }
+  claim 1 <= @blocks.size <= 1 << 32 and every byte in @blocks.at(zero_block).bytes { byte == 0 }
   // No block is lost.
-  claim @blocks.size == 1 + @spare.size + @block_of.count(block => block != zero_block)
+  claim @blocks.size == 1 + @spare_count + @block_of.count(block => block != zero_block)
+  // A place's block exists, isn't spare, and is no other place's.
+  claim every a, block in @block_of {
+    block == zero_block
+      or (block < @blocks.size
+        and @blocks.at(block).role is :page(..)
+        and every b, other in @block_of {
+          if block == other { a == b }
+        })
+  }
 
-// Whether the blocks exist, no two places have the same one, and a spare one is no place's.
-spec fn are_apart(block_of: [u32], spare: [u32], block_count: Int) -> Bool {
-  (every a, block in block_of {
-    block < block_count and every b, other in block_of {
-      if block == other { a == b or block == zero_block }
+  // The stack has just the spare blocks, and each knows its position.
+  claim every n: u32 {
+    if n < @spare_count {
+      block = @blocks.at(n).stacked
+      zero_block < block < @blocks.size and @blocks.at(block).role == :spare(n)
     }
-  })
-    and every i, block in spare {
-      block != zero_block
-        and block < block_count
-        and (every other in block_of { other != block })
-        and every j, other in spare {
-          if block == other { i == j }
-        }
+  }
+
+  claim every block: u32 {
+    if zero_block < block < @blocks.size and @blocks.at(block).role is :spare(n) {
+      n < @spare_count and @blocks.at(n).stacked == block
     }
-}
+  }
 
 // A place's bytes, which are zeros if it isn't installed.
 pub spec fn Ram.contents(self, place: Int) -> [u8; frame_size] {
-  @blocks.at(@block_of.get(place) else zero_block)
+  @blocks.at(@block_of.get(place) else zero_block).bytes
 }
 
 pub spec fn Ram.keeps_contents(self, earlier: Ram) -> Bool {
@@ -56,20 +62,21 @@ pub spec fn Ram.has_exchanged(self, earlier: Ram, a: Int, b: Int) -> Bool {
   }
 }
 
-// Whether the blocks that no place has are no more than those that places do have.
+// Whether the blocks that no place has take at most 512 KiB, or are at most 7 for every 8 in use.
 pub spec fn Ram.is_lean(self) -> Bool {
   in_use = @block_of.count(block => block != zero_block)
-  @blocks.size - 1 - in_use <= in_use
+  freed = @blocks.size - 1 - in_use
+  freed <= 128 or 8 * freed <= 7 * in_use
 }
 
 pub fn Ram.new(place_count: Size) -> Ram {
   claim result.block_of.size == place_count
     and every block in result.block_of { block == zero_block }
 
-  Ram { block_of: List.filled(place_count, zero_block), blocks: Pool.new(), spare: [] }
+  Ram { block_of: List.filled(place_count, zero_block), blocks: Pool.new(), spare_count: 0 }
 }
 
-pub fn Ram.bytes(self, place: Int) -> [u8] { @blocks.at(@block_of[place])[..] }
+pub fn Ram.bytes(self, place: Int) -> [u8] { @blocks.at(@block_of[place]).bytes[..] }
 
 pub inline fn Ram.read(self, block: u32, offset: Int, edit buffer: [u8]) {
   claim if block == zero_block {
@@ -80,7 +87,7 @@ pub inline fn Ram.read(self, block: u32, offset: Int, edit buffer: [u8]) {
     if @block_of.get(place) == block { buffer == @contents(place)[offset..offset + buffer.size] }
   }
 
-  copy_bytes(@blocks.at(block)[offset..offset + buffer.size], edit buffer)
+  copy_bytes(@blocks.at(block).bytes[offset..offset + buffer.size], edit buffer)
 }
 
 pub inline fn Ram.write(edit self, block: u32, offset: Int, bytes: [u8]) {
@@ -95,24 +102,28 @@ pub inline fn Ram.write(edit self, block: u32, offset: Int, bytes: [u8]) {
     }
   }
 
-  copy_bytes(bytes, edit @blocks.at(block)[offset..offset + bytes.size])
+  copy_bytes(bytes, edit @blocks.at(block).bytes[offset..offset + bytes.size])
 }
 
-// Gives a place a block of its own, which holds zeros and can be written.
-pub fn Ram.give_block(edit self, place: Int) {
+// Gives a place a block of its own, which holds zeros and can be written. The block remembers the
+// page and not the place, so that paging needn't touch it.
+pub fn Ram.give_block(edit self, place: Int, segment: u32, page: PageNumber) {
   require @block_of[place] == zero_block
 
   claim @keeps_contents(old self)
   claim @block_of[place] != zero_block
     and @block_of == (old @block_of).with_item_at(place, @block_of[place])
 
-  if @spare.pop() is some(block) {
-    @blocks.at(block).fill(0)
-    @block_of[place] = block
+  if @spare_count > 0 {
+    @spare_count -= 1
+    @block_of[place] = @blocks.at(u32(@spare_count)).stacked
+    @blocks.at(@block_of[place]).bytes.fill(0)
   } else {
     @block_of[place] = u32(@blocks.size)
     @blocks.add_zeros()
   }
+
+  @blocks.at(@block_of[place]).role = :page(segment, page)
 }
 
 pub fn Ram.wipe(edit self, place: Int) {
@@ -124,7 +135,8 @@ pub fn Ram.wipe(edit self, place: Int) {
   block = @block_of[place]
   if block == zero_block { return }
   @block_of[place] = zero_block
-  @spare.push(block)
+  put_in_stack(edit @blocks, block, u32(@spare_count))
+  @spare_count += 1
 }
 
 // Trades two places' bytes, without copying them.
@@ -136,36 +148,50 @@ pub fn Ram.exchange(edit self, a: Int, b: Int) {
   @block_of.swap(a, b)
 }
 
-// Compacting scans every place, so it waits until there's a spare block for each 1,024 of them.
-pub fn Ram.is_worth_compacting(self) -> Bool {
-  @spare.size > max(@blocks.size / 2, few_blocks + @block_of.size / 1024)
+// Spare blocks are kept for later writes, until they're nearly as many as those in use. Stopping
+// short leaves room for what a block takes beside its bytes.
+pub fn Ram.has_too_many_spare(self) -> Bool {
+  claim result == not @is_lean()
+
+  @spare_count > few_blocks and 8 * @spare_count > 7 * (@blocks.size - 1 - @spare_count)
 }
 
-// Moves the last blocks into the spare ones, and frees the rest.
-pub fn Ram.compact(edit self) {
+// Returns the page that has the pool's last block, or none if that's spare.
+pub fn Ram.last_page(self) -> (u32, PageNumber)? {
+  if @blocks.at(@last_block()).role is :page(segment, page) { (segment, page) } else { none }
+}
+
+fn Ram.last_block(self) -> u32 { u32(@blocks.size - 1) }
+
+// Frees the pool's last block, and has a spare one stand in for it. `place` is where `last_page`
+// is.
+pub fn Ram.shrink(edit self, place: Int?) {
+  require @has_too_many_spare()
+  require if place is some(at) { @block_of[at] == @last_block() } else { @last_page() is none }
+
   claim @keeps_contents(old self)
-  claim @block_of.size == old @block_of.size and every place, block in @block_of {
-    (block == zero_block) == ((old @block_of)[place] == zero_block)
+  claim @block_of.size == old @block_of.size and every at, block in @block_of {
+    was = (old @block_of)[at]
+    if place == at { was != zero_block and block != zero_block } else { block == was }
   }
 
-  kept = @blocks.size - @spare.size
-  var gaps = @spare.take().into_filtered(block => block < kept)
-  for edit block in @block_of {
-    invariant are_apart(@block_of, gaps, @blocks.size) and every gap in gaps { gap < kept }
-
-    // Each place's bytes go with it.
-    invariant every place, was in old @block_of {
-      @blocks.at(@block_of[place]) == (old @blocks).at(was)
-    }
-
-    if block >= kept {
-      gap = gaps.pop() else panic("there's a gap for each block that's past the end")
-      @blocks.at(gap) = @blocks.at(block)
-      block = gap
-    }
+  last = @last_block()
+  @spare_count -= 1
+  gap = @blocks.at(u32(@spare_count)).stacked
+  if place is some(at) {
+    @blocks.at(gap).bytes = @blocks.at(last).bytes
+    @blocks.at(gap).role = @blocks.at(last).role
+    @block_of[at] = gap
+  } else if @blocks.at(last).role is :spare(position) {
+    put_in_stack(edit @blocks, gap, position)
   }
 
-  @blocks.truncate(kept)
+  @blocks.remove_last()
+}
+
+inline fn put_in_stack(edit blocks: Pool, block: u32, position: u32) {
+  blocks.at(position).stacked = block
+  blocks.at(block).role = :spare(position)
 }
 
 // Most copies are of a word or less, which takes a few overlapping moves and no call.

@@ -1,6 +1,13 @@
+import random
+
+// Frame n holds page n.
 fn Ram.write_frame(edit self, frame: u32, offset: Int, bytes: [u8]) {
-  if @block_of[frame] == zero_block { @give_block(frame) }
+  if @block_of[frame] == zero_block { @give_block(frame, 0, frame) }
   @write(@block_of[frame], offset, bytes)
+}
+
+fn Ram.free_spare_blocks(edit self) {
+  while @has_too_many_spare() { @shrink(@last_page().map(it => Int(it.1))) }
 }
 
 test "a frame that's given a used block sees only zeros" {
@@ -19,9 +26,8 @@ test "spare blocks are freed, and the frames that remain keep their bytes" {
     if frame % 7 != 0 { ram.wipe(frame) }
   }
 
-  expect ram.is_worth_compacting()
-  ram.compact()
-  expect ram.blocks.size == 101 and not ram.is_worth_compacting()
+  ram.free_spare_blocks()
+  expect ram.blocks.size == 1 + 100 + few_blocks
   for frame in 0..u32(700) { ram.write_frame(frame, 0, frame.le_bytes()) }
   for frame in 0..u32(700) {
     expect ram.bytes(frame).load_le32(0) == frame
@@ -44,4 +50,25 @@ test "two places trade their bytes, and one that wasn't written gets no block" {
   ram.exchange(1, 2)
   expect List.filled_by(3, place => ram.bytes(place)[0]) == ['b', 0, 'a']
   expect ram.blocks.size == 3 and ram.block_of[1] == zero_block
+}
+
+test "a place keeps its bytes, in whatever order others are written and wiped" (seed: u64) {
+  var ram = Ram.new(400), expected = [u8(0); 400], rng = random.new(seed)
+  var frames = List.filled_by(400, n => u32(n))
+  for round in 1..=u8(4) {
+    rng.shuffle(edit frames)
+    for frame in frames[..rng.below(401)] {
+      expected[frame] = round + u8(frame % 250)
+      ram.write_frame(frame, frame_size - 1, [expected[frame]])
+    }
+
+    rng.shuffle(edit frames)
+    for frame in frames[..rng.below(401)] {
+      expected[frame] = 0
+      ram.wipe(frame)
+      if rng.below(4) == 0 { ram.free_spare_blocks() }
+    }
+
+    for frame, byte in expected { expect ram.bytes(frame)[frame_size - 1] == byte }
+  }
 }
