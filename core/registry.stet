@@ -7,21 +7,34 @@ pub Id is Equal
 
 type Slot<T: Owned> { serial: Int, value: T? }
 
-pub type Registry<T: Owned> { slots: List<Slot<T>>, free_numbers: List<u32>, next_serial: Int }
+// The first `free_count` of `free_numbers` can be reused. That list is as long as `slots`, so that
+// removing a value never has to wait for it to grow.
+pub type Registry<T: Owned> {
+  slots: List<Slot<T>>,
+  free_numbers: List<u32>,
+  free_count: Size,
+  next_serial: Int,
+}
+  claim @free_numbers.size == @slots.size
+  claim @free_count == @slots.count(slot => slot.value is none)
   // A number is only offered again once, and only while nothing has it.
-  claim every number in @free_numbers { number < @slots.size and @slots[number].value is none }
-  claim every j in 0..@free_numbers.size {
+  claim every i in 0..@free_count {
+    @free_numbers[i] < @slots.size and @slots[@free_numbers[i]].value is none
+  }
+  claim every j in 0..@free_count {
     every i in 0..j { @free_numbers[i] != @free_numbers[j] }
   }
 
   // No number is lost.
   claim every number: u32 {
-    @at(number) is not none or number >= @slots.size or @free_numbers.has(number)
+    @at(number) is not none or number >= @slots.size or @free_numbers[..@free_count].has(number)
   }
   claim @slots.size <= 1 << 32
   claim every slot in @slots { slot.serial < @next_serial }
 
-pub fn Registry.new() -> Registry<T> { Registry { slots: [], free_numbers: [], next_serial: 0 } }
+pub fn Registry.new() -> Registry<T> {
+  Registry { slots: [], free_numbers: [], free_count: 0, next_serial: 0 }
+}
 
 // The value that has a number now, if any.
 pub spec fn Registry.at(self, number: u32) -> T? { try @slots.get(number)?.value }
@@ -48,11 +61,18 @@ pub spec fn Registry.sum(self, amount: fn(T) -> Int) -> Int {
 
 // Picks a number, and stores what `make` returns for it. Returns none if all 2^32 are in use.
 pub fn Registry.add(edit self, make: fn(u32) -> T) -> Id<T>? {
-  number = @free_numbers.pop() else try u32.of(@slots.size)
+  number = if @free_count > 0 { @free_numbers[@free_count - 1] } else { try u32.of(@slots.size) }
   id = Id<T> { number, serial: @next_serial }
   @next_serial += 1
   slot = Slot<T> { serial: id.serial, value: make(number) }
-  if number == @slots.size { @slots.push(slot) } else { @slots[number] = slot }
+  if @free_count > 0 {
+    @slots[number] = slot
+    @free_count -= 1
+  } else {
+    @slots.push(slot)
+    @free_numbers.push(number)
+  }
+
   id
 }
 
@@ -82,6 +102,9 @@ pub fn Registry.id_of(self, number: u32) -> Id<T> {
 pub fn Registry.remove(edit self, id: Id<T>) {
   require @get(id) is not none
 
+  claim never allocates
+
   @slots[id.number].value = none
-  @free_numbers.push(id.number)
+  @free_numbers[@free_count] = id.number
+  @free_count += 1
 }
