@@ -14,6 +14,7 @@ import ./core/frames { FrameTable, Mapping, PageNumber, Residents }
 import ./core/ram { Ram, frame_size, place_bytes, zero_block }
 import ./core/registry { Id, Registry }
 import ./core/report
+import ./core/rosters { Rosters }
 import ./core/space { AddressSpace, Attachment, space_pages }
 import ./core/tlb { Tlb }
 import ./core/turn { Turn }
@@ -83,8 +84,8 @@ pub type Memory {
   tasks: Registry<AddressSpace>,
   segments: Registry<SegmentState>,
   segments_by_name: Map<Text, Segment>,
-  // The numbers of the segments that a live task owns. One that never owned any has no entry.
-  owned: Map<Task, Set<u32>>,
+  // For each live task, the segments that it owns and no task has attached. Its end destroys them.
+  unattached: Rosters,
 }
   // The frame table never grows.
   claim every method { @table.bytes() == (old self).table.bytes() }
@@ -143,14 +144,8 @@ pub type Memory {
     if @segments.get(id) is some(state) { @segments_by_name.get(state.name) == Segment { id } }
   }
 
-  // A live task's set has just the segments that it owns, and an owner that has ended stays so.
-  claim every task: Task {
-    every number: u32 {
-      (@owned.get(task) is some(numbers) and numbers.has(number))
-        == (@tasks.get(task.id) is not none and @segments.at(number)?.owner == task)
-    }
-  }
-
+  claim lists_unattached(@unattached, @segments, @tasks)
+  // An owner that has ended stays so.
   claim every number: u32 {
     if @segments.at(number)?.owner is some(task) {
       @tasks.get(task.id) is not none or @tasks.is_retired(task.id)
@@ -252,7 +247,7 @@ pub fn Memory.new(frame_count: FrameCount, seed: u64 = 0, swap_pages: SwapSize =
     tasks: Registry.new(),
     segments: Registry.new(),
     segments_by_name: Map(),
-    owned: Map(),
+    unattached: Rosters.new(),
   }
 }
 
@@ -322,7 +317,7 @@ pub fn Memory.create_segment(edit self, name: Str, page_count: u64, owner: Task?
   }) else fail :out_of_numbers
 
   @segments_by_name[name] = Segment { id }
-  if owner is some(task) { @owned.get_or_insert(task, Set()).add(id.number) }
+  if owner is some(task) { @unattached.add(task.id.number, id.number) }
   Segment { id }
 }
 
@@ -439,10 +434,7 @@ pub fn Memory.destroy_segment(edit self, segment: Segment) fails Refusal {
     @swap.page_in(slot) == if was?.0 == segment.id.number { none } else { was }
   }
 
-  if state.owner is some(owner) and edit @owned.get(owner) is some(numbers) {
-    numbers.swap_remove(segment.id.number)
-  }
-
+  @unattached.remove(segment.id.number)
   _ = @segments_by_name.swap_remove(state.name)
   @segments.remove(segment.id)
 
@@ -450,13 +442,6 @@ pub fn Memory.destroy_segment(edit self, segment: Segment) fails Refusal {
   prove every number: u32 {
     @segments.at(number)?.owner
       == if number == segment.id.number { none } else { (old @segments).at(number)?.owner }
-  }
-
-  prove every task: Task {
-    every number: u32 {
-      (@owned.get(task) is some(numbers) and numbers.has(number))
-        == (number != segment.id.number and (old @owned).get(task) is some(was) and was.has(number))
-    }
   }
 
   prove every frame: u32 {
@@ -528,7 +513,9 @@ pub fn Memory.end_task(edit self, task: Task) fails Refusal {
       }
     }
 
-    @segments.numbered(detached).attachment_count -= 1
+    invariant lists_unattached(@unattached, @segments, @tasks)
+
+    count_off(edit @segments, edit @unattached, @tasks, detached)
   }
 
   @tasks.remove(task.id)
@@ -542,17 +529,9 @@ pub fn Memory.end_task(edit self, task: Task) fails Refusal {
     attachments_of(@tasks, number) == (@segments.at(number)?.attachment_count else 0)
   }
 
-  owned = @owned.swap_remove(task)?.keys() else []
+  owned = @unattached.remove_all(task.id.number)
 
-  // Those are all that it owned, and no other task has ended.
-  prove every number: u32 {
-    if (old @owned).get(task) is some(numbers) and numbers.has(number) { owned.has(number) }
-  }
-
-  prove every number: u32 {
-    if (old @segments).at(number)?.owner == task { owned.has(number) }
-  }
-
+  // No other task has ended.
   prove every other: Task {
     (@tasks.get(other.id) is none) == (other == task or (old @tasks).get(other.id) is none)
   }
@@ -620,6 +599,7 @@ pub fn Memory.attach(edit self, task: Task, segment: Segment, address: u64) fail
 
   if not addresses.attach(Attachment { start, end, segment: segment.id.number }) { fail :overlap }
   state.attachment_count += 1
+  @unattached.remove(segment.id.number)
 }
 
 // Undoes the attach that was given this address. The segment keeps its pages, unless that was its
@@ -650,7 +630,7 @@ pub fn Memory.detach(edit self, task: Task, address: u64) fails Refusal {
 
   edit addresses = @tasks.get(task.id) else fail :no_such_task
   number = addresses.detach(page_starting_at(address)) else fail :not_attached
-  @segments.numbered(number).attachment_count -= 1
+  count_off(edit @segments, edit @unattached, @tasks, number)
   @destroy_abandoned([number])
 }
 

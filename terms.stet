@@ -68,6 +68,24 @@ spec fn attachments_of(tasks: Registry<AddressSpace>, number: u32) -> Int {
   tasks.sum(addresses => addresses.count_of(number))
 }
 
+// Whether each live task's roster has just the segments that it owns and no task has attached.
+spec fn lists_unattached(
+  rosters: Rosters,
+  segments: Registry<SegmentState>,
+  tasks: Registry<AddressSpace>,
+) -> Bool {
+  every number: u32 {
+    if segments.at(number) is some(state)
+        and state.attachment_count == 0
+        and state.owner is some(owner)
+        and tasks.get(owner.id) is not none {
+      rosters.task_of(number) == owner.id.number
+    } else {
+      rosters.task_of(number) is none
+    }
+  }
+}
+
 // Whether a page is in neither a frame nor swap.
 spec fn Memory.is_new(self, number: u32, page: PageNumber) -> Bool {
   not @table.has_page(number, page) and not @swap.has_page(number, page)
