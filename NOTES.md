@@ -17,6 +17,7 @@
 12. No segment is destroyed for me unless it has an owner, and that owner has ended.
 13. No call that frees pages gets slower because other tasks, segments or written pages are many.
 14. Giving memory back to the host never changes a byte of a page that's still in use.
+15. The pins that I'm told a frame has are just those that were made on its page, and not undone or dropped.
 
 ## Other rules
 - "Space that depends only on installed memory" means the page table. A task, a segment and an

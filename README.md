@@ -42,7 +42,8 @@ demo/main.stet does this with 4,000 tasks: `stet build demo/main.stet -o tmp/dem
 | `read(task, address, edit buffer)`, `write(task, address, bytes)` | Copies bytes, across pages too. A page in neither a frame nor swap reads as zeros. `read` changes nothing, and `write` uses pages as `touch` does |
 | `load(task, address, edit buffer)` | Reads, and uses the pages too, so those in swap come back. It makes no new page |
 | `pin(task, address)`, `unpin(task, address)` | Touches a page and keeps it in its frame, or undoes one such pin |
-| `occupant(frame)`, `frame_bytes(frame)`, `evict(frame)` | For a pager of your own. Evicting discards the page, pins and all, and doesn't send it to swap |
+| `occupant(frame)`, `frame_bytes(frame)`, `pin_count(frame)` | Tell a pager of your own what a frame holds, and how many pins it has. A free frame has none |
+| `evict(frame)` | Discards the page, pins and all, and doesn't send it to swap. So look at `pin_count` first |
 | `report()`, `frame_count()`, `free_frames()` | The report has chain lengths, probes, table bytes, `tlb_bytes` and `paging`, as numbers or text |
 
 A call that's refused fails with a `Refusal`, such as `:not_attached` or `:out_of_frames`. A frame
@@ -120,7 +121,8 @@ frame or destroying its segment ends it, and `end_task` or `detach` may destroy 
 A clock picks the page that goes out: the next one, from where its hand rests, that isn't pinned and
 hasn't been used since the hand last passed. Pins are counted, and belong to the page, so any sharer
 may undo them. A pin that would leave every frame pinned gets `:all_pinned`, and undoing one that
-isn't there gets `:not_pinned`. NOTES.md has the exact rules.
+isn't there gets `:not_pinned`. Pins outlast the task that made them. To find forgotten ones, ask each
+frame's `pin_count` and `occupant`. NOTES.md has the exact rules.
 
 ## How it works
 A task has only its attachments, kept in order, which turn an address into a segment's number and

@@ -1037,6 +1037,16 @@ pub fn Memory.frame_bytes(self, frame: u32) -> [u8] {
   @ram.bytes(frame)
 }
 
+// Returns the number of pins on a frame's page. A pager should only evict a frame that has none.
+pub fn Memory.pin_count(self, frame: u32) -> Size {
+  require frame < @frame_count()
+
+  claim result
+    == if @table.page_in(frame) is some((number, page)) { @pins_on(number, page) } else { 0 }
+
+  @clock.pins[frame]
+}
+
 // Frees a frame and discards its page, pins and all, for all tasks at once. Returns that page, or
 // none if the frame was already free.
 pub fn Memory.evict(edit self, frame: u32) -> Page? {

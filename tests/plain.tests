@@ -342,6 +342,8 @@ fn Pair.step(edit self) {
   paging = @memory.report().paging
   expect paging.totals == @plain.totals and paging.swap_in_use == @plain.swapped.size
   expect paging.pinned_pages == @plain.held.count(held => held.pins > 0)
+  for held in @plain.held { expect @memory.pin_count(held.frame) == held.pins }
+  for frame in @plain.free { expect @memory.pin_count(frame) == 0 }
 }
 
 test "every answer is the plain version's" (seed: u64) {
