@@ -1,7 +1,7 @@
 // Pins as a user sees them. The numbered tests are the cases of the ticket that asked to count
 // them.
 
-import pagetable { Memory, Task, page_size }
+import pagetable { Memory, Task, Totals, page_size }
 import sim
 import tasks
 
@@ -76,4 +76,20 @@ test "5: forgotten pins" {
   memory.unpin(task, page(0))
   _ = memory.pin(task, page(63))
   expect pins_of(memory) == [0] + List.filled(63, 1)
+}
+
+test "7: the same clock" {
+  var memory = Memory.new(200, swap_pages: 200)
+  task = new_task(edit memory)
+  for n in 0..200 { _ = memory.touch(task, page(n)) }
+  for n in 0..200 {
+    if n is not 5 | 70 | 199 { _ = memory.pin(task, page(n)) }
+  }
+
+  expect List.filled_by(4, n => memory.touch(task, page(200 + n)).frame) == [5, 70, 199, 5]
+  for n in [3, 64] { memory.unpin(task, page(n)) }
+  expect List.filled_by(4, n => memory.touch(task, page(204 + n)).frame) == [70, 199, 64, 3]
+  paging = memory.report().paging
+  expect paging.totals == Totals { new_pages: 208, pages_in: 0, pages_out: 8 }
+  expect paging.pinned_pages == 195
 }
