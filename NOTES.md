@@ -62,6 +62,8 @@
 - A free frame is taken if there is one. Otherwise the hand, which starts at frame 0, goes up and wraps
   around. It passes a pinned page untouched, unmarks a marked page and passes it, and stops at the first
   other page. That goes out to swap, and the hand rests on the next frame. Nothing else moves it.
+- A fault takes about as long however many frames are pinned, wherever they lie. Pinning and unpinning
+  stay quick.
 - Pins are counted, and belong to the page. Any sharer may unpin it, and they outlast detaching and the
   task's end. Evicting a frame drops them, and so does destroying a segment, by hand or for me.
 - `pin` refuses a bad task or address first, then a pin that would leave every frame pinned, and then a

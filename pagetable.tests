@@ -280,7 +280,8 @@ fn unreported_bytes(frame_count: FrameCount, swap_pages: SwapSize) -> Int {
 }
 
 test "the report has all the bytes that grow with the frames and swap" {
-  expect unreported_bytes(each(100, 1000), each(0, 100, 70_000)) == unreported_bytes(64, 0)
+  expect unreported_bytes(each(100, 1000, 5000, 300_000), each(0, 100, 70_000))
+    == unreported_bytes(64, 0)
 }
 
 test "pages that were never written take none of the host, and are found in swap in few probes" {
