@@ -345,6 +345,10 @@ pub fn Memory.destroy_segment(edit self, segment: Segment) fails Refusal {
   }
 
   claim if succeeds { @segments.is_retired(segment.id) }
+  claim every number: u32 {
+    @segments.at(number) is none or (old @segments).at(number) is not none
+  }
+
   claim every other: Segment {
     other == segment
       or (@size_of(other) == (old self).size_of(other)
@@ -1099,12 +1103,12 @@ pub fn Memory.evict(edit self, frame: u32) -> Page? {
 // others for each of those.
 fn Memory.free_spare_blocks(edit self) {
   claim @ram.keeps_contents(old @ram) and @ram.is_lean()
+  claim identical(self, Memory { ..old self, ram: @ram, tlb: @tlb })
 
   while @ram.has_too_many_spare() {
     if @ram.last_page() is some((number, page)) {
-      place = @place_of(number, page) else panic("a page's block is spare once the page has gone")
       @tlb.forget(number, page)
-      @ram.shrink(place)
+      @ram.shrink(@find_place(number, page))
     } else {
       @ram.shrink(none)
     }

@@ -30,10 +30,12 @@ fn place_of_slot(frame_table: FrameTable, slot: u32) -> Int {
   frame_table.frame_count() + Int(slot)
 }
 
-// Where in Ram a page is, or none if it's new.
-fn Memory.place_of(self, number: u32, page: PageNumber) -> Int? {
-  if @table.find(number, page) is some(frame) { return Int(frame) }
-  place_of_slot(@table, try @swap.find(number, page))
+// Returns where in Ram a page is, which has to be in a frame or in swap.
+fn Memory.find_place(self, number: u32, page: PageNumber) -> Int {
+  claim result == @place_of(number, page)
+
+  if @frame_of(number, page) is some(frame) { return frame }
+  place_of_slot(@table, @slot_of(number, page) else panic("the page is in a frame or in swap"))
 }
 
 // Gives a frame to a page that has none. This is apart from `use_page` so that a hit doesn't wait
@@ -65,7 +67,19 @@ fn Memory.add_page(edit self, number: u32, page: PageNumber) -> u32 {
   claim @table.holds(result, number, page) and @has_placed(old self, number, page)
 
   @totals.new_pages += 1
-  @table.insert(edit @segments.numbered(number).residents, page)
+  frame = @table.insert(edit @segments.numbered(number).residents, page)
+
+  // The page read as zeros, which is what a free frame has, and no other page has moved.
+  prove every spot: Spot { @byte_of(spot) == (old self).byte_of(spot) } by {
+    if spot.number == number and spot.page == page {
+      prove @place_of(number, page) == Int(frame) and @ram.contents(frame)[spot.offset] == 0
+      prove (old self).place_of(number, page) is none
+    } else {
+      page_stays(old self, self, spot)
+    }
+  }
+
+  frame
 }
 
 // Moves a slot's page to a free frame.

@@ -95,6 +95,12 @@ spec fn Memory.has_room_for(self, number: u32, page: PageNumber) -> Bool {
   not @is_new(number, page) or @room() > 0
 }
 
+// Where in Ram a page is, or none if it's new.
+spec fn Memory.place_of(self, number: u32, page: PageNumber) -> Int? {
+  if @table.find(number, page) is some(frame) { return Int(frame) }
+  place_of_slot(@table, try @swap.find(number, page))
+}
+
 // Whether the same pages are new as in an earlier memory, and there's as much room for them.
 spec fn Memory.has_same_pages(self, earlier: Memory) -> Bool {
   @room() == earlier.room()

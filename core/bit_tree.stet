@@ -4,11 +4,11 @@
 const full_word: u64 = 0xffff_ffff_ffff_ffff
 
 // What a level takes of the host beside its words, which a test compares with what's allocated.
-const level_bytes = 40
+const level_bytes = 48
 
 // Each number has a bit. Unless there's only one word, a smaller tree has the numbers of the words
-// that are full.
-pub type BitTree { words: List<u64>, full: Box<BitTree>? }
+// that are full. `bytes` is what all the levels take.
+pub type BitTree { words: List<u64>, full: Box<BitTree>?, pub readonly bytes: Size }
   claim 1 <= @words.size <= 1 << 32
   claim if @full is some(above) {
     above.words.size < @words.size <= above.limit()
@@ -20,14 +20,15 @@ pub type BitTree { words: List<u64>, full: Box<BitTree>? }
 // Returns an empty set, with room for the numbers below `limit`.
 pub fn BitTree.new(limit: Int) -> BitTree {
   require 1 <= limit <= 1 << 32
+  decreases limit
 
   claim limit <= result.limit() < limit + 64 and every n: Size { not result.has(n) }
 
   size = limit.ceil_div(64)
-  BitTree {
-    words: List.filled(size, 0),
-    full: if size > 1 { Box.of(BitTree.new(size)) } else { none },
-  }
+  words = List.filled(size, u64(0))
+  if size == 1 { return BitTree { words, full: none, bytes: 8 } }
+  above = BitTree.new(size)
+  BitTree { words, bytes: 8 * size + level_bytes + above.bytes, full: Box.of(above) }
 }
 
 pub fn BitTree.limit(self) -> Int { 64 * @words.size }
@@ -38,15 +39,12 @@ pub spec fn BitTree.has(self, n: Int) -> Bool {
 
 spec fn has_bit(word: u64, bit: Int) -> Bool { 0 <= bit < 64 and (word >> bit) & 1 == 1 }
 
-pub fn BitTree.bytes(self) -> Int {
-  8 * @words.size + if @full is some(above) { level_bytes + above.bytes() } else { 0 }
-}
-
 // Adds a number, or takes it out.
 pub fn BitTree.put(edit self, n: Size, is_in: Bool) {
   require n < @limit()
 
-  claim @limit() == (old self).limit() and @bytes() == (old self).bytes()
+  claim @limit() == (old self).limit() and @bytes == old @bytes
+  claim never allocates
   claim every other: Size {
     @has(other) == if other == n { is_in } else { (old self).has(other) }
   }

@@ -37,7 +37,7 @@ pub fn FrameClock.new(frame_count: FrameCount) -> FrameClock {
 // For claims, in which a frame that isn't installed has no pins.
 pub spec fn FrameClock.pins_of(self, frame: u32) -> Int { @pins.get(frame) else 0 }
 
-pub fn FrameClock.bytes(self) -> Int { @marks.size * bytes_per_frame + @pinned.bytes() }
+pub fn FrameClock.bytes(self) -> Int { @marks.size * bytes_per_frame + @pinned.bytes }
 
 pub inline fn FrameClock.mark(edit self, frame: u32) { @marks[frame] = true }
 

@@ -46,6 +46,10 @@ pub fn Pool.add_zeros(edit self) {
 pub fn Pool.remove_last(edit self) {
   require @size > 0
 
+  claim @size == old @size - 1 and every block: u32 {
+    if block < @size { @at(block) == (old self).at(block) }
+  }
+
   @size -= 1
   if @size % chunk_blocks == 0 {
     @chunks.truncate(@size / chunk_blocks)

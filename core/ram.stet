@@ -64,6 +64,7 @@ pub spec fn Ram.has_exchanged(self, earlier: Ram, a: Int, b: Int) -> Bool {
 
 // Whether the blocks that no place has take at most 512 KiB, or are at most 7 for every 8 in use.
 pub spec fn Ram.is_lean(self) -> Bool {
+  opaque
   in_use = @block_of.count(block => block != zero_block)
   freed = @blocks.size - 1 - in_use
   freed <= 128 or 8 * freed <= 7 * in_use
@@ -169,7 +170,7 @@ pub fn Ram.shrink(edit self, place: Int?) {
   require @has_too_many_spare()
   require if place is some(at) { @block_of[at] == @last_block() } else { @last_page() is none }
 
-  claim @keeps_contents(old self)
+  claim @keeps_contents(old self) and @blocks.size == old @blocks.size - 1
   claim @block_of.size == old @block_of.size and every at, block in @block_of {
     was = (old @block_of)[at]
     if place == at { was != zero_block and block != zero_block } else { block == was }
@@ -184,6 +185,18 @@ pub fn Ram.shrink(edit self, place: Int?) {
     @block_of[at] = gap
   } else if @blocks.at(last).role is :spare(position) {
     put_in_stack(edit @blocks, gap, position)
+  }
+
+  // Nothing leads to the last block now.
+  prove every n: u32 {
+    if n < @spare_count {
+      block = @blocks.at(n).stacked
+      zero_block < block < last and @blocks.at(block).role == :spare(n)
+    }
+  }
+
+  prove every at, block in @block_of {
+    block < last and @blocks.at(block).bytes == (old @blocks).at((old @block_of)[at]).bytes
   }
 
   @blocks.remove_last()

@@ -4,9 +4,14 @@
 type Link { task: u32? = none, previous: u32? = none, next: u32? = none }
 
 // When each segment was last added, which shows the proofs that no list runs in a circle.
-spec data Ages { added_at: SpecMap<u32, Int>, now: Int }
+spec data Ages { added_at: SpecMap<u32, Tick>, now: Int }
+spec data Tick { count: Int }
 
-spec fn Ages.of(self, segment: u32) -> Int { @now - (@added_at.get(segment) else 0) }
+spec fn Ages.of(self, segment: u32) -> Int { @now - (@added_at.get(segment)?.count else 0) }
+
+spec fn Ages.with_newest(self, segment: u32) -> Ages {
+  Ages { added_at: @added_at.with_entry(segment, Tick { count: @now }), now: @now + 1 }
+}
 
 // `firsts` has an item for each task, and `links` for each segment, up to the highest ever added.
 pub type Rosters { firsts: List<u32?>, links: List<Link>, ages: ProofOnly<Ages> }
@@ -60,8 +65,7 @@ pub fn Rosters.add(edit self, task: u32, segment: u32) {
   next = replace(edit @firsts[task], segment)
   @links[segment] = Link { task, next }
   if next is some(after) { @links[after].previous = segment }
-  @ages =
-    proof_only(Ages { added_at: @ages.added_at.with_entry(segment, @ages.now), now: @ages.now + 1 })
+  @ages = proof_only(@ages.with_newest(segment))
 }
 
 // Takes a segment off its list, if it's on one.
