@@ -69,14 +69,23 @@ fn Memory.add_page(edit self, number: u32, page: PageNumber) -> u32 {
   @totals.new_pages += 1
   frame = @table.insert(edit @segments.numbered(number).residents, page)
 
-  // The page read as zeros, which is what a free frame has, and no other page has moved.
-  prove every spot: Spot { @byte_of(spot) == (old self).byte_of(spot) } by {
-    if spot.number == number and spot.page == page {
-      prove @place_of(number, page) == Int(frame) and @ram.contents(frame)[spot.offset] == 0
-      prove (old self).place_of(number, page) is none
-    } else {
-      page_stays(old self, self, spot)
-    }
+  // No other page has moved.
+  prove every spot: Spot {
+    if spot.number != number or spot.page != page { @byte_of(spot) == (old self).byte_of(spot) }
+  } by {
+    page_stays(old self, self, spot)
+  }
+
+  // This one read as zeros, which is what a free frame has.
+  prove if (old @table).find(number, page) is some(at) { (old @table).holds(at, number, page) }
+  prove if (old @swap).find(number, page) is some(at) { (old @swap).holds(at, number, page) }
+  prove @place_of(number, page) == Int(frame) and (old self).place_of(number, page) is none
+  prove @ram.block_of[frame] == zero_block
+  prove every spot: Spot {
+    if spot.number == number and spot.page == page { @byte_of(spot) == (old self).byte_of(spot) }
+  } by {
+    unfold @byte_of(spot) 1
+    unfold (old self).byte_of(spot) 1
   }
 
   frame
