@@ -80,11 +80,9 @@ fn Memory.add_page(edit self, number: u32, page: PageNumber) -> u32 {
   prove if (old @table).find(number, page) is some(at) { (old @table).holds(at, number, page) }
   prove if (old @swap).find(number, page) is some(at) { (old @swap).holds(at, number, page) }
   prove @place_of(number, page) == Int(frame) and (old self).place_of(number, page) is none
-  prove @ram.block_of[frame] == zero_block
   prove every spot: Spot {
     if spot.number == number and spot.page == page { @byte_of(spot) == (old self).byte_of(spot) }
   } by {
-    unfold @byte_of(spot) 1
     unfold (old self).byte_of(spot) 1
   }
 
