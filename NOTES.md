@@ -1,5 +1,11 @@
 # Notes
 
+## Open questions
+- **Does the limit on one call's time cover Stet's own allocator?** It's taken that it doesn't, since a
+  package has no say in it. When nearly all of a program's small values have been freed, such as segments'
+  names, it sweeps its heap, inside whichever call freed the last one. With every task ending, that took
+  under 0.5 ms among 700,000 segments, 3.5 ms among 1.1 million, and 11 ms among 4.4 million.
+
 ## Rules that must always hold
 1. The frame table never grows, however scattered the addresses are.
 2. Tasks attached to the same segment reach the same frame for the same offset.

@@ -137,15 +137,22 @@ its turn begins (core/turn.stet).
 
 Swap has a second table of the same kind, with an entry for each of its pages (paging.stet). A page
 goes in or out by handing over its contents, which are never copied. The bookkeeping is 36 bytes for
-each page of swap, and 9 for each frame's mark and pins, all allocated at the start.
+each page of swap, and just over 9 for each frame's mark and pins, all allocated at the start. The
+clock's hand passes a run of pinned frames at once, by a tree of bits (core/bit_tree.stet).
 
-Each task that owns segments has a set of them. So ending a task finds what to destroy among just
-those and its own attachments, however many others there are (owners.stet).
+Each task has a list of the segments that it owns and no task has attached. So ending a task finds what
+to destroy among just those and its own attachments, however many others there are (owners.stet).
+
+Written pages are kept in a pool (core/ram.stet), where freed ones wait to be reused until they're
+nearly as many as those in use. From then on, a call that frees pages also shrinks the pool by up to
+two for each, moving its last pages into the gaps. The host gets that back 32 MiB at a time, all but
+the first 32.
 
 The report's `table_bytes` and probes are the frame table's alone. Beside it, the TLB and paging, a
 task has a record of 600 bytes, with room for 24 attachments, and a segment has a smaller one. A frame
-has 4 bytes that lead to its contents, which are allocated when they're first written. So the frames
-and swap together can hold 2^32 - 1 written pages, which take 16 TiB of the host. One more is a panic.
+has 4 bytes that lead to its contents, which are allocated when they're first written, with 64 bytes
+beside them. So the frames and swap together can hold 2^32 - 1 written pages, which take 16 TiB of the
+host. One more is a panic.
 
 ## Speed
 bench/machine.stet makes a machine simulator's 60 million calls, from 10,000 tasks in 4 GiB of
@@ -161,8 +168,10 @@ order, where the TLB is no help. One run gave:
 | 64 GiB | 512 MiB | 8 | 116 ns | 80 ns |
 
 bench/paging.stet pages 16 GiB through 4 GiB. A `load` that sends one page out and brings another in
-takes about 550 ns, and a `read` from swap 150 ns. The hand steps over each pinned frame in its way,
-so when nearly all are pinned, a fault takes time in proportion to the number of frames.
+takes about 550 ns, and a `read` from swap 150 ns. A fault takes about as long with one frame of 2^20
+unpinned as with all of them (bench/pinned.stet).
+
+bench/pauses.stet ends 100,000 tasks that have each written 8 pages. The slowest call takes under 1 ms.
 
 ## What's proved, and what's tested
 The rules below are proved, with two limits. They say what a call does if it returns, and only
@@ -199,7 +208,11 @@ defines the words that they use.
 - **A page keeps its frame while it's pinned,** unless it's evicted or its segment is destroyed. With
   no swap, it needn't be pinned for that. `pin` adds one pin and `unpin` removes one, and each succeeds
   exactly when it should. Freeing a frame drops its pins, and nothing else changes them. Some frame is
-  always unpinned, and the clock always finds one.
+  always unpinned, and the clock always finds one. Where its hand jumps, it passes only pinned frames.
+- **`pin_count` gives the pins on a frame's page,** and 0 for a free frame.
+- **Shrinking the pool changes no byte of a page that's in use.** After any call, the freed pages that
+  are left in the pool are at most 128, or 7 for every 8 written pages in use. What the host then gets
+  back is only tested. `evict` and `destroy_segment` never allocate.
 - **`read`, `load` and `write` move the right bytes,** across pages and in swap too. `read` and `load`
   succeed exactly when their range is attached. `load` makes no new page. `write` changes no other
   byte, and gives frames only to the pages in its range.
@@ -216,15 +229,15 @@ The proofs stop short of these, which are only tested:
 - A seed spreads out addresses that were picked to collide without it. Nothing shows that the hash
   stands up to a task that can time its own lookups.
 - A call takes about as long among 131,072 tasks, segments, attachments and pages as among 256, apart
-  from cache misses, with up to half of the frames pinned (test/growth.sh). `end_task` takes time for
-  each segment that the task has attached or owns, and for each page that it frees. These times are
-  averages, and one call can take far longer, as when memory goes back to the host.
+  from cache misses (test/growth.sh). These times are averages. A fault also takes about as long however
+  many frames are pinned, wherever they lie (test/pinned.sh).
+- Each single `end_task`, `detach`, `destroy_segment` and `evict` takes time for what it detaches and
+  frees, plus at most a few milliseconds (test/pauses.sh). Among millions of segments, Stet's allocator
+  can add a longer pause, which NOTES.md describes.
 - The report is accurate, its totals and bytes included, and the table really takes 32 bytes a frame.
 - A page that was never written takes no 4 KiB of the host, in swap either.
-- Freed pages go back to the host, and its peak stays near the size of the pages that were written
-  (test/footprint.sh). They go back all at once, after more than half have been freed. The `end_task`,
-  `detach`, `destroy_segment` or `evict` that does it may have to move all the other written pages,
-  which took 0.5 s for 3 GiB of them.
+- Freed pages never take more of the host than the written pages still in use, plus 64 MiB, and its
+  peak stays near the size of the pages that were written (test/footprint.sh).
 - `touch` and `write` fill the TLB, and long turns are noticed. Whether the right slots are
   prefetched shows only in the benchmarks' times. A segment's last few slots may not be, nor those
   that wrap around the end of the TLB.
@@ -236,4 +249,4 @@ The proofs stop short of these, which are only tested:
 
 Answers are also compared with an ordinary page table for each task (tests/model.tests), and with a
 plain version (tests/plain.tests). That has sharers with more than 24 attachments, its own swap, clock,
-pins and owners, and frees enough pages to compact the pool of blocks.
+pins and owners, and frees enough pages to shrink the pool of blocks.
