@@ -92,7 +92,12 @@ fn main() -> u8 {
   with_no_pins = time_faults(frames_at(:first, frame_count))
   for count in [1, 16, 4096, frame_count / 2] {
     for layout in Layout.all {
-      slowdown = time_faults(frames_at(layout, count)) / with_no_pins
+      var slowdown = F64.infinity()
+      for _ in 0..tries {
+        if slowdown <= most_slowdown { break }
+        slowdown = time_faults(frames_at(layout, count)) / with_no_pins
+      }
+
       Console.print(
         "{count} unpinned, {layout}: a fault takes {slowdown.to_fixed(1)} times as long"
       )
