@@ -1,14 +1,7 @@
 import sim
+import ./tests/helpers { bytes_at, sharer_of, task_with }
 
 const last_page: u64 = 0xffff_ffff_ffff_f000
-
-// Returns a new task that has a new segment at an address.
-fn task_with(edit memory: Memory, name: Str, page_count: u64, address: u64) -> (Task, Segment) {
-  task = memory.create_task()
-  segment = memory.create_segment(name, page_count)
-  memory.attach(task, segment, address)
-  (task, segment)
-}
 
 test "tasks reach the same frame of a segment from different addresses" {
   var memory = Memory.new(4)
@@ -25,8 +18,8 @@ test "tasks reach the same frame of a segment from different addresses" {
 
 test "the same address in different segments is different memory" {
   var memory = Memory.new(2)
-  (ann, _) = task_with(edit memory, "ann", 2, 0)
-  (bo, _) = task_with(edit memory, "bo", 2, 0)
+  (ann, _) = task_with(edit memory, "ann", 2)
+  (bo, _) = task_with(edit memory, "bo", 2)
   expect memory.touch(ann, 0) != memory.touch(bo, 0)
   expect memory.touch(ann, 0x1000) fails :out_of_frames
   expect memory.touch(ann, 0x2000) fails :not_attached
@@ -34,7 +27,7 @@ test "the same address in different segments is different memory" {
 
 test "a segment that reuses a number starts with no pages" {
   var memory = Memory.new(4)
-  (task, first) = task_with(edit memory, "heap", 4, 0)
+  (task, first) = task_with(edit memory, "heap", 4)
   for page in 0..4 { _ = memory.touch(task, u64(page) * page_size) }
   expect memory.destroy_segment(first) fails :still_attached
   memory.detach(task, 0)
@@ -51,10 +44,10 @@ test "a segment that reuses a number starts with no pages" {
 
 test "ending a task detaches everything, and its handle doesn't reach the next task" {
   var memory = Memory.new(4)
-  (ended, segment) = task_with(edit memory, "twice", 1, 0)
+  (ended, segment) = task_with(edit memory, "twice", 1)
   memory.attach(ended, segment, 0x1000)
   memory.end_task(ended)
-  _ = task_with(edit memory, "next", 1, 0)
+  _ = task_with(edit memory, "next", 1)
   expect memory.touch(ended, 0) fails :no_such_task
   expect memory.end_task(ended) fails :no_such_task
   memory.destroy_segment(segment)
@@ -62,7 +55,7 @@ test "ending a task detaches everything, and its handle doesn't reach the next t
 
 test "one segment can fill a whole address space" {
   var memory = Memory.new(2)
-  (task, _) = task_with(edit memory, "all", 1 << 52, 0)
+  (task, _) = task_with(edit memory, "all", 1 << 52)
   expect memory.touch(task, 0) == Location { frame: 0, offset: 0 }
   expect memory.touch(task, u64.max_value()) == Location { frame: 1, offset: 4095 }
 }
@@ -81,17 +74,10 @@ test "bad segments and attachments are refused" {
   expect "{Refusal.still_attached}" == "the segment is still attached"
 }
 
-fn bytes_at(memory: Memory, task: Task, address: u64, size: Size) -> List<u8> {
-  var buffer = List.filled(size, u8(0xee))
-  memory.read(task, address, edit buffer)
-  buffer
-}
-
 test "what one task writes across a page boundary, another reads" {
   var memory = Memory.new(2)
-  (ann, board) = task_with(edit memory, "board", 4, 0)
-  bo = memory.create_task()
-  memory.attach(bo, board, 0x9000)
+  (ann, board) = task_with(edit memory, "board", 4)
+  bo = sharer_of(edit memory, board, 0x9000)
   memory.write(ann, 0xffe, "hello")
   expect bytes_at(memory, bo, 0x9ffd, 7) == [0, 'h', 'e', 'l', 'l', 'o', 0]
   expect bytes_at(memory, bo, 0xb000, 2) == [0, 0]
@@ -99,18 +85,18 @@ test "what one task writes across a page boundary, another reads" {
 
 test "a destroyed segment's bytes don't show through in its frame" {
   var memory = Memory.new(1)
-  (task, secret) = task_with(edit memory, "secret", 1, 0)
+  (task, secret) = task_with(edit memory, "secret", 1)
   memory.write(task, 0, "key")
   memory.end_task(task)
   memory.destroy_segment(secret)
-  (spy, _) = task_with(edit memory, "spy", 1, 0)
+  (spy, _) = task_with(edit memory, "spy", 1)
   memory.write(spy, 3, "!")
   expect bytes_at(memory, spy, 0, 4) == [0, 0, 0, '!']
 }
 
 test "a refused read or write does none of its work" {
   var memory = Memory.new(1)
-  (task, _) = task_with(edit memory, "pair", 2, 0)
+  (task, _) = task_with(edit memory, "pair", 2)
   expect memory.write(task, 0xfff, "ab") fails :out_of_frames
   expect memory.write(task, 0x1fff, "ab") fails :not_attached
   expect memory.free_frames() == 1
@@ -122,7 +108,7 @@ test "a refused read or write does none of its work" {
 
 test "the last byte can be written, and a write doesn't wrap around to the first" {
   var memory = Memory.new(2)
-  (task, _) = task_with(edit memory, "all", 1 << 52, 0)
+  (task, _) = task_with(edit memory, "all", 1 << 52)
   memory.write(task, u64.max_value(), "z")
   expect memory.write(task, u64.max_value(), "ab") fails :not_attached
   expect bytes_at(memory, task, u64.max_value(), 1) == ['z']
@@ -130,7 +116,7 @@ test "the last byte can be written, and a write doesn't wrap around to the first
 
 test "a ring buffer that's attached twice in a row needs only its one frame" {
   var memory = Memory.new(1)
-  (task, ring) = task_with(edit memory, "ring", 1, 0)
+  (task, ring) = task_with(edit memory, "ring", 1)
   memory.attach(task, ring, 0x1000)
   memory.write(task, 0xfff, "ab")
   expect bytes_at(memory, task, 0, 1) == ['b']
@@ -138,9 +124,8 @@ test "a ring buffer that's attached twice in a row needs only its one frame" {
 
 test "evicting a frame takes its page from every task, and wipes it" {
   var memory = Memory.new(1)
-  (ann, board) = task_with(edit memory, "board", 4, 0)
-  bo = memory.create_task()
-  memory.attach(bo, board, 0x8000)
+  (ann, board) = task_with(edit memory, "board", 4)
+  bo = sharer_of(edit memory, board, 0x8000)
   memory.write(ann, 0x2000, "old")
   expect memory.occupant(0) == Page { segment: board, index: 2 }
   expect memory.frame_bytes(0).starts_with("old")
@@ -153,7 +138,7 @@ test "evicting a frame takes its page from every task, and wipes it" {
 
 test "a page that was touched, and is then written, has its new bytes" {
   var memory = Memory.new(8)
-  (task, _) = task_with(edit memory, "page", 1, 0)
+  (task, _) = task_with(edit memory, "page", 1)
   _ = memory.touch(task, 0)
   expect bytes_at(memory, task, 0, 1) == [0]
   memory.write(task, 0, "a")
@@ -162,8 +147,8 @@ test "a page that was touched, and is then written, has its new bytes" {
 
 test "pages keep their bytes when the memory of others goes back to the host" {
   var memory = Memory.new(2048)
-  (other, scratch) = task_with(edit memory, "scratch", 400, 0)
-  (task, _) = task_with(edit memory, "kept", 100, 0)
+  (other, scratch) = task_with(edit memory, "scratch", 400)
+  (task, _) = task_with(edit memory, "kept", 100)
   for page in 0..u64(400) { memory.write(other, page * page_size, "junk") }
   for page in 0..u64(100) { memory.write(task, page * page_size, page.le_bytes()) }
   memory.end_task(other)
@@ -185,7 +170,7 @@ test "pages keep their bytes when the memory of others goes back to the host" {
 
 test "tasks that take long turns get the answers that they got at first" {
   var memory = Memory.new(each(3, 500))
-  tasks = List.filled_by(3, n => task_with(edit memory, "{n}", [u64(1), 300, 1 << 52][n], 0).0)
+  tasks = List.filled_by(3, n => task_with(edit memory, "{n}", [u64(1), 300, 1 << 52][n]).0)
   for _ in 0..2 {
     for frame, task in tasks {
       for _ in 0..100 { expect memory.touch(task, 0).frame == frame }
@@ -241,7 +226,7 @@ test "addresses that were picked to collide are spread out by a seed" {
 
 test "touch and write put a page in the TLB, whether or not it had a frame" {
   var memory = Memory.new(64)
-  (task, segment) = task_with(edit memory, "heap", 1 << 40, 0)
+  (task, segment) = task_with(edit memory, "heap", 1 << 40)
   number = segment.id.number
   (page, is_near) = each((u64(3), true), (u64(1 << 30), false))
   is_write = each(false, true)
@@ -261,7 +246,7 @@ test "touch and write put a page in the TLB, whether or not it had a frame" {
 
 test "touches and writes count toward a long turn" {
   var memory = Memory.new(1)
-  (task, _) = task_with(edit memory, "page", 1, 0)
+  (task, _) = task_with(edit memory, "page", 1)
   is_write = each(false, true)
   for _ in 0..100 {
     if is_write { memory.write(task, 0, "a") } else { _ = memory.touch(task, 0) }
@@ -286,7 +271,7 @@ test "the report has all the bytes that grow with the frames and swap" {
 
 test "pages that were never written take none of the host, and are found in swap in few probes" {
   var memory = Memory.new(4, swap_pages: 2048)
-  (task, _) = task_with(edit memory, "all", 1 << 52, 0)
+  (task, _) = task_with(edit memory, "all", 1 << 52)
   stride_bits = each(0, 1, 9, 18, 40)
   allocated = sim.bytes_allocated(() => {
     for n in 0..u64(2052) { _ = memory.touch(task, (n << stride_bits) * page_size) }

@@ -3,6 +3,7 @@
 
 import pagetable { Location, Memory, Page, Refusal, Segment, Task }
 import random
+import ./helpers { refusal_of }
 
 // The world is small, so that steps often meet.
 const frame_count = 4
@@ -21,11 +22,6 @@ type Model {
   tasks: List<PlainTask> = [],
   segments: List<PlainSegment> = [],
   resident: Map<PlainPage, PlainFrame> = Map(),
-}
-
-fn refusal_of(call: fn() fails Refusal) -> Refusal? {
-  call() catch refusal { return refusal }
-  none
 }
 
 fn Model.create_segment(edit self, edit memory: Memory, name: Str, size: Int, owner: Int? = none) {

@@ -1,11 +1,8 @@
 // Owned segments as a user sees them. The numbered tests are the cases of the ticket that asked for
 // them.
 
-import pagetable { Memory, Segment, Task, Totals, page_size }
-
-const high: u64 = 0x7000_0000_0000
-
-fn page(n: Int) -> u64 { u64(n * page_size) }
+import pagetable { Memory, Segment, Task, Totals }
+import ./helpers { bytes_at, high, page, sharer_of, task_with, write_letters }
 
 // Creates a segment of 16 pages that a task owns, and attaches it to that task.
 fn attach_own(edit memory: Memory, task: Task, name: Str, address: u64) -> Segment {
@@ -14,23 +11,9 @@ fn attach_own(edit memory: Memory, task: Task, name: Str, address: u64) -> Segme
   segment
 }
 
-// Returns a new task that has a segment at address 0.
-fn sharer_of(edit memory: Memory, segment: Segment) -> Task {
-  task = memory.create_task()
-  memory.attach(task, segment, 0)
-  task
-}
-
-fn byte_at(memory: Memory, task: Task, address: u64) -> u8 {
-  var seen = [u8(0xee)]
-  memory.read(task, address, edit seen)
-  seen[0]
-}
-
 test "1: a heap and a stack" {
   var memory = Memory.new(2, swap_pages: 2)
-  task = memory.create_task()
-  heap = attach_own(edit memory, task, "heap", 0)
+  (task, heap) = task_with(edit memory, "heap", 16, is_owner: true)
   stack = attach_own(edit memory, task, "stack", high)
   _ = memory.pin(task, 0)
   for address in [page(1), page(2), high] { memory.write(task, address, "x") }
@@ -48,8 +31,7 @@ test "1: a heap and a stack" {
 
 test "2: no owner" {
   var memory = Memory.new(4)
-  task = memory.create_task()
-  heap = attach_own(edit memory, task, "heap", 0)
+  (task, heap) = task_with(edit memory, "heap", 16, is_owner: true)
   board = memory.create_segment("board", 16)
   memory.attach(task, board, high)
   memory.write(task, 0, "h")
@@ -58,9 +40,9 @@ test "2: no owner" {
   expect memory.free_frames() == 3
 
   next = sharer_of(edit memory, board)
-  expect byte_at(memory, next, 0) == 'b'
+  expect bytes_at(memory, next, 0) == ['b']
   expect attach_own(edit memory, next, "heap", high).number() == heap.number()
-  expect byte_at(memory, next, high) == 0
+  expect bytes_at(memory, next, high) == [0]
 }
 
 test "3: not attached" {
@@ -74,7 +56,7 @@ test "3: not attached" {
   expect memory.free_frames() == 3
 
   for address in [page(16), high] { memory.attach(task, b, address) }
-  expect byte_at(memory, task, page(16)) == 'b' and byte_at(memory, task, high) == 'b'
+  expect bytes_at(memory, task, page(16)) == ['b'] and bytes_at(memory, task, high) == ['b']
   memory.end_task(task)
   expect memory.find_segment("a") is none and memory.find_segment("b") is none
   expect memory.free_frames() == 4
@@ -92,7 +74,7 @@ test "4: destroyed early" {
   memory.end_task(task)
   expect memory.find_segment("tmp") == second
   next = sharer_of(edit memory, second)
-  expect byte_at(memory, next, 0) == 'k'
+  expect bytes_at(memory, next, 0) == ['k']
 }
 
 test "5: refusals" {
@@ -114,8 +96,7 @@ test "6: many jobs" {
   first = memory.create_task()
   kept = List.filled_by(100_000, n => memory.create_segment("{n}", 16, owner: first))
   for _ in 0..100_000 {
-    job = memory.create_task()
-    memory.attach(job, memory.create_segment("heap", 1 << 30, owner: job), 0)
+    (job, _) = task_with(edit memory, "heap", 1 << 30, is_owner: true)
     for n in 0..8 { memory.write(job, page(n), "x") }
     memory.end_task(job)
   }
@@ -134,15 +115,14 @@ fn leave(edit memory: Memory, task: Task) {
 
 test "a sharer keeps a segment's bytes and pins after its owner ends, until it leaves" {
   var memory = Memory.new(2, swap_pages: 2)
-  owner = memory.create_task()
-  board = attach_own(edit memory, owner, "board", 0)
+  (owner, board) = task_with(edit memory, "board", 16, is_owner: true)
   sharer = sharer_of(edit memory, board)
   pinned = memory.pin(owner, 0)
-  for n, letter in "abc".bytes { memory.write(owner, page(n), [letter]) }
+  write_letters(edit memory, owner, 0, "abc")
   before = memory.report()
   memory.end_task(owner)
   expect memory.report() == before and memory.translate(sharer, 0) == pinned
-  for n, letter in "abc".bytes { expect byte_at(memory, sharer, page(n)) == letter }
+  for n, letter in "abc".bytes { expect bytes_at(memory, sharer, page(n)) == [letter] }
   expect memory.destroy_segment(board) fails :still_attached
 
   leave(edit memory, sharer)
@@ -166,7 +146,7 @@ test "a segment that outlives its owner keeps its name, and waits for a later sh
   // This task has the owner's old number.
   late = sharer_of(edit memory, board)
   leave(edit memory, early)
-  expect byte_at(memory, late, 0) == 'b'
+  expect bytes_at(memory, late, 0) == ['b']
   leave(edit memory, late)
   expect memory.find_segment("board") is none and memory.free_frames() == 4
 }
@@ -183,7 +163,7 @@ test "a segment waits for the last of one task's attachments, however many it ha
     memory.end_task(sharer)
   } else {
     for n in 0..count {
-      expect byte_at(memory, sharer, page(n)) == 'b'
+      expect bytes_at(memory, sharer, page(n)) == ['b']
       memory.detach(sharer, page(n))
     }
   }
@@ -199,7 +179,7 @@ test "a sharer's leaving doesn't destroy a segment whose owner lives" {
   memory.write(sharer, 0, "b")
   leave(edit memory, sharer)
   memory.attach(owner, board, 0)
-  expect byte_at(memory, owner, 0) == 'b'
+  expect bytes_at(memory, owner, 0) == ['b']
 }
 
 test "two tasks that share each other's segments leave nothing behind" {
@@ -212,7 +192,7 @@ test "two tasks that share each other's segments leave nothing behind" {
 
   first = each(0, 1)
   memory.end_task(tasks[first])
-  expect memory.free_frames() == 2 and byte_at(memory, tasks[1 - first], high) == 1 + first
+  expect memory.free_frames() == 2 and bytes_at(memory, tasks[1 - first], high) == [u8(1 + first)]
   memory.end_task(tasks[1 - first])
   expect memory.free_frames() == 4
   expect memory.find_segment("0") is none and memory.find_segment("1") is none

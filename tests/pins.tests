@@ -1,32 +1,14 @@
 // Pins as a user sees them. The numbered tests are the cases of the ticket that asked to count
 // them.
 
-import pagetable { Memory, Task, Totals, page_size }
+import pagetable { Memory, Totals }
 import sim
 import tasks
-
-fn page(n: Int) -> u64 { u64(n * page_size) }
-
-// Returns a task that has a segment of 2^30 pages at address 0.
-fn new_task(edit memory: Memory) -> Task {
-  task = memory.create_task()
-  memory.attach(task, memory.create_segment("heap", 1 << 30), 0)
-  task
-}
-
-fn pins_of(memory: Memory) -> List<Int> {
-  List.filled_by(memory.frame_count(), frame => memory.pin_count(u32(frame)))
-}
-
-fn word_at(memory: Memory, task: Task, address: u64) -> List<u8> {
-  var seen = List.filled(4, u8(0xee))
-  memory.read(task, address, edit seen)
-  seen
-}
+import ./helpers { bytes_at, page, pins_of, sharer_of, task_with }
 
 test "3: counting pins" {
   var memory = Memory.new(4, swap_pages: 4)
-  task = new_task(edit memory)
+  (task, _) = task_with(edit memory, "heap", 1 << 30)
   memory.write(task, 0, "data")
   for _ in 0..2 { _ = memory.pin(task, 0) }
   _ = memory.touch(task, page(1))
@@ -36,7 +18,7 @@ test "3: counting pins" {
   memory.unpin(task, 0)
   expect pins_of(memory) == [1, 0, 0, 0]
   _ = memory.evict(0)
-  expect pins_of(memory) == [0, 0, 0, 0] and word_at(memory, task, 0) == [0, 0, 0, 0]
+  expect pins_of(memory) == [0, 0, 0, 0] and bytes_at(memory, task, 0, 4) == [0, 0, 0, 0]
   expect memory.touch(task, page(2)).frame == 0 and pins_of(memory) == [0, 0, 0, 0]
 
   sim.allow_panics(1)
@@ -45,7 +27,7 @@ test "3: counting pins" {
 
 test "4: a pager that spares pins" {
   var memory = Memory.new(2)
-  task = new_task(edit memory)
+  (task, _) = task_with(edit memory, "heap", 1 << 30)
   memory.write(task, 0, "data")
   _ = memory.pin(task, 0)
   memory.write(task, page(1), "b")
@@ -55,22 +37,20 @@ test "4: a pager that spares pins" {
   _ = memory.evict(1)
   memory.write(task, page(2), "c")
   expect memory.occupant(0)?.index == 0 and memory.occupant(1)?.index == 2
-  expect word_at(memory, task, 0) == "data".bytes
+  expect bytes_at(memory, task, 0, 4) == "data".bytes
 }
 
 test "5: forgotten pins" {
   var memory = Memory.new(64, swap_pages: 64)
   board = memory.create_segment("board", 1024)
   for n in 0..63 {
-    job = memory.create_task()
-    memory.attach(job, board, 0)
+    job = sharer_of(edit memory, board)
     _ = memory.pin(job, page(n))
     memory.end_task(job)
   }
 
   expect pins_of(memory) == List.filled(63, 1) + [0]
-  task = memory.create_task()
-  memory.attach(task, board, 0)
+  task = sharer_of(edit memory, board)
   expect memory.pin(task, page(63)) fails :all_pinned
   expect memory.occupant(0)?.index == 0
   memory.unpin(task, page(0))
@@ -80,7 +60,7 @@ test "5: forgotten pins" {
 
 test "7: the same clock" {
   var memory = Memory.new(200, swap_pages: 200)
-  task = new_task(edit memory)
+  (task, _) = task_with(edit memory, "heap", 1 << 30)
   for n in 0..200 { _ = memory.touch(task, page(n)) }
   for n in 0..200 {
     if n is not 5 | 70 | 199 { _ = memory.pin(task, page(n)) }

@@ -6,6 +6,7 @@
 import pagetable { Location, Memory, Page, Refusal, Segment, Task, Totals }
 import random
 import sim
+import ./helpers { refusal_of }
 
 type Mapping { start: u64, size: u64, segment: Segment }
 type Held { page: Page, frame: u32, bytes: List<u8>, is_marked: Bool = false, pins: Int = 0 }
@@ -153,11 +154,6 @@ type Outcome<T: Owned> = returned(T) | refused(Refusal)
 
 fn outcome<T: Owned>(call: fn() -> T fails Refusal) -> Outcome<T> {
   :returned(call() catch refusal { return :refused(refusal) })
-}
-
-fn refusal_of(call: fn() fails Refusal) -> Refusal? {
-  call() catch refusal { return refusal }
-  none
 }
 
 type Waiting { task: Task, mappings: List<Mapping> = [] }
