@@ -179,11 +179,11 @@ fn Model.compare_addresses(self, memory: Memory, task: PlainTask) {
 // Picks one of the last three of a list's items, which may be gone by now.
 fn recent(edit rng: random.Rng, size: Int) -> Int { size - 1 - rng.below(min(size, 3)) }
 
-test "it behaves like a page table for each task" (seed: u64) {
+test "a Memory behaves like a page table for each task" (seed: u64) {
   compare_steps(seed, has_owners: false)
 }
 
-test "it does so when most segments have owners, and tasks come and go more often" (seed: u64) {
+test "a Memory behaves like those tables when most segments have owners" (seed: u64) {
   compare_steps(seed, has_owners: true)
 }
 

@@ -1,5 +1,4 @@
-// Owned segments as a user sees them. The numbered tests are the cases of the ticket that asked for
-// them.
+// When a segment that has an owner is destroyed, and when it isn't.
 
 import pagetable { Memory, Segment, Task, Totals }
 import ./helpers { bytes_at, high, page, sharer_of, task_with, write_letters }
@@ -11,7 +10,7 @@ fn attach_own(edit memory: Memory, task: Task, name: Str, address: u64) -> Segme
   segment
 }
 
-test "1: a heap and a stack" {
+test "ending a task frees the frames, swap, pins and names of the segments that it owns" {
   var memory = Memory.new(2, swap_pages: 2)
   (task, heap) = task_with(edit memory, "heap", 16, is_owner: true)
   stack = attach_own(edit memory, task, "stack", high)
@@ -29,7 +28,7 @@ test "1: a heap and a stack" {
   expect memory.destroy_segment(stack) fails :no_such_segment
 }
 
-test "2: no owner" {
+test "a segment with no owner outlasts the task that had it attached" {
   var memory = Memory.new(4)
   (task, heap) = task_with(edit memory, "heap", 16, is_owner: true)
   board = memory.create_segment("board", 16)
@@ -45,7 +44,7 @@ test "2: no owner" {
   expect bytes_at(memory, next, high) == [0]
 }
 
-test "3: not attached" {
+test "an owned segment stays while its owner lives, and goes with it, attached or not" {
   var memory = Memory.new(4)
   task = memory.create_task()
   a = memory.create_segment("a", 16, owner: task)
@@ -62,7 +61,7 @@ test "3: not attached" {
   expect memory.free_frames() == 4
 }
 
-test "4: destroyed early" {
+test "an owner's end spares a later segment that has the number of one that it owned" {
   var memory = Memory.new(4)
   task = memory.create_task()
   first = memory.create_segment("tmp", 16, owner: task)
@@ -77,7 +76,7 @@ test "4: destroyed early" {
   expect bytes_at(memory, next, 0) == ['k']
 }
 
-test "5: refusals" {
+test "an ended owner is refused first, and a refused segment gives no task ownership" {
   var memory = Memory.new(4)
   task = memory.create_task()
   board = memory.create_segment("board", 16)
@@ -90,7 +89,7 @@ test "5: refusals" {
   expect memory.find_segment("board") == board and memory.find_segment("late") is none
 }
 
-test "6: many jobs" {
+test "short jobs leave nothing behind, beside a task that owns 100,000 segments" {
   set_time_limit(120s)
   var memory = Memory.new(1024, swap_pages: 3072)
   first = memory.create_task()

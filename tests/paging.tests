@@ -1,4 +1,4 @@
-// Paging as a user sees it. The numbered tests are the cases of the ticket that asked for it.
+// Which pages go out to swap, and how they come back.
 
 import pagetable { Memory, Task, page_size }
 import random
@@ -9,7 +9,7 @@ import ./helpers {
 
 const reference_string = [0, 1, 2, 3, 0, 1, 4, 0, 1, 2, 3, 4]
 
-test "1: the clock, with three frames" {
+test "the clock picks the pages that go out of three frames" {
   var memory = Memory.new(3, swap_pages: 8)
   (task, _) = task_with(edit memory, "heap", 16)
   touch_pages(edit memory, task, reference_string)
@@ -18,7 +18,7 @@ test "1: the clock, with three frames" {
     and totals_of(memory) == (5, 4, 6)
 }
 
-test "1: the clock, with four frames" {
+test "the clock picks the pages that go out of four frames" {
   var memory = Memory.new(4, swap_pages: 8)
   (task, _) = task_with(edit memory, "heap", 16)
   touch_pages(edit memory, task, reference_string)
@@ -28,7 +28,7 @@ test "1: the clock, with four frames" {
 
 type Look = load | write | touch | read | translate
 
-test "2: a page that was used gets a second chance" {
+test "a page that was used gets a second chance" {
   var memory = Memory.new(3, swap_pages: 8)
   (task, _) = task_with(edit memory, "heap", 16)
   write_letters(edit memory, task, 0, "abcd")
@@ -47,7 +47,7 @@ test "2: a page that was used gets a second chance" {
   expect pages_held(memory) == if look is :read | :translate { [3, 4, 2] } else { [3, 1, 4] }
 }
 
-test "3: both full" {
+test "when the frames and swap are full, a new page is refused and an old one comes back" {
   var memory = Memory.new(2, swap_pages: 1)
   (task, _) = task_with(edit memory, "heap", 16)
   write_letters(edit memory, task, 0, "abc")
@@ -68,7 +68,7 @@ test "3: both full" {
   expect frame_at(memory, task, page(3)) == 1
 }
 
-test "4: a call may span more pages than there are frames" {
+test "a call may span more pages than there are frames" {
   var memory = Memory.new(1, swap_pages: 3)
   (task, _) = task_with(edit memory, "heap", 16)
   bytes = List.filled_by(16_385, n => u8(n % 251))
@@ -84,7 +84,7 @@ test "4: a call may span more pages than there are frames" {
   expect seen[..16_384] == bytes[..16_384] and totals_of(memory) == (4, 4, 7)
 }
 
-test "5: sharers see a page go out and come back" {
+test "sharers see a page go out and come back" {
   var memory = Memory.new(2, swap_pages: 4)
   (task, segment) = task_with(edit memory, "heap", 16)
   second = sharer_of(edit memory, segment, high)
@@ -98,27 +98,7 @@ test "5: sharers see a page go out and come back" {
   expect totals_of(memory) == (3, 1, 2)
 }
 
-test "6: pins" {
-  var memory = Memory.new(2, swap_pages: 4)
-  (task, _) = task_with(edit memory, "heap", 16)
-  expect memory.pin(task, page(0)).frame == 0
-  expect memory.pin(task, page(0)).frame == 0
-  expect pinned_pages(memory) == 1
-  expect memory.pin(task, page(1)) fails :all_pinned
-  expect frame_at(memory, task, page(1)) is none
-
-  touch_pages(edit memory, task, [1, 2, 3])
-  memory.unpin(task, page(0))
-  touch_pages(edit memory, task, [4])
-  expect pages_held(memory) == [0, 4]
-
-  memory.unpin(task, page(0))
-  expect memory.unpin(task, page(0)) fails :not_pinned
-  touch_pages(edit memory, task, [5])
-  expect pages_held(memory) == [5, 4] and totals_of(memory) == (6, 0, 4)
-}
-
-test "7: destroying" {
+test "destroying a segment frees its frames, swap and pins for the next to get its number" {
   var memory = Memory.new(2, swap_pages: 2)
   (task, segment) = task_with(edit memory, "heap", 16)
   _ = memory.pin(task, page(0))
@@ -143,7 +123,7 @@ fn sizes_of(memory: Memory) -> (Int, Int, Int) {
   (report.table_bytes, report.tlb_bytes, report.paging.bytes)
 }
 
-test "8: four times overcommitted" {
+test "four times as many pages as frames keep their bytes, and no table grows" {
   set_time_limit(120s)
   var memory = Memory.new(16_384, swap_pages: 49_152), rng = random.new(1)
   var written = List<(Task, u64)>()
@@ -224,48 +204,4 @@ test "destroying a segment frees its pages in swap, and no other segment's" {
   touch_pages(edit memory, task, [16, 17])
   expect touch_pages(edit memory, task, [18]) fails :out_of_frames
   expect [15, 0, 16, 17].flat_map(n => bytes_at(memory, task, page(n))) == ['a', 'b', 0, 0]
-}
-
-test "a pin outlasts its task, and a sharer can undo it" {
-  var memory = Memory.new(2, swap_pages: 4)
-  (task, segment) = task_with(edit memory, "heap", 16)
-  _ = memory.pin(task, page(0))
-  if each(true, false) { memory.detach(task, 0) }
-  memory.end_task(task)
-  sharer = sharer_of(edit memory, segment, page(100))
-  touch_pages(edit memory, sharer, [101, 102, 103])
-  expect pages_held(memory) == [0, 3]
-  memory.unpin(sharer, page(100))
-  expect pinned_pages(memory) == 0
-}
-
-test "evicting a frame drops all of its pins" {
-  var memory = Memory.new(2, swap_pages: each(0, 4))
-  (task, _) = task_with(edit memory, "heap", 16)
-  for _ in 0..2 { _ = memory.pin(task, page(0)) }
-  _ = memory.evict(0)
-  touch_pages(edit memory, task, [0])
-  expect pinned_pages(memory) == 0
-  expect memory.unpin(task, page(0)) fails :not_pinned
-}
-
-test "a bad task or address is refused first, then a pin too many, and then a page too many" {
-  var memory = Memory.new(3, swap_pages: 1)
-  (task, _) = task_with(edit memory, "heap", 16)
-  touch_pages(edit memory, task, [0, 1, 2, 3])
-  expect memory.pin(task, page(4)) fails :out_of_frames
-  expect memory.unpin(task, page(each(0, 1, 4))) fails :not_pinned
-  for n in [0, 1] { _ = memory.pin(task, page(n)) }
-  for n in [2, 3, 4] { expect memory.pin(task, page(n)) fails :all_pinned }
-  expect memory.pin(task, page(16)) fails :not_attached
-  expect memory.unpin(task, page(16)) fails :not_attached
-  memory.end_task(task)
-  expect memory.pin(task, page(2)) fails :no_such_task
-  expect memory.unpin(task, page(2)) fails :no_such_task
-}
-
-test "a single frame can't be pinned" {
-  var memory = Memory.new(1, swap_pages: each(0, 1))
-  (task, _) = task_with(edit memory, "heap", 16)
-  expect memory.pin(task, page(0)) fails :all_pinned
 }

@@ -1,12 +1,14 @@
-// Pins as a user sees them. The numbered tests are the cases of the ticket that asked to count
-// them.
+// Pinning and unpinning pages, and counting their pins.
 
 import pagetable { Memory, Totals }
 import sim
 import tasks
-import ./helpers { bytes_at, page, pins_of, sharer_of, task_with }
+import ./helpers {
+  bytes_at, frame_at, page, pages_held, pinned_pages, pins_of, sharer_of, task_with, totals_of,
+  touch_pages,
+}
 
-test "3: counting pins" {
+test "pin_count gives the pins that were made and not undone or dropped" {
   var memory = Memory.new(4, swap_pages: 4)
   (task, _) = task_with(edit memory, "heap", 1 << 30)
   memory.write(task, 0, "data")
@@ -25,7 +27,7 @@ test "3: counting pins" {
   expect tasks.isolated(() => memory.pin_count(4)) fails tasks.StopReport { .. }
 }
 
-test "4: a pager that spares pins" {
+test "a pager can spare a pinned frame by its pin_count" {
   var memory = Memory.new(2)
   (task, _) = task_with(edit memory, "heap", 1 << 30)
   memory.write(task, 0, "data")
@@ -40,7 +42,7 @@ test "4: a pager that spares pins" {
   expect bytes_at(memory, task, 0, 4) == "data".bytes
 }
 
-test "5: forgotten pins" {
+test "pins that ended tasks forgot can be found and undone" {
   var memory = Memory.new(64, swap_pages: 64)
   board = memory.create_segment("board", 1024)
   for n in 0..63 {
@@ -58,7 +60,7 @@ test "5: forgotten pins" {
   expect pins_of(memory) == [0] + List.filled(63, 1)
 }
 
-test "7: the same clock" {
+test "the hand passes runs of pinned frames, and stops at each of the others in turn" {
   var memory = Memory.new(200, swap_pages: 200)
   (task, _) = task_with(edit memory, "heap", 1 << 30)
   for n in 0..200 { _ = memory.touch(task, page(n)) }
@@ -72,4 +74,68 @@ test "7: the same clock" {
   paging = memory.report().paging
   expect paging.totals == Totals { new_pages: 208, pages_in: 0, pages_out: 8 }
   expect paging.pinned_pages == 195
+}
+
+test "a page keeps its frame until its last pin is undone" {
+  var memory = Memory.new(2, swap_pages: 4)
+  (task, _) = task_with(edit memory, "heap", 16)
+  expect memory.pin(task, page(0)).frame == 0
+  expect memory.pin(task, page(0)).frame == 0
+  expect pinned_pages(memory) == 1
+  expect memory.pin(task, page(1)) fails :all_pinned
+  expect frame_at(memory, task, page(1)) is none
+
+  touch_pages(edit memory, task, [1, 2, 3])
+  memory.unpin(task, page(0))
+  touch_pages(edit memory, task, [4])
+  expect pages_held(memory) == [0, 4]
+
+  memory.unpin(task, page(0))
+  expect memory.unpin(task, page(0)) fails :not_pinned
+  touch_pages(edit memory, task, [5])
+  expect pages_held(memory) == [5, 4] and totals_of(memory) == (6, 0, 4)
+}
+
+test "a pin outlasts its task, and a sharer can undo it" {
+  var memory = Memory.new(2, swap_pages: 4)
+  (task, segment) = task_with(edit memory, "heap", 16)
+  _ = memory.pin(task, page(0))
+  if each(true, false) { memory.detach(task, 0) }
+  memory.end_task(task)
+  sharer = sharer_of(edit memory, segment, page(100))
+  touch_pages(edit memory, sharer, [101, 102, 103])
+  expect pages_held(memory) == [0, 3]
+  memory.unpin(sharer, page(100))
+  expect pinned_pages(memory) == 0
+}
+
+test "evicting a frame drops all of its pins" {
+  var memory = Memory.new(2, swap_pages: each(0, 4))
+  (task, _) = task_with(edit memory, "heap", 16)
+  for _ in 0..2 { _ = memory.pin(task, page(0)) }
+  _ = memory.evict(0)
+  touch_pages(edit memory, task, [0])
+  expect pinned_pages(memory) == 0
+  expect memory.unpin(task, page(0)) fails :not_pinned
+}
+
+test "a bad task or address is refused first, then a pin too many, and then a page too many" {
+  var memory = Memory.new(3, swap_pages: 1)
+  (task, _) = task_with(edit memory, "heap", 16)
+  touch_pages(edit memory, task, [0, 1, 2, 3])
+  expect memory.pin(task, page(4)) fails :out_of_frames
+  expect memory.unpin(task, page(each(0, 1, 4))) fails :not_pinned
+  for n in [0, 1] { _ = memory.pin(task, page(n)) }
+  for n in [2, 3, 4] { expect memory.pin(task, page(n)) fails :all_pinned }
+  expect memory.pin(task, page(16)) fails :not_attached
+  expect memory.unpin(task, page(16)) fails :not_attached
+  memory.end_task(task)
+  expect memory.pin(task, page(2)) fails :no_such_task
+  expect memory.unpin(task, page(2)) fails :no_such_task
+}
+
+test "a single frame can't be pinned" {
+  var memory = Memory.new(1, swap_pages: each(0, 1))
+  (task, _) = task_with(edit memory, "heap", 16)
+  expect memory.pin(task, page(0)) fails :all_pinned
 }

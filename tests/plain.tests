@@ -1,7 +1,7 @@
 // Compares the package's answers with those of a plain version, which searches lists and moves one
 // byte at a time. Unlike model.tests, it says which frame each page gets, has tasks with dozens of
 // attachments, reads and writes ranges of any size, pages to swap, gives segments owners, and frees
-// enough pages to compact their pool.
+// enough pages to shrink their pool.
 
 import pagetable { Location, Memory, Page, Refusal, Segment, Task, Totals }
 import random
@@ -424,7 +424,7 @@ test "sharers that page in a few frames get the plain answers" (seed: u64) {
   }
 }
 
-test "so do sharers that own segments, and end in any order" (seed: u64) {
+test "sharers that own segments, and end in any order, get the plain answers" (seed: u64) {
   var rng = random.new(seed)
   (frame_count, swap_pages) = (1 + rng.below(8), rng.below(12))
   var pair = Pair { ..Pair.new(frame_count, seed, rng, swap_pages), has_owners: true }
@@ -452,15 +452,15 @@ fn Pair.host_bytes(self) -> Int {
   sim.bytes_allocated(() => { _ = copy @memory })
 }
 
-test "sharers with many attachments get the plain answers as their pool is compacted" (seed: u64) {
-  compact_twice(Pair.new(600, seed, random.new(seed)))
+test "sharers with many attachments get the plain answers as their pool shrinks" (seed: u64) {
+  shrink_twice(Pair.new(600, seed, random.new(seed)))
 }
 
-test "so do those whose pages are mostly in swap" (seed: u64) {
-  compact_twice(Pair.new(20, seed, random.new(seed), swap_pages: 580))
+test "sharers that are mostly in swap get the plain answers as their pool shrinks" (seed: u64) {
+  shrink_twice(Pair.new(20, seed, random.new(seed), swap_pages: 580))
 }
 
-fn compact_twice(take pair: Pair) {
+fn shrink_twice(take pair: Pair) {
   while pair.plain.mappings.size < 40 { pair.attach_new() }
   for _ in 0..2 {
     // These pages take the first blocks, so freeing them moves those that are written later.
