@@ -1,7 +1,7 @@
 // Reading and writing bytes.
 
 import pagetable { Memory }
-import ./helpers { bytes_at, sharer_of, task_with }
+import ./helpers { bytes_at, sharer_of, task_with, totals_of }
 
 test "what one task writes across a page boundary, another reads" {
   var memory = Memory.new(2)
@@ -58,4 +58,29 @@ test "a page that was touched, and is then written, has its new bytes" {
   expect bytes_at(memory, task, 0, 1) == [0]
   memory.write(task, 0, "a")
   expect bytes_at(memory, task, 0, 1) == ['a']
+}
+
+test "a write that comes to the same byte twice leaves the later value" {
+  var memory = Memory.new(1)
+  (task, ring) = task_with(edit memory, "ring", 1)
+  memory.attach(task, ring, 4096)
+  memory.write(task, 0, List.filled_by(4098, n => u8(n % 251)))
+  expect bytes_at(memory, task, 0, 4) == [80, 81, 2, 3]
+  expect bytes_at(memory, task, 4096, 4) == [80, 81, 2, 3]
+  expect totals_of(memory) == (1, 0, 0)
+}
+
+test "reading or writing no bytes succeeds at any address, even for an ended task" {
+  var memory = Memory.new(2)
+  (job, _) = task_with(edit memory, "heap", 16, is_owner: true)
+  has_ended = each(false, true)
+  if has_ended { memory.end_task(job) }
+  before = memory.report()
+  for address in [0, 1 << 40, u64.max_value()] {
+    expect bytes_at(memory, job, address, 0) == []
+    expect memory.write(job, address, "") succeeds
+    expect memory.report() == before
+  }
+
+  if has_ended { expect memory.write(job, 0, "a") fails :no_such_task }
 }

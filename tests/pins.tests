@@ -4,8 +4,8 @@ import pagetable { Memory, Totals }
 import sim
 import tasks
 import ./helpers {
-  bytes_at, frame_at, page, pages_held, pinned_pages, pins_of, sharer_of, task_with, totals_of,
-  touch_pages,
+  bytes_at, frame_at, page, pages_held, pinned_pages, pins_of, sharer_of, swap_in_use, task_with,
+  totals_of, touch_pages, write_letters,
 }
 
 test "pin_count gives the pins that were made and not undone or dropped" {
@@ -138,4 +138,24 @@ test "a single frame can't be pinned" {
   var memory = Memory.new(1, swap_pages: each(0, 1))
   (task, _) = task_with(edit memory, "heap", 16)
   expect memory.pin(task, page(0)) fails :all_pinned
+}
+
+test "a pinned page keeps its frame, pins and bytes while others go back to the host" {
+  var memory = Memory.new(2, swap_pages: 1001)
+  (first, _) = task_with(edit memory, "scratch", 1000, is_owner: true)
+  for n in 0..1000 { memory.write(first, page(n), "junk") }
+  (job, _) = task_with(edit memory, "heap", 16, is_owner: true)
+  memory.write(job, 0, "a")
+  for _ in 0..2 { _ = memory.pin(job, 0) }
+  write_letters(edit memory, job, 1, "bc")
+  memory.end_task(first)
+
+  expect frame_at(memory, job, page(0)) == 0 and pins_of(memory) == [2, 0]
+  expect frame_at(memory, job, page(2)) == 1
+  expect frame_at(memory, job, page(1)) is none and swap_in_use(memory) == 1
+  for n, letter in "abc".bytes {
+    expect bytes_at(memory, job, page(n), 4096) == [letter] + List.filled(4095, u8(0))
+  }
+
+  expect totals_of(memory) == (1003, 0, 1001)
 }

@@ -56,3 +56,17 @@ test "bad segments and attachments are refused" {
   expect memory.detach(task, 0x3000) fails :not_attached
   expect "{Refusal.still_attached}" == "the segment is still attached"
 }
+
+test "names are compared exactly" {
+  var memory = Memory.new(1)
+  names = ["", "a", "A", "a "]
+  segments = names.map(name => memory.create_segment(name, 1))
+  for n, name in names { expect memory.find_segment(name) == segments[n] }
+  expect memory.create_segment("", 1) fails :name_taken
+  expect memory.create_segment("a", 0) fails :bad_size
+
+  memory.destroy_segment(segments[1])
+  for n, name in names {
+    expect memory.find_segment(name) == if name == "a" { none } else { segments[n] }
+  }
+}
