@@ -2,9 +2,10 @@
 // various ways. It fails if that's ever much more than the pages themselves, if they don't go back
 // to the host, or if a page that's left loses its bytes. It needs Linux.
 
-import pagetable { Memory, Segment, Task, page_size }
-import random
-import ./host { mib }
+import pagetable { Memory, page_size }
+import ./support/checks { ensure }
+import ./support/host { mib }
+import ./support/workload { Job, Order, address, numbers_in, start_job, word_at }
 
 // The table, the program itself and the allocator's spare room fit in this.
 const most_extra = 96 * mib
@@ -17,38 +18,26 @@ const kept_segments = 3
 
 // Only `destroy_in_swap` has swap, which then holds most of the pages.
 type Way = destroy | destroy_in_swap | end_owner | evict_rising | evict_falling | evict_shuffled
-type Owner { task: Task, segment: Segment }
 
-data Wrong { expected: Text }
-
-fn address_of(page: Int) -> u64 { u64(page / segment_count * page_size) }
-
-fn new_owner(edit memory: Memory, name: Str, way: Way) -> Owner {
-  task = memory.create_task()
-  segment = memory.create_segment(name, 1 << 52, owner: if way is :end_owner { task } else { none })
-  memory.attach(task, segment, 0)
-  Owner { task, segment }
+fn free_pages(edit memory: Memory, jobs: [Job], way: Way) {
+  match way {
+    :destroy | :destroy_in_swap => {
+      for job in jobs {
+        memory.end_task(job.task)
+        memory.destroy_segment(job.heap)
+      }
+    }
+    :end_owner => for job in jobs { memory.end_task(job.task) }
+    :evict_rising => evict_pages(edit memory, jobs, :rising)
+    :evict_falling => evict_pages(edit memory, jobs, :falling)
+    :evict_shuffled => evict_pages(edit memory, jobs, :shuffled)
+  }
 }
 
-fn free_pages(edit memory: Memory, owners: [Owner], way: Way) {
-  var frames = List.filled_by(memory.frame_count(), n => u32(n)), rng = random.new(1)
-  match way {
-    :destroy | :destroy_in_swap => for owner in owners {
-      memory.end_task(owner.task)
-      memory.destroy_segment(owner.segment)
-    }
-    :end_owner => {
-      for owner in owners { memory.end_task(owner.task) }
-      return  // Evicting would hide any page that was left.
-    }
-    :evict_rising => {}
-    :evict_falling => frames.reverse()
-    :evict_shuffled => rng.shuffle(edit frames)
-  }
-
-  for frame in frames {
-    if memory.occupant(frame) is some(page) and owners.any(owner => owner.segment == page.segment) {
-      _ = memory.evict(frame)
+fn evict_pages(edit memory: Memory, jobs: [Job], order: Order) {
+  for frame in numbers_in(order, memory.frame_count()) {
+    if memory.occupant(u32(frame)) is some(page) and jobs.any(job => job.heap == page.segment) {
+      _ = memory.evict(u32(frame))
     }
   }
 }
@@ -57,27 +46,29 @@ fn run(written: Int, way: Way) {
   pages = written / page_size
   frame_count = if way is :destroy_in_swap { pages / 8 } else { pages }
   var memory = Memory.new(frame_count, swap_pages: pages - frame_count)
-  owners = List.filled_by(segment_count, n => new_owner(edit memory, "{n}", way))
-  for page in 0..pages {
-    memory.write(owners[page % segment_count].task, address_of(page), u64(page).le_bytes())
+  jobs = List.filled_by(segment_count, n => {
+    start_job(edit memory, "{n}", 1 << 52, if way is :end_owner { :job } else { :nobody })
+  })
+
+  for n in 0..pages {
+    memory.write(jobs[n % segment_count].task, address(n / segment_count), u64(n).le_bytes())
   }
 
-  free_pages(edit memory, owners[kept_segments..], way)
-  for page in 0..pages {
-    if page % segment_count >= kept_segments { continue }
-    var seen = [u8(0); 8]
-    memory.read(owners[page % segment_count].task, address_of(page), edit seen)
-    if seen != u64(page).le_bytes() { fail Wrong { expected: "pages that keep their bytes" } }
+  free_pages(edit memory, jobs[kept_segments..], way)
+  for n in 0..pages {
+    if n % segment_count >= kept_segments { continue }
+    word = word_at(memory, jobs[n % segment_count].task, n / segment_count)
+    ensure(word == n, "pages that keep their bytes")
   }
 
-  free_pages(edit memory, owners[..kept_segments], way)
+  free_pages(edit memory, jobs[..kept_segments], way)
   (peak, left) = (host.peak_bytes(), host.bytes())
   Console.print("{written / mib} MiB, {way}: a peak of {peak / mib} MiB, and {left / mib} left")
-  if peak > written + most_extra { fail Wrong { expected: "a peak near the pages' size" } }
-  if left > most_extra { fail Wrong { expected: "memory to go back to the host" } }
+  ensure(peak <= written + most_extra, "a peak near the pages' size")
+  ensure(left <= most_extra, "memory to go back to the host")
 
   // The Memory is still in use, so it wasn't dropping it that gave its memory back.
-  if memory.free_frames() != frame_count { fail Wrong { expected: "every frame free" } }
+  ensure(memory.free_frames() == frame_count, "every frame free")
 }
 
 fn main() {

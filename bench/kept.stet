@@ -3,24 +3,24 @@
 
 import pagetable { Memory, Task, page_size }
 import random
-import ./host { mib }
-
-data Wrong { expected: Text }
+import ./support/checks { ensure }
+import ./support/host { mib }
+import ./support/workload { address, start_job }
 
 // Returns a task that has written a byte to each page of a segment that it owns.
 fn new_job(edit memory: Memory, name: Str, pages: Int) -> Task {
-  task = memory.create_task()
-  memory.attach(task, memory.create_segment(name, 1 << 30, owner: task), 0)
-  for page in 0..pages { memory.write(task, u64(page * page_size), "a") }
+  task = start_job(edit memory, name, 1 << 30, :job).task
+  for page in 0..pages { memory.write(task, address(page), "a") }
   task
 }
 
 // `before` is what the process took before the first write, and `in_use` is in bytes too.
 fn check_kept(before: Int, in_use: Int) {
   kept = host.bytes() - before - in_use
-  if kept > in_use + 64 * mib {
-    fail Wrong { expected: "less than {kept / mib} MiB kept, with {in_use / mib} MiB in use" }
-  }
+  ensure(
+    kept <= in_use + 64 * mib,
+    "less than {kept / mib} MiB kept, with {in_use / mib} MiB in use",
+  )
 }
 
 fn end_one_job() {
@@ -31,7 +31,7 @@ fn end_one_job() {
   check_kept(before, 0)
 
   // The Memory is still in use, so it wasn't dropping it that gave its memory back.
-  if memory.free_frames() != 1 << 26 { fail Wrong { expected: "every frame free" } }
+  ensure(memory.free_frames() == 1 << 26, "every frame free")
 }
 
 // Jobs of 1 MiB come and go, in rounds of many sizes, and the host is asked after each one's end.
@@ -50,7 +50,7 @@ fn end_many_jobs(frame_count: Int, swap_pages: Int) {
   Console.print(
     "{frame_count} frames, {swap_pages} of swap: {(host.bytes() - before) / mib} MiB left"
   )
-  if memory.free_frames() != frame_count { fail Wrong { expected: "every frame free" } }
+  ensure(memory.free_frames() == frame_count, "every frame free")
 }
 
 fn main() {

@@ -5,6 +5,7 @@
 
 import pagetable { Location, Memory, Segment, Task, page_size }
 import random
+import ./support/timing { time_of }
 
 const heap_pages = 80
 const stack_pages = 8
@@ -201,12 +202,6 @@ fn Machine.note(edit self, location: Location) {
 
 fn Machine.mix(edit self, answer: u64) { @digest = @digest.rotate_left(7) +% answer }
 
-fn timed<E>(edit total: Duration, work: fn() fails E) fails E {
-  start = Clock.monotonic()
-  work()
-  total += Clock.monotonic() - start
-}
-
 fn run(task_count: Int) {
   start = Clock.monotonic()
   var machine = Machine.new(task_count)
@@ -218,18 +213,18 @@ fn run(task_count: Int) {
     for turn in tenth * task_count / 2..(tenth + 1) * task_count / 2 {
       who = turn % task_count
       machine.plan_turn(who, edit accesses)
-      timed(edit turns, () => machine.take_turn(machine.processes[who].task, accesses))
+      turns += time_of(() => machine.take_turn(machine.processes[who].task, accesses))
       if turn % 10 == 9 {
-        timed(edit new_tasks, () => machine.replace_process(machine.rng.below(task_count)))
+        new_tasks += time_of(() => machine.replace_process(machine.rng.below(task_count)))
       }
     }
 
     for _ in 0..task_count.ceil_div(10) {
       planned = List.filled_by(turn_length, _ => machine.any_lookup())
-      timed(edit lookups, () => machine.look_up(planned))
+      lookups += time_of(() => machine.look_up(planned))
     }
 
-    timed(edit reports, () => machine.mix(u64(machine.memory.report().frames_in_use())))
+    reports += time_of(() => machine.mix(u64(machine.memory.report().frames_in_use())))
   }
 
   Console.print(

@@ -3,6 +3,9 @@
 
 import pagetable { FrameCount, Memory, Task, Totals }
 import random
+import ./support/checks { ensure }
+import ./support/timing { print_rate, time_of }
+import ./support/workload { start_job }
 
 const task_count = 10_000
 
@@ -10,17 +13,13 @@ const task_count = 10_000
 const written_stride = 64
 
 data Access { task: Task, address: u64 }
-data Wrong { expected: Text }
 
-fn ensure(is_true: Bool, expected: Str) {
-  if not is_true { fail Wrong { expected } }
-}
+fn run_stage<E>(label: Str, accesses: [Access], work: fn(Int, Access) fails E) fails E {
+  took = time_of(() => {
+    for n, access in accesses { work(n, access) }
+  })
 
-fn timed<E>(label: Str, accesses: [Access], work: fn(Int, Access) fails E) fails E {
-  start = Clock.monotonic()
-  for n, access in accesses { work(n, access) }
-  nanoseconds = (Clock.monotonic() - start).float_seconds() * 1e9 / F64(accesses.size)
-  Console.print("{label.pad_end(16)} {nanoseconds.to_fixed(1)} ns a page")
+  print_rate(label, took, accesses.size)
 }
 
 fn word_of(n: Int) -> [u8; 8] {
@@ -31,27 +30,23 @@ fn run(frame_count: FrameCount) {
   pages = 4 * frame_count
   var memory = Memory.new(frame_count, swap_pages: pages - frame_count)
   var rng = random.new(1), seen = [u8(0); 8]
-  tasks = List.filled_by(task_count, _ => memory.create_task())
-  for n, task in tasks {
-    memory.attach(task, memory.create_segment("heap {n}", 1 << 52), 0)
-  }
-
+  jobs = List.filled_by(task_count, n => start_job(edit memory, "heap {n}", 1 << 52, :nobody))
   accesses = List.filled_by(pages, n => {
-    Access { task: tasks[n % task_count], address: rng.next() / 8 * 8 }
+    Access { task: jobs[n % task_count].task, address: rng.next() / 8 * 8 }
   })
 
-  timed("first use", accesses, (n, access) => {
+  run_stage("first use", accesses, (n, access) => {
     _ = memory.touch(access.task, access.address)
     if n % written_stride == 0 { memory.write(access.task, access.address, word_of(n)) }
   })
 
-  timed("read", accesses, (n, access) => {
+  run_stage("read", accesses, (n, access) => {
     memory.read(access.task, access.address, edit seen)
     ensure(seen == word_of(n), "the bytes that were written")
   })
 
   // In this order, each page has gone out just before it's wanted.
-  timed("load", accesses, (n, access) => {
+  run_stage("load", accesses, (n, access) => {
     memory.load(access.task, access.address, edit seen)
     ensure(seen == word_of(n), "the bytes that were written")
   })

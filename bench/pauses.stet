@@ -1,68 +1,27 @@
 // Times each single call that frees something, and fails if even one of them pauses, or if a page
 // that's left loses its bytes. It needs Linux, and 4 GiB.
 
-import pagetable { Memory, Segment, Task, page_size }
-import random
-import ./host { mib }
+import pagetable { Memory }
+import ./support/checks { ensure }
+import ./support/host { mib }
+import ./support/timing { time_of, worst_reading }
+import ./support/workload { Job, Order, address, numbers_in, start_job, word_at }
 
 // Each call here frees 8 pages at most, which takes microseconds. It may also hand the host 32 MiB,
 // which takes up to a few milliseconds.
 const longest_pause = 8ms
 
-// A busy machine can hold up any call, but seldom the same one in each run.
-const tries = 4
-
-type Order = rising | falling | shuffled
 type Way = end_task | detach | destroy | evict
 
 // The written pages fill the frames, or are mostly in swap, or are few beside the frames.
 type Layout = full | swapped | vast
 
-type Job { task: Task, segment: Segment }
-
-data Wrong { expected: Text }
-
-fn ensure(is_true: Bool, expected: Str) {
-  if not is_true { fail Wrong { expected } }
-}
-
-fn numbers_in(order: Order, count: Int) -> List<Int> {
-  var numbers = List.filled_by(count, n => n), rng = random.new(1)
-  match order {
-    :rising => {}
-    :falling => numbers.reverse()
-    :shuffled => rng.shuffle(edit numbers)
-  }
-
-  numbers
-}
-
-fn time<E>(edit times: List<Duration>, call: fn() fails E) fails E {
-  start = Clock.monotonic()
-  call()
-  times.push(Clock.monotonic() - start)
-}
-
 // Whether each of the calls that `run` times is quick, in at least one run.
 fn never_pauses<E>(label: Str, run: fn() -> List<Duration> fails E) -> Bool fails E {
-  var best = run()
-  for _ in 1..tries {
-    if slowest(best) <= longest_pause { break }
-    for n, took in run() { best[n] = min(best[n], took) }
-  }
-
-  Console.print("{label}: the slowest call took {slowest(best)}")
-  slowest(best) <= longest_pause
-}
-
-fn slowest(times: [Duration]) -> Duration { times.max() else panic("some calls were timed") }
-
-fn address(page: Int) -> u64 { u64(page * page_size) }
-
-fn word_at(memory: Memory, task: Task, page: Int) -> Int {
-  var seen = [u8(0xee); 8]
-  memory.read(task, address(page), edit seen)
-  Int(seen.load_le64(0))
+  limit = longest_pause.float_seconds()
+  slowest = worst_reading(limit, tries: 4, () => run().map(took => took.float_seconds()))
+  Console.print("{label}: the slowest call took {(slowest * 1000.0).to_fixed(3)} ms")
+  slowest <= limit
 }
 
 fn memory_for(pages: Int, layout: Layout) -> Memory {
@@ -73,31 +32,26 @@ fn memory_for(pages: Int, layout: Layout) -> Memory {
   }
 }
 
-// A heap that's to go when it's detached has an owner that has already ended.
-fn new_job(edit memory: Memory, n: Int, way: Way) -> Job {
-  task = memory.create_task()
-  owner = if way is :detach { memory.create_task() } else { task }
-  segment = memory.create_segment("{n}", 1 << 30, owner)
-  memory.attach(task, segment, 0)
-  if owner != task { memory.end_task(owner) }
+fn written_job(edit memory: Memory, n: Int, way: Way) -> Job {
+  job = start_job(edit memory, "{n}", 1 << 30, if way is :detach { :ended_task } else { :job })
   for page in 0..8 {
-    memory.write(task, address(page), u64(8 * n + page).le_bytes())
+    memory.write(job.task, address(page), u64(8 * n + page).le_bytes())
   }
 
-  Job { task, segment }
+  job
 }
 
 fn free_heap(edit memory: Memory, job: Job, way: Way, edit times: List<Duration>) {
   match way {
-    :end_task => time(edit times, () => memory.end_task(job.task))
-    :detach => time(edit times, () => memory.detach(job.task, 0))
+    :end_task => times.push(time_of(() => memory.end_task(job.task)))
+    :detach => times.push(time_of(() => memory.detach(job.task, 0)))
     :destroy => {
       memory.detach(job.task, 0)
-      time(edit times, () => memory.destroy_segment(job.segment))
+      times.push(time_of(() => memory.destroy_segment(job.heap)))
     }
     :evict => for page in 0..8 {
       frame = memory.touch(job.task, address(page)).frame
-      time(edit times, () => { _ = memory.evict(frame) })
+      times.push(time_of(() => { _ = memory.evict(frame) }))
     }
   }
 }
@@ -105,7 +59,7 @@ fn free_heap(edit memory: Memory, job: Job, way: Way, edit times: List<Duration>
 // Each of many tasks writes 8 pages of a heap, and then the heaps are freed one by one.
 fn free_heaps(count: Int, way: Way, order: Order, layout: Layout) -> List<Duration> {
   var memory = memory_for(8 * count, layout), times = List<Duration>()
-  jobs = List.filled_by(count, n => new_job(edit memory, n, way))
+  jobs = List.filled_by(count, n => written_job(edit memory, n, way))
   numbers = numbers_in(order, count)
   (early, late) = (numbers[..count / 4 * 3], numbers[count / 4 * 3..])
   for n in early { free_heap(edit memory, jobs[n], way, edit times) }
@@ -128,7 +82,7 @@ fn end_owner_first(count: Int) -> List<Duration> {
     memory.attach(memory.create_task(), memory.create_segment("{n}", 1, owner), 0)
   }
 
-  time(edit times, () => memory.end_task(owner))
+  times.push(time_of(() => memory.end_task(owner)))
   ensure(memory.find_segment("0") is not none, "the mailboxes to stay")
   times
 }
@@ -143,7 +97,7 @@ fn evict_beside_swap() -> List<Duration> {
   }
 
   for frame in 0..u32(frame_count) {
-    time(edit times, () => { _ = memory.evict(frame) })
+    times.push(time_of(() => { _ = memory.evict(frame) }))
   }
 
   for page in 0..frame_count + swap_pages {

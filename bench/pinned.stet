@@ -1,14 +1,17 @@
 // Checks that a fault takes about as long however many frames are pinned. It fails if one doesn't,
 // or if a page gets the wrong frame.
 
-import pagetable { Memory, Task, Totals, page_size }
+import pagetable { Memory, Totals }
 import random
+import ./support/checks { ensure }
+import ./support/timing { worst_reading }
+import ./support/workload { address, start_job }
 
 const frame_count = 1 << 20
 
-// Faults are timed for this long, and the best of a few tries is kept, in case the machine is busy.
+// A measurement is the quickest of a few spans of faults.
 const span = 10ms
-const tries = 4
+const span_count = 4
 
 // Stepping over each pinned frame, even 64 at a time, would be far slower than this.
 const most_slowdown = 4.0
@@ -16,23 +19,10 @@ const most_slowdown = 4.0
 // Where the frames that aren't pinned lie.
 type Layout = first | middle | last | spread | scattered
 
-data Wrong { expected: Text }
-
-fn ensure(is_true: Bool, expected: Str) {
-  if not is_true { fail Wrong { expected } }
-}
-
-fn address(page: Int) -> u64 { u64(page * page_size) }
-
-fn new_task(edit memory: Memory) -> Task {
-  task = memory.create_task()
-  memory.attach(task, memory.create_segment("heap", 1 << 30), 0)
-  task
-}
-
 fn fault_in_one_frame() {
   var memory = Memory.new(frame_count, swap_pages: frame_count)
-  (task, last, start) = (new_task(edit memory), frame_count - 1, Clock.monotonic())
+  task = start_job(edit memory, "heap", 1 << 30, :nobody).task
+  (last, start) = (frame_count - 1, Clock.monotonic())
   for page in 0..last { _ = memory.pin(task, address(page)) }
   for page in last..last + 1_000_000 {
     ensure(memory.touch(task, address(page)).frame == last, "the one frame that isn't pinned")
@@ -60,7 +50,7 @@ fn frames_at(layout: Layout, count: Int) -> List<Int> {
 fn time_faults(unpinned: [Int]) -> F64 {
   var memory = Memory.new(frame_count, swap_pages: frame_count), best = F64.infinity()
   var is_pinned = List.filled(frame_count, true), next_page = frame_count
-  task = new_task(edit memory)
+  task = start_job(edit memory, "heap", 1 << 30, :nobody).task
   for frame in unpinned { is_pinned[frame] = false }
   for page in 0..frame_count {
     _ = if is_pinned[page] {
@@ -70,9 +60,9 @@ fn time_faults(unpinned: [Int]) -> F64 {
     }
   }
 
-  for _ in 0..tries {
+  for _ in 0..span_count {
     (first_page, start) = (next_page, Clock.monotonic())
-    while Clock.monotonic() - start < span and next_page - first_page < frame_count / tries {
+    while Clock.monotonic() - start < span and next_page - first_page < frame_count / span_count {
       frame = memory.touch(task, address(next_page)).frame
       ensure(
         frame == unpinned[(next_page - frame_count) % unpinned.size],
@@ -92,11 +82,9 @@ fn main() -> u8 {
   with_no_pins = time_faults(frames_at(:first, frame_count))
   for count in [1, 16, 4096, frame_count / 2] {
     for layout in Layout.all {
-      var slowdown = F64.infinity()
-      for _ in 0..tries {
-        if slowdown <= most_slowdown { break }
-        slowdown = time_faults(frames_at(layout, count)) / with_no_pins
-      }
+      slowdown = worst_reading(most_slowdown, tries: 4, () => {
+        [time_faults(frames_at(layout, count)) / with_no_pins]
+      })
 
       Console.print(
         "{count} unpinned, {layout}: a fault takes {slowdown.to_fixed(1)} times as long"
