@@ -158,7 +158,7 @@ host. One more is a panic.
 bench/machine.stet makes a machine simulator's 60 million calls, from 10,000 tasks in 4 GiB of
 nearly full memory. They take about 3.8 s and 550 MB, most of which is the pages that it writes.
 
-bench/main.stet fills memory from 10,000 tasks at random addresses, and looks them up in random
+bench/scale.stet fills memory from 10,000 tasks at random addresses, and looks them up in random
 order, where the TLB is no help. One run gave:
 
 | Simulated memory | Table | Longest chain | A hit | A miss |

@@ -1,8 +1,14 @@
-// Checks how much of the host's memory a Memory takes, as its pages are written and then freed in
-// various ways. It fails if that's ever much more than the pages themselves, if they don't go back
-// to the host, or if a page that's left loses its bytes. It needs Linux.
+// Checks how much of the host's memory a Memory takes. It needs Linux. Its argument picks one of
+// two checks, which each need a new process, since memory that one had used would blur the other's
+// count.
+// - `peak` writes pages and frees them in various ways. It fails if the process ever takes much
+//   more than the pages themselves, if they don't go back to the host, or if one that's left loses
+//   its bytes.
+// - `kept` ends jobs one by one, in Memories that need up to 4 GiB. It fails if freed pages ever
+//   keep more than the written pages that are still in use, plus 64 MiB.
 
-import pagetable { Memory, page_size }
+import pagetable { Memory, Task, page_size }
+import random
 import ./support/checks { ensure }
 import ./support/host { mib }
 import ./support/workload { Job, Order, address, numbers_in, start_job, word_at }
@@ -42,7 +48,7 @@ fn evict_pages(edit memory: Memory, jobs: [Job], order: Order) {
   }
 }
 
-fn run(written: Int, way: Way) {
+fn write_and_free(written: Int, way: Way) {
   pages = written / page_size
   frame_count = if way is :destroy_in_swap { pages / 8 } else { pages }
   var memory = Memory.new(frame_count, swap_pages: pages - frame_count)
@@ -71,9 +77,75 @@ fn run(written: Int, way: Way) {
   ensure(memory.free_frames() == frame_count, "every frame free")
 }
 
-fn main() {
+fn check_peak() {
   // The peak is the whole process's, so the sizes have to rise.
   for written in [3 * mib, 70 * mib, 300 * mib, 512 * mib] {
-    for way in Way.all { run(written, way) }
+    for way in Way.all { write_and_free(written, way) }
   }
+}
+
+// Returns a task that has written a byte to each page of a segment that it owns.
+fn written_job(edit memory: Memory, name: Str, pages: Int) -> Task {
+  task = start_job(edit memory, name, 1 << 30, :job).task
+  for page in 0..pages { memory.write(task, address(page), "a") }
+  task
+}
+
+// `before` is what the process took before the first write, and `in_use` is in bytes too.
+fn ensure_little_kept(before: Int, in_use: Int) {
+  kept = host.bytes() - before - in_use
+  ensure(
+    kept <= in_use + 64 * mib,
+    "less than {kept / mib} MiB kept, with {in_use / mib} MiB in use",
+  )
+}
+
+fn end_one_job() {
+  var memory = Memory.new(1 << 26)
+  before = host.bytes()
+  memory.end_task(written_job(edit memory, "heap", 65_792))
+  Console.print("one job in 2^26 frames: {(host.bytes() - before) / mib} MiB left")
+  ensure_little_kept(before, 0)
+
+  // The Memory is still in use, so it wasn't dropping it that gave its memory back.
+  ensure(memory.free_frames() == 1 << 26, "every frame free")
+}
+
+// Jobs of 1 MiB come and go, in rounds of many sizes, and the host is asked after each one's end.
+fn end_many_jobs(frame_count: Int, swap_pages: Int) {
+  var memory = Memory.new(frame_count, swap_pages: swap_pages), rng = random.new(1)
+  before = host.bytes()
+  for count in [20, 33, 65, 97, 130, 250, 520] {
+    var jobs = List.filled_by(count, n => written_job(edit memory, "{n}", mib / page_size))
+    rng.shuffle(edit jobs)
+    while jobs.pop() is some(job) {
+      memory.end_task(job)
+      ensure_little_kept(before, jobs.size * mib)
+    }
+  }
+
+  Console.print(
+    "{frame_count} frames, {swap_pages} of swap: {(host.bytes() - before) / mib} MiB left"
+  )
+  ensure(memory.free_frames() == frame_count, "every frame free")
+}
+
+fn check_kept() {
+  end_one_job()
+  for (frame_count, swap_pages) in [(1 << 18, 0), (1 << 26, 0), (1 << 10, 1 << 26)] {
+    end_many_jobs(frame_count, swap_pages)
+  }
+}
+
+fn main() -> u8 {
+  match Env.args() {
+    ["peak"] => check_peak()
+    ["kept"] => check_kept()
+    else => {
+      Log.line("usage: footprint peak|kept")
+      return 2
+    }
+  }
+
+  0
 }

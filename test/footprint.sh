@@ -1,5 +1,5 @@
 #!/bin/sh
-# Writes and frees up to 512 MiB of pages. The benchmarks check what that takes of the host.
+# Writes and frees up to 520 MiB of pages. The benchmark checks what that takes of the host.
 set -e
 if [ ! -r /proc/self/status ]; then
   echo "this host doesn't report a process's memory as Linux does" > "$SKIP_FILE"
@@ -7,6 +7,5 @@ if [ ! -r /proc/self/status ]; then
 fi
 
 stet build bench/footprint.stet -o tmp/footprint
-tmp/footprint
-stet build bench/kept.stet -o tmp/kept
-tmp/kept
+tmp/footprint peak
+tmp/footprint kept

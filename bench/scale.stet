@@ -73,6 +73,6 @@ fn main() -> u8 {
     return 0
   }
 
-  Log.line("usage: bench FRAMES")
+  Log.line("usage: scale FRAMES")
   2
 }
