@@ -30,14 +30,6 @@ fn place_of_slot(frame_table: FrameTable, slot: u32) -> Int {
   frame_table.frame_count() + Int(slot)
 }
 
-// Returns where in Ram a page is, which has to be in a frame or in swap.
-fn Memory.find_place(self, number: u32, page: PageNumber) -> Int {
-  claim result == @place_of(number, page)
-
-  if @frame_of(number, page) is some(frame) { return frame }
-  place_of_slot(@table, @slot_of(number, page) else panic("the page is in a frame or in swap"))
-}
-
 // Gives a frame to a page that has none. This is apart from `use_page` so that a hit doesn't wait
 // for the segment's record.
 fn Memory.give_frame(edit self, number: u32, page: PageNumber) -> u32 fails Refusal {
