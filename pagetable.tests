@@ -41,7 +41,8 @@ test "touch and write put a page in the TLB, whether or not it had a frame" {
     }
 
     expect memory.tlb.find(number, page) == 0
-    expect memory.tlb.block(number, page) == if is_near { memory.ram.block_of[0] } else { none }
+    expect memory.tlb.block(number, page)
+      == if is_near { memory.ram.block_by_place[0] } else { none }
     memory.tlb.forget(number, page)
   }
 }

@@ -166,7 +166,7 @@ pub type FrameTable {
 
 pub fn FrameTable.new(frame_count: TableSize, seed: u64) -> FrameTable {
   claim result.frame_count() == frame_count and result.bytes() == 32 * frame_count
-  claim every frame: u32 { result.page_in(frame) is none }
+  claim every frame: u32 { result.page_of(frame) is none }
 
   FrameTable {
     seed,
@@ -207,13 +207,13 @@ pub fn FrameTable.occupant(self, frame: u32) -> (u32, PageNumber)? {
 }
 
 // The same for claims, in which a frame that isn't installed holds nothing.
-pub spec fn FrameTable.page_in(self, frame: u32) -> (u32, PageNumber)? {
+pub spec fn FrameTable.page_of(self, frame: u32) -> (u32, PageNumber)? {
   entry = try @entries.get(frame)
   if entry.page == no_page { none } else { (entry.segment, entry.page) }
 }
 
 pub spec fn FrameTable.holds(self, frame: u32, segment: u32, page: PageNumber) -> Bool {
-  @page_in(frame) == (segment, page)
+  @page_of(frame) == (segment, page)
 }
 
 pub spec fn FrameTable.has_page(self, segment: u32, page: PageNumber) -> Bool {
@@ -229,7 +229,7 @@ pub spec fn FrameTable.is_full(self) -> Bool {
 // Whether every page of an earlier table is in the same frame now.
 pub spec fn FrameTable.keeps_pages(self, earlier: FrameTable) -> Bool {
   every frame: u32 {
-    earlier.page_in(frame) is none or @page_in(frame) == earlier.page_in(frame)
+    earlier.page_of(frame) is none or @page_of(frame) == earlier.page_of(frame)
   }
 }
 
@@ -290,7 +290,7 @@ pub fn FrameTable.find_or_insert(edit self, edit residents: Residents, page: Pag
   claim (result is none) == (is_new and old @free_count == 0)
   claim if result is some(found) and is_new {
     found == (old self).next_free()
-      and (old self).page_in(found) is none
+      and (old self).page_of(found) is none
       and @free_count == old @free_count - 1
   } else {
     identical(self, old self) and identical(residents, old residents)
@@ -298,7 +298,7 @@ pub fn FrameTable.find_or_insert(edit self, edit residents: Residents, page: Pag
 
   claim if result is some(found) { @holds(found, residents.segment, page) }
   claim every other: u32 {
-    result == other or @page_in(other) == (old self).page_in(other)
+    result == other or @page_of(other) == (old self).page_of(other)
   }
 
   claim never allocates
@@ -352,7 +352,7 @@ pub fn FrameTable.remove(edit self, edit residents: Residents, frame: u32) {
 
   claim @lists(residents) and @keeps_lists(old self, residents.segment)
   claim every other: u32 {
-    @page_in(other) == if other == frame { none } else { (old self).page_in(other) }
+    @page_of(other) == if other == frame { none } else { (old self).page_of(other) }
   }
 
   claim @free_count == old @free_count + 1 and @next_free() == frame

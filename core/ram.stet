@@ -18,16 +18,16 @@ const few_blocks = 128
 
 // A place has a block's number, which takes half the cache that a pointer would. The blocks that no
 // place has are *spare*, and still hold their old bytes.
-pub type Ram { pub readonly block_of: List<u32>, blocks: Pool, spare_count: Size }
+pub type Ram { pub readonly block_by_place: List<u32>, blocks: Pool, spare_count: Size }
   claim 1 <= @blocks.size <= 1 << 32 and every byte in @blocks.at(zero_block).bytes { byte == 0 }
   // No block is lost.
-  claim @blocks.size == 1 + @spare_count + @block_of.count(block => block != zero_block)
+  claim @blocks.size == 1 + @spare_count + @block_by_place.count(block => block != zero_block)
   // A place's block exists, isn't spare, and is no other place's.
-  claim every a, block in @block_of {
+  claim every a, block in @block_by_place {
     block == zero_block
       or (block < @blocks.size
         and @blocks.at(block).role is :page(..)
-        and every b, other in @block_of {
+        and every b, other in @block_by_place {
           if block == other { a == b }
         })
   }
@@ -48,7 +48,7 @@ pub type Ram { pub readonly block_of: List<u32>, blocks: Pool, spare_count: Size
 
 // A place's bytes, which are zeros if it isn't installed.
 pub spec fn Ram.contents(self, place: Int) -> [u8; frame_size] {
-  @blocks.at(@block_of.get(place) else zero_block).bytes
+  @blocks.at(@block_by_place.get(place) else zero_block).bytes
 }
 
 pub spec fn Ram.keeps_contents(self, earlier: Ram) -> Bool {
@@ -65,19 +65,19 @@ pub spec fn Ram.has_exchanged(self, earlier: Ram, a: Int, b: Int) -> Bool {
 // Whether the blocks that no place has take at most 512 KiB, or are at most 7 for every 8 in use.
 pub spec fn Ram.is_lean(self) -> Bool {
   opaque
-  in_use = @block_of.count(block => block != zero_block)
+  in_use = @block_by_place.count(block => block != zero_block)
   freed = @blocks.size - 1 - in_use
   freed <= 128 or 8 * freed <= 7 * in_use
 }
 
 pub fn Ram.new(place_count: Size) -> Ram {
-  claim result.block_of.size == place_count
-    and every block in result.block_of { block == zero_block }
+  claim result.block_by_place.size == place_count
+    and every block in result.block_by_place { block == zero_block }
 
-  Ram { block_of: List.filled(place_count, zero_block), blocks: Pool.new(), spare_count: 0 }
+  Ram { block_by_place: List.filled(place_count, zero_block), blocks: Pool.new(), spare_count: 0 }
 }
 
-pub fn Ram.bytes(self, place: Int) -> [u8] { @blocks.at(@block_of[place]).bytes[..] }
+pub fn Ram.bytes(self, place: Int) -> [u8] { @blocks.at(@block_by_place[place]).bytes[..] }
 
 pub inline fn Ram.read(self, block: u32, offset: Int, edit buffer: [u8]) {
   claim if block == zero_block {
@@ -85,7 +85,9 @@ pub inline fn Ram.read(self, block: u32, offset: Int, edit buffer: [u8]) {
   }
 
   claim every place: Int {
-    if @block_of.get(place) == block { buffer == @contents(place)[offset..offset + buffer.size] }
+    if @block_by_place.get(place) == block {
+      buffer == @contents(place)[offset..offset + buffer.size]
+    }
   }
 
   copy_bytes(@blocks.at(block).bytes[offset..offset + buffer.size], edit buffer)
@@ -96,7 +98,7 @@ pub inline fn Ram.write(edit self, block: u32, offset: Int, bytes: [u8]) {
 
   claim every place: Int {
     was = (old self).contents(place)
-    if @block_of.get(place) == block {
+    if @block_by_place.get(place) == block {
       @contents(place) == was[..offset] + bytes + was[offset + bytes.size..]
     } else {
       @contents(place) == was
@@ -109,44 +111,46 @@ pub inline fn Ram.write(edit self, block: u32, offset: Int, bytes: [u8]) {
 // Gives a place a block of its own, which holds zeros and can be written. The block remembers the
 // page and not the place, so that paging needn't touch it.
 pub fn Ram.give_block(edit self, place: Int, segment: u32, page: PageNumber) {
-  require @block_of[place] == zero_block
+  require @block_by_place[place] == zero_block
 
   claim @keeps_contents(old self)
-  claim @block_of[place] != zero_block
-    and @block_of == (old @block_of).with_item_at(place, @block_of[place])
+  claim @block_by_place[place] != zero_block
+    and @block_by_place == (old @block_by_place).with_item_at(place, @block_by_place[place])
 
   if @spare_count > 0 {
     @spare_count -= 1
-    @block_of[place] = @blocks.at(u32(@spare_count)).stacked
-    @blocks.at(@block_of[place]).bytes.fill(0)
+    @block_by_place[place] = @blocks.at(u32(@spare_count)).stacked
+    @blocks.at(@block_by_place[place]).bytes.fill(0)
   } else {
-    @block_of[place] = u32(@blocks.size)
+    @block_by_place[place] = u32(@blocks.size)
     @blocks.add_zeros()
   }
 
-  @blocks.at(@block_of[place]).role = :page(segment, page)
+  @blocks.at(@block_by_place[place]).role = :page(segment, page)
 }
 
 pub fn Ram.wipe(edit self, place: Int) {
-  claim @block_of == (old @block_of).with_item_at(place, zero_block)
+  claim @block_by_place == (old @block_by_place).with_item_at(place, zero_block)
   claim every other: Int {
     other == place or @contents(other) == (old self).contents(other)
   }
 
-  block = @block_of[place]
+  block = @block_by_place[place]
   if block == zero_block { return }
-  @block_of[place] = zero_block
+  @block_by_place[place] = zero_block
   put_in_stack(edit @blocks, block, u32(@spare_count))
   @spare_count += 1
 }
 
 // Trades two places' bytes, without copying them.
 pub fn Ram.exchange(edit self, a: Int, b: Int) {
-  claim @block_of
-    == (old @block_of).with_item_at(a, (old @block_of)[b]).with_item_at(b, (old @block_of)[a])
+  claim @block_by_place
+    == (old @block_by_place)
+      .with_item_at(a, (old @block_by_place)[b])
+      .with_item_at(b, (old @block_by_place)[a])
   claim @has_exchanged(old self, a, b)
 
-  @block_of.swap(a, b)
+  @block_by_place.swap(a, b)
 }
 
 // Spare blocks are kept for later writes, until they're nearly as many as those in use. Stopping
@@ -168,11 +172,15 @@ fn Ram.last_block(self) -> u32 { u32(@blocks.size - 1) }
 // is.
 pub fn Ram.shrink(edit self, place: Int?) {
   require @has_too_many_spare()
-  require if place is some(at) { @block_of[at] == @last_block() } else { @last_page() is none }
+  require if place is some(at) {
+    @block_by_place[at] == @last_block()
+  } else {
+    @last_page() is none
+  }
 
   claim @keeps_contents(old self) and @blocks.size == old @blocks.size - 1
-  claim @block_of.size == old @block_of.size and every at, block in @block_of {
-    was = (old @block_of)[at]
+  claim @block_by_place.size == old @block_by_place.size and every at, block in @block_by_place {
+    was = (old @block_by_place)[at]
     if place == at { was != zero_block and block != zero_block } else { block == was }
   }
 
@@ -182,7 +190,7 @@ pub fn Ram.shrink(edit self, place: Int?) {
   if place is some(at) {
     @blocks.at(gap).bytes = @blocks.at(last).bytes
     @blocks.at(gap).role = @blocks.at(last).role
-    @block_of[at] = gap
+    @block_by_place[at] = gap
   } else if @blocks.at(last).role is :spare(position) {
     put_in_stack(edit @blocks, gap, position)
   }
@@ -195,8 +203,8 @@ pub fn Ram.shrink(edit self, place: Int?) {
     }
   }
 
-  prove every at, block in @block_of {
-    block < last and @blocks.at(block).bytes == (old @blocks).at((old @block_of)[at]).bytes
+  prove every at, block in @block_by_place {
+    block < last and @blocks.at(block).bytes == (old @blocks).at((old @block_by_place)[at]).bytes
   }
 
   @blocks.remove_last()

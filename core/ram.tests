@@ -2,8 +2,8 @@ import random
 
 // Frame n holds page n.
 fn Ram.write_frame(edit self, frame: u32, offset: Int, bytes: [u8]) {
-  if @block_of[frame] == zero_block { @give_block(frame, 0, frame) }
-  @write(@block_of[frame], offset, bytes)
+  if @block_by_place[frame] == zero_block { @give_block(frame, 0, frame) }
+  @write(@block_by_place[frame], offset, bytes)
 }
 
 fn Ram.free_spare_blocks(edit self) {
@@ -49,7 +49,7 @@ test "two places trade their bytes, and one that wasn't written gets no block" {
   ram.exchange(0, 1)
   ram.exchange(1, 2)
   expect List.filled_by(3, place => ram.bytes(place)[0]) == ['b', 0, 'a']
-  expect ram.blocks.size == 3 and ram.block_of[1] == zero_block
+  expect ram.blocks.size == 3 and ram.block_by_place[1] == zero_block
 }
 
 test "a place keeps its bytes, in whatever order others are written and wiped" (seed: u64) {

@@ -8,9 +8,9 @@ pub fn Memory.occupant(self, frame: u32) -> Page? {
 
   claim if result is some(page) {
     @size_of(page.segment) is not none
-      and @table.page_in(frame) == (page.segment.id.number, page.index)
+      and @table.page_of(frame) == (page.segment.id.number, page.index)
   } else {
-    @table.page_in(frame) is none
+    @table.page_of(frame) is none
   }
 
   (number, index) = try @table.occupant(frame)
@@ -22,7 +22,7 @@ pub fn Memory.frame_bytes(self, frame: u32) -> [u8] {
   require frame < @frame_count()
 
   claim result == @ram.contents(frame)
-  claim if @table.page_in(frame) is none {
+  claim if @table.page_of(frame) is none {
     every byte in result { byte == 0 }
   }
 
@@ -36,7 +36,7 @@ pub fn Memory.evict(edit self, frame: u32) -> Page? {
 
   claim result == (old self).occupant(frame)
   claim every other: u32 {
-    @table.page_in(other) == if other == frame { none } else { (old self).table.page_in(other) }
+    @table.page_of(other) == if other == frame { none } else { (old self).table.page_of(other) }
   }
 
   claim every other: u32 {

@@ -27,12 +27,12 @@ spec fn has_exchanged(before: Memory, after: Memory, frame: u32, slot: u32) -> B
     and after.frame_count() == before.frame_count()
     and after.ram.has_exchanged(before.ram, frame, place_of_slot(before.table, slot))
     and (every other: u32 {
-      after.table.page_in(other)
-        == if other == frame { before.swap.page_in(slot) } else { before.table.page_in(other) }
+      after.table.page_of(other)
+        == if other == frame { before.swap.page_of(slot) } else { before.table.page_of(other) }
     })
     and every other: u32 {
-      after.swap.page_in(other)
-        == if other == slot { before.table.page_in(frame) } else { before.swap.page_in(other) }
+      after.swap.page_of(other)
+        == if other == slot { before.table.page_of(frame) } else { before.swap.page_of(other) }
     }
 }
 

@@ -2,7 +2,7 @@
 
 part of pagetable
 
-// Names the pages that show that a write is short of frames.
+// Names the pages that show that a write is short of room.
 proof fn shortage(
   memory: Memory,
   task: Task,
@@ -10,9 +10,9 @@ proof fn shortage(
   size: Int,
   missing: SpecSet<(u32, PageNumber)>,
 ) {
-  require memory.exceeds_frames(task, address, size, missing)
+  require memory.exceeds_room(task, address, size, missing)
 
-  claim memory.is_short_of_frames(task, address, size)
+  claim memory.is_short_of_room(task, address, size)
 }
 
 // Storing the next piece of a write, within one page, extends what has been stored.
