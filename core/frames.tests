@@ -5,18 +5,17 @@ fn FrameTable.report(self) -> Report { measure(self, 0, Paging {}) }
 
 test "a page is found in its own segment, and in no other" {
   var frames = FrameTable.new(4, 0), residents = Residents.new(1)
-  frame = frames.find_or_insert(edit residents, 7)
-  expect frame is not none and frames.find(1, 7) == frame
+  frame = frames.insert(edit residents, 7)
+  expect frames.find(1, 7) == frame
   expect frames.find(2, 7) is none and frames.find(1, 8) is none
 }
 
-test "a full table refuses only new pages" {
+test "a full table has room again once a page is removed" {
   var frames = FrameTable.new(1, 0), residents = Residents.new(0)
-  expect frames.find_or_insert(edit residents, 0) == 0
-  expect frames.find_or_insert(edit residents, 1) is none
-  expect frames.find_or_insert(edit residents, 0) == 0
+  expect frames.insert(edit residents, 0) == 0
+  expect frames.free_count == 0 and frames.find(0, 1) is none and frames.find(0, 0) == 0
   frames.remove(edit residents, 0)
-  expect frames.find_or_insert(edit residents, 1) == 0 and frames.find(0, 0) is none
+  expect frames.insert(edit residents, 1) == 0 and frames.find(0, 0) is none
 }
 
 test "a table with no frames takes no bytes, and has no pages" {
@@ -28,9 +27,7 @@ test "a table with no frames takes no bytes, and has no pages" {
 fn one_chain(edit residents: Residents, length: FrameCount) -> FrameTable {
   var frames = FrameTable.new(length, 0), page: u64 = 0
   while frames.free_count > 0 {
-    if frames.anchor_of(residents.segment, page) == 0 {
-      _ = frames.find_or_insert(edit residents, page)
-    }
+    if frames.anchor_of(residents.segment, page) == 0 { _ = frames.insert(edit residents, page) }
 
     page += 1
   }
@@ -53,8 +50,8 @@ test "the same page of two segments is told apart on one chain" {
   var frames = FrameTable.new(2, 0), rival: u32 = 1
   while frames.anchor_of(rival, 7) != frames.anchor_of(0, 7) { rival += 1 }
   var first = Residents.new(0), second = Residents.new(rival)
-  expect frames.find_or_insert(edit first, 7) == 0
-  expect frames.find_or_insert(edit second, 7) == 1
+  expect frames.insert(edit first, 7) == 0
+  expect frames.insert(edit second, 7) == 1
   expect frames.find(0, 7) == 0 and frames.find(rival, 7) == 1
 }
 
@@ -71,7 +68,10 @@ test "the chains and lists agree with a scan of the entries" (seed: u64, steps: 
   var segments = List.filled_by(3, number => Residents.new(u32(number)))
   for step in steps {
     match step {
-      :insert(number, page) => _ = frames.find_or_insert(edit segments[number], u64(page % 5))
+      :insert(number, page) => if frames.free_count > 0
+          and scan(frames, u32(number), u64(page % 5)) is none {
+        _ = frames.insert(edit segments[number], u64(page % 5))
+      }
       :remove(pick) => if frames.occupant(pick % 6) is some((number, _)) {
         frames.remove(edit segments[number], pick % 6)
         expect frames.occupant(pick % 6) is none
@@ -131,9 +131,7 @@ test "chains stay short in a full table, however far apart the pages are" {
   var frames = FrameTable.new(2048, 0)
   for number in 0..segment_count {
     var residents = Residents.new(u32(number))
-    for n in 0..2048 / segment_count {
-      _ = frames.find_or_insert(edit residents, u64(n) << stride_bits)
-    }
+    for n in 0..2048 / segment_count { _ = frames.insert(edit residents, u64(n) << stride_bits) }
   }
 
   report = frames.report()
