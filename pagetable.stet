@@ -14,7 +14,7 @@ part memory/lookups, memory/reading, memory/writing, memory/ranges
 part memory/paging, memory/pins, memory/eviction, memory/freeing
 
 // The terms that the claims use, and the lemmas for their proofs.
-part memory/terms, proofs/owners, proofs/paging, proofs/write
+part memory/terms, proofs/freeing, proofs/owners, proofs/paging, proofs/write
 
 import ./core/clock { FrameClock }
 import ./core/frames { FrameTable, Mapping, PageNumber, Residents }
