@@ -28,6 +28,8 @@ import ./core/turn { Turn }
 
 pub const page_size = frame_size
 
+claim page_size == 4096
+
 pub type FrameCount = frames.FrameCount
 pub type SwapSize = frames.TableSize
 pub type Report = report.Report

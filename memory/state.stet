@@ -86,7 +86,8 @@ pub type Memory {
     }
   }
 
-  // No call leaves more freed pages in the pool than there are written pages in use.
+  // The freed pages that a call leaves in the pool are at most 128, or at most 7 for every 8
+  // written pages in use.
   claim every method {
     if (old @ram).is_lean() { @ram.is_lean() }
   }
