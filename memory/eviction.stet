@@ -43,10 +43,7 @@ pub fn Memory.evict(edit self, frame: u32) -> Page? {
     other == frame or @ram.contents(other) == (old @ram).contents(other)
   }
 
-  claim identical(@swap, old @swap) and every other: u32 {
-    other == frame or @clock.pins_of(other) == (old @clock).pins_of(other)
-  }
-
+  claim identical(@swap, old @swap)
   claim every spot: Spot {
     is_evicted = (old @table).holds(frame, spot.number, spot.page)
     @byte_of(spot) == if is_evicted { 0 } else { (old self).byte_of(spot) }

@@ -78,6 +78,7 @@ inline fn Memory.frame_of(self, number: u32, page: PageNumber) -> u32? {
 
 // Marks a page and returns its frame, which it's given if it has none.
 inline fn Memory.use_page(edit self, number: u32, page: PageNumber) -> u32 fails Refusal {
+  claim @keeps_bytes(old self)
   claim if (old self).has_room_for(number, page) { succeeds } else { fails :out_of_frames }
   claim if succeeds {
     @table.holds(result, number, page) and @has_placed(old self, number, page)

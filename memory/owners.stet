@@ -20,6 +20,7 @@ fn Memory.is_abandoned(self, number: u32) -> Bool {
 
 // Destroys those of these segments that are abandoned. A number may be listed more than once.
 fn Memory.destroy_abandoned(edit self, numbers: [u32]) fails Refusal {
+  claim @keeps_bytes(old self)
   claim succeeds and @has_lost_only_abandoned(old self)
   claim every number in numbers { not @is_abandoned(number) }
 

@@ -109,12 +109,13 @@ pub type Memory {
     identical(@tasks, old @tasks)
   }
 
-  // No other call makes or ends a task, or makes, resizes, renames or destroys a segment. Where
-  // end_task and detach are let off, here and below, they claim `has_lost_only_abandoned` instead.
+  // No other call makes or ends a task.
   claim every method except [create_task, end_task] {
     every each: Task { @is_live(each) == (old self).is_live(each) }
   }
-  claim every method except [create_segment, destroy_segment, end_task, detach, destroy_abandoned] {
+
+  // No other call makes, renames or destroys a segment.
+  claim every pub method except [create_segment, destroy_segment, end_task, detach] {
     identical(@segments_by_name, old @segments_by_name)
       and every each: Segment { @size_of(each) == (old self).size_of(each) }
   }
@@ -124,36 +125,26 @@ pub type Memory {
     @tasks.keeps_retired(old @tasks) and @segments.keeps_retired(old @segments)
   }
 
-  // No other call takes a pinned page out of its frame, or any page if there's no swap.
-  claim every method except [evict, destroy_segment, end_task, detach, destroy_abandoned] {
-    @keeps_pinned(old self)
-  }
-  claim every method except [evict, destroy_segment, end_task, detach, destroy_abandoned] {
-    @has_swap() or @table.keeps_pages((old self).table)
+  // While its segment lives, no other call takes a pinned page out of its frame, or any page if
+  // there's no swap.
+  claim every method except [evict] {
+    every frame: u32 {
+      was = @unless_destroyed((old @table).page_of(frame))
+      if was is not none and ((old @clock).pins_of(frame) > 0 or not @has_swap()) {
+        @table.page_of(frame) == was
+      }
+    }
   }
 
-  // No other call adds or removes a pin.
-  claim every method except [
-    pin,
-    unpin,
-    evict,
-    destroy_segment,
-    end_task,
-    detach,
-    destroy_abandoned,
-  ] { @clock.pins == old @clock.pins }
+  // No other call adds or removes a pin, unless it frees that frame.
+  claim every method except [pin, unpin] {
+    every frame: u32 {
+      @table.page_of(frame) is none or @clock.pins_of(frame) == (old @clock).pins_of(frame)
+    }
+  }
 
-  // No other call changes a page's bytes, wherever it moves the page.
-  claim every method except [
-    write,
-    write_in_page,
-    write_pages,
-    evict,
-    destroy_segment,
-    end_task,
-    detach,
-    destroy_abandoned,
-  ] { @keeps_bytes(old self) }
+  // No other call changes a byte of a live segment, wherever it moves the page.
+  claim every pub method except [write, evict] { @keeps_bytes(old self) }
 
 // The whole table is allocated here, and so is swap's. If tasks might pick addresses that collide
 // on purpose, pass a random seed for the hash.
