@@ -1,5 +1,5 @@
-// Moves pages between the frames and swap. A move changes the tables' entries and hands over the
-// page's block, so no byte is copied.
+// Moves pages between the frames and swap, which has a *slot* for each page that it can hold. A
+// move changes the tables' entries and hands over the page's block, so no byte is copied.
 
 part of pagetable
 
