@@ -61,12 +61,7 @@ inline fn count_off_all(
   claim has_counted_off(segments, old segments, numbers)
   claim lists_unattached(unattached, segments, tasks)
 
-  for at, number in numbers {
-    invariant has_counted_off(segments, old segments, numbers[..at])
-    invariant lists_unattached(unattached, segments, tasks)
-
-    count_off(edit segments, edit unattached, tasks, number)
-  }
+  for number in numbers { count_off(edit segments, edit unattached, tasks, number) }
 }
 
 // Counts one attachment fewer. If that was a segment's last, it's left for its owner's end to find.
