@@ -41,7 +41,6 @@
 - Every attachment may be read and written.
 - Addresses don't wrap around, so an attachment, a read, a load or a write that runs past the last is
   refused.
-- Reading, loading or writing no bytes always succeeds, whatever the address, even for an ended task.
 - A write that comes to the same byte twice, in a segment that's attached twice, leaves the later value.
 
 ### Paging and pins
@@ -51,8 +50,6 @@
 - A free frame is taken if there is one. Otherwise the hand, which starts at frame 0, goes up and wraps
   around. It passes a pinned page untouched, unmarks a marked page and passes it, and stops at the first
   other page. That goes out to swap, and the hand rests on the next frame. Nothing else moves it.
-- `read`, `load` and `write` report no page fault. A page that was evicted reads as zeros, and a write
-  makes it a new page of zeros.
 - `pin` refuses a bad task or address first, then a pin that would leave every frame pinned, and then a
   new page that there's no room for. So a Memory of one frame can pin nothing, even with no swap.
 - The report's totals only rise. A page that's evicted and then touched counts as new again.

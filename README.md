@@ -1,20 +1,31 @@
 # pagetable
-An inverted page table: one hashed table with an entry for each frame of simulated physical memory.
-It takes 32 bytes a frame, however many tasks there are and however they scatter their 4 KiB pages
-over their 64-bit address spaces. A cache of its answers, the TLB, takes up to 22 more. Pages that
-don't fit in the frames can go to a swap area.
+This package simulates a computer's memory, for a program such as a machine simulator or a model of an
+operating system. Thousands of simulated tasks can each have a 64-bit address space, read and write
+anywhere that they've attached memory, and share that memory with each other.
 
-All memory belongs to *segments*, which are named runs of pages. Tasks share one by attaching it,
-each at an address of its choice. Private memory is a segment that only one task attaches.
+An ordinary page table grows as a task scatters its data. This package has an *inverted* one, with one
+entry for each piece of the simulated physical memory. So its size is fixed when you create it, however
+many tasks there are and whatever addresses they use.
 
-Add the package with `stet add DIR local/pagetable`, and then:
+## A first program
+You need these words:
+- A **page** is 4 KiB of data, and a **frame** is a piece of physical memory that holds one page. A page
+  gets a frame only when it's first used, and reads as zeros until it's written.
+- A **segment** is a named run of pages. All data belongs to segments.
+- A **task** has an address space, which starts empty. It **attaches** a segment at an address of its
+  choice. Tasks share memory by attaching the same segment, and private memory is a segment that only
+  one task attaches.
+- The **host** is the real machine that runs your program.
+
+Add the package to your project with `stet add DIR local/pagetable`, where DIR is this folder. In this
+program, two tasks share a segment at different addresses.
 
 ```stet
 import local/pagetable { Memory }
 
 fn main() {
-  var memory = Memory.new(1024)  // frames
-  board = memory.create_segment("board", 16)  // pages
+  var memory = Memory.new(1024)  // It has 1,024 frames.
+  board = memory.create_segment("board", 16)  // It has 16 pages.
   ann = memory.create_task()
   bo = memory.create_task()
   memory.attach(ann, board, 0x1000)
@@ -24,33 +35,35 @@ fn main() {
   var seen = [u8(0); 5]
   memory.read(bo, 0x7000_0000_0000, edit seen)
   Console.print(seen.utf8_lossy())  // hello
-  Console.print("{memory.report()}")
+  Console.print("{memory.free_frames()}")  // 1023
 }
 ```
 
-demo/main.stet does this with 4,000 tasks: `stet build demo/main.stet -o tmp/demo && tmp/demo`.
+demo/main.stet does the same with 4,000 tasks, and prints a report on the table. To see it, run
+`stet build demo/main.stet -o tmp/demo && tmp/demo`.
+
+These are the main calls. The sections below add the rest, and NOTES.md has the finer rules.
 
 | Call | What it does |
 |-|-|
-| `Memory.new(frames, seed = 0, swap_pages = 0)` | Allocates the whole table, and swap's. Pass a random seed if tasks might aim for collisions |
-| `create_segment(name, pages, owner = none)`, `find_segment(name)` | Makes a segment that holds no frames yet, or finds one. One with an owner is destroyed for you |
-| `destroy_segment(segment)` | Frees its frames, its swap and its pins, and then its number. It has to be detached everywhere |
-| `create_task()`, `end_task(task)` | Ending a task detaches its segments, and destroys those that it owns and no other task has attached |
-| `attach(task, segment, address)`, `detach(task, address)` | Puts a segment into a task's address space, or takes it out |
-| `translate(task, address)` | Returns the frame and offset, or none if the page has no frame |
-| `touch(task, address)` | The same, but first brings the page in from swap, or makes a new one of zeros |
-| `read(task, address, edit buffer)`, `write(task, address, bytes)` | Copies bytes, across pages too. A page in neither a frame nor swap reads as zeros. `read` changes nothing, and `write` uses pages as `touch` does |
-| `load(task, address, edit buffer)` | Reads, and uses the pages too, so those in swap come back. It makes no new page |
-| `pin(task, address)`, `unpin(task, address)` | Touches a page and keeps it in its frame, or undoes one such pin |
-| `occupant(frame)`, `frame_bytes(frame)`, `pin_count(frame)` | Tell a pager of your own what a frame holds, and how many pins it has. A free frame has none |
-| `evict(frame)` | Discards the page, pins and all, and doesn't send it to swap. So look at `pin_count` first |
-| `report()`, `frame_count()`, `free_frames()` | The report has chain lengths, probes, table bytes, `tlb_bytes` and `paging`, as numbers or text |
+| `Memory.new(frames, seed = 0, swap_pages = 0)` | It allocates the whole table. Pass a random seed if a task might pick its addresses to slow lookups down. |
+| `create_segment(name, pages)`, `find_segment(name)` | They make a segment, which holds no frames yet, or find one by its name. |
+| `destroy_segment(segment)` | It frees the segment's pages and its name. No task may have it attached. |
+| `create_task()`, `end_task(task)` | They start or end a task. Ending one detaches its segments. |
+| `attach(task, segment, address)`, `detach(task, address)` | They put a segment into a task's address space, or take it out. |
+| `read(task, address, edit buffer)`, `write(task, address, bytes)` | They copy bytes, across pages too. `read` changes nothing in the Memory. |
+| `translate(task, address)` | It returns a `Location`, which is a frame and an offset. It returns none if the page has no frame, which is called a *fault*. |
+| `touch(task, address)` | It does the same, but first gives the page a frame if it has none. |
+| `report()`, `frame_count()`, `free_frames()` | They measure the Memory. You can print a report, or read its fields. |
 
-A call that's refused fails with a `Refusal`, such as `:not_attached` or `:out_of_frames`. A frame
-number that isn't installed is a panic. Use a Task or a Segment only with the Memory that made it:
-another Memory takes it for one of its own.
+A call that can't be done fails with a `Refusal`, such as `:not_attached` or `:out_of_frames`, and
+changes nothing. The package never discards a page to make room.
 
-## Owners
+**Use a Task or a Segment only with the Memory that made it.** Another Memory doesn't refuse such a
+handle, and may take it for one of its own. A copy of a Memory counts as another Memory, for handles that
+are made after the copying. So if you go back to a saved copy, discard the handles that you've made since.
+
+## Segments that go with their task
 Name a task as a segment's `owner` when you create it, and you needn't destroy the segment yourself.
 
 ```stet
@@ -69,22 +82,26 @@ fn main() {
 }
 ```
 
-**When it goes.** An owned segment is destroyed as soon as its owner has ended and no task has it
-attached. As with `destroy_segment`, its frames, swap, pins, name and number are freed, and its handle
-is refused.
-- That's during the owner's `end_task`, unless another task has it attached. The owner needn't have
-  attached it.
-- If another task has, the segment stays as it is, and can still be found and attached. The `detach` or
-  `end_task` that takes away its last attachment destroys it.
-- While its owner lives it's an ordinary segment, which you may destroy early.
+An owned segment is destroyed, just as by `destroy_segment`, as soon as its owner has ended and no task
+has it attached. If another task still has it attached, it waits, with its name and its pages, and can
+still be found and attached. The `detach` or `end_task` that takes away its last attachment destroys it.
 
-A task may own any number of segments, and a segment's owner never changes. An owner that has already
-ended gets `:no_such_task`, ahead of a bad size or a taken name.
+A segment's owner never changes. A task may own any number of segments, and needn't attach them. While
+it lives they're ordinary segments, which you may destroy early.
 
-## Paging
-With swap, a Memory holds as many pages as its frames and swap together, and only a new page beyond
-that gets `:out_of_frames`. Use `load` for a simulated program's reads, and `read` to look without
-disturbing anything.
+## More pages than frames
+*Swap* is a second area, for the pages that don't fit in the frames. With it, a Memory holds as many pages
+as its frames and swap together, and only a new page beyond that gets `:out_of_frames`. When a page needs
+a frame and none is free, another page goes out to swap. A *clock* picks that one: its *hand* goes around
+the frames, and stops at a page that hasn't been used since it last passed.
+
+`touch` and `write` bring a page back from swap, and `read` looks at it where it is. So for a simulated
+program's reads, call `load`, which reads and also brings the pages back.
+
+`pin` touches a page and keeps it in its frame, until `unpin` has been called as many times. Pins belong
+to the page, so any task that shares it may undo them, and they outlast detaching and the task that made
+them. A pin that would leave every frame pinned gets `:all_pinned`, and undoing one that isn't there gets
+`:not_pinned`. Destroying a segment drops its pins.
 
 ```stet
 import local/pagetable { Memory, page_size }
@@ -110,143 +127,179 @@ fn main() {
 }
 ```
 
-`report().paging` has `swap_pages`, `swap_in_use`, `pinned_pages`, the `bytes` of its bookkeeping,
-and `totals` of `new_pages`, `pages_in` and `pages_out`.
+With swap, a Location is good only until the next `touch`, `write`, `load` or `pin` by any task, since
+that may give its frame to another page. A pinned page's is good until its last `unpin`, and with no swap,
+every page's stays good. Either way it ends when you evict the frame, as below, or when the segment is
+destroyed, which `end_task` or `detach` may do to one that has an owner.
 
-**How long a translation stays good.** With swap, a Location is good only until the next `touch`,
-`write`, `load` or `pin` by any task, since that may give its frame to another page. A pinned page's
-is good until its last `unpin`, and with no swap, every page's stays good. Either way, evicting its
-frame or destroying its segment ends it, and `end_task` or `detach` may destroy an owned segment.
+## Writing your own pager
+A *pager* decides which pages leave memory, and keeps them until they're wanted again. To do that
+yourself, in place of swap, use these calls. Each panics if it's given a frame that the Memory doesn't
+have.
 
-A clock picks the page that goes out: the next one, from where its hand rests, that isn't pinned and
-hasn't been used since the hand last passed. Pins are counted, and belong to the page, so any sharer
-may undo them. A pin that would leave every frame pinned gets `:all_pinned`, and undoing one that
-isn't there gets `:not_pinned`. Pins outlast the task that made them. To find forgotten ones, ask each
-frame's `pin_count` and `occupant`. NOTES.md has the exact rules.
+| Call | What it does |
+|-|-|
+| `occupant(frame)` | It returns the `Page` that the frame holds, which is a segment and an index, or none if the frame is free. |
+| `frame_bytes(frame)` | It lends the frame's 4,096 bytes, for you to save. |
+| `pin_count(frame)` | It returns the number of pins on the frame's page. With `occupant`, it also finds pins that were forgotten. |
+| `evict(frame)` | It frees the frame, for all tasks at once, and returns its Page. The bytes are discarded, and don't go to swap. |
+
+```stet
+import local/pagetable { Memory, Page, Task, page_size }
+
+type Pager { memory: Memory, saved: Map<Page, List<u8>> = Map() }
+
+// Call this just before each use of a page.
+fn Pager.bring_in(edit self, task: Task, address: u64) {
+  if @memory.translate(task, address) is not none { return }
+  if @memory.free_frames() == 0 { @free_a_frame() }
+  frame = @memory.touch(task, address).frame
+  page = @memory.occupant(frame) else panic("it was just touched")
+  if @saved.swap_remove(page) is some(bytes) {
+    @memory.write(task, address - address % page_size, bytes)
+  }
+}
+
+fn Pager.free_a_frame(edit self) {
+  var frame: u32 = 0
+  while @memory.pin_count(frame) > 0 { frame += 1 }  // Some frame is always unpinned.
+  bytes = copy @memory.frame_bytes(frame)
+  if @memory.evict(frame) is some(page) { @saved[page] = bytes }
+}
+
+fn main() {
+  var pager = Pager { memory: Memory.new(1) }
+  task = pager.memory.create_task()
+  pager.memory.attach(task, pager.memory.create_segment("heap", 16), 0)
+
+  pager.bring_in(task, 0)
+  pager.memory.write(task, 0, "one")
+  pager.bring_in(task, page_size)  // Page 0 is saved and evicted.
+  pager.memory.write(task, page_size, "two")
+
+  var seen = [u8(0); 3]
+  pager.bring_in(task, 0)
+  pager.memory.read(task, 0, edit seen)
+  Console.print(seen.utf8_lossy())  // one
+}
+```
+
+Three mistakes would lose or leak data, and the package can't catch them for you.
+- **Keep saved pages by `Page`,** and not by `segment.number()`. A segment's number is reused, so the next
+  segment would get the old one's bytes. Nothing says when an owned segment goes, either. To learn that its
+  saved pages can be dropped, see whether `find_segment` still gives that Segment.
+- **Translate each page before a `read`, `load` or `write`,** since those hide a fault. An evicted page
+  reads as zeros. A `write`, `touch` or `pin` makes it a new page of zeros, and then `translate` no longer
+  shows that it was missing. Go a page at a time, since bringing one in may evict another.
+- **Look at `pin_count` before you evict.** `evict` discards a pinned page too, and drops its pins.
 
 ## How it works
-A task has only its attachments, kept in order, which turn an address into a segment's number and
-a page of it. That pair is hashed to an anchor (there are twice as many as frames), and a chain
-runs from it through the frames' entries (core/frames.stet). So a shared page has one entry, whoever
-maps it. In full memory, a lookup reads 1.25 entries on average if it hits, and 0.5 if it misses.
+An address is translated in two steps. First the task's attachments turn it into a segment's number and a
+page of that segment. Then that pair is hashed to an *anchor*, which starts a *chain* of the table's
+entries, and the lookup follows the chain to the page's entry. So a shared page has one entry, however many
+tasks have it. Reading one entry is a *probe*. There are twice as many anchors as frames, so in full memory
+a lookup takes 1.25 probes on average if it finds its page, and 0.5 if it doesn't. The report shows the
+chains' lengths, the probes and the table's bytes.
 
-A lookup first tries the TLB, which is filled as pages are used, and whose size also depends only
-on the number of frames. It keeps a segment's pages close together, where the hash scatters them
-(core/tlb.stet and core/far.stet). So when tasks take long turns, each one's slots are prefetched as
-its turn begins (core/turn.stet).
+Before the table, a lookup tries a cache of its answers, called the *TLB* as in a real processor. Swap has
+a second table of the same kind as the first. A page's bytes are kept in a *pool*, and aren't copied when
+the page goes in or out of swap. Freed pages wait there to be reused, until they're nearly as many as those
+in use. Then the calls that free pages also shrink the pool a little, and the host gets that memory back 32
+MiB at a time, all but the first 32.
 
-Swap has a second table of the same kind, with an entry for each of its pages (paging.stet). A page
-goes in or out by handing over its contents, which are never copied. The bookkeeping is 36 bytes for
-each page of swap, and just over 9 for each frame's mark and pins, all allocated at the start. The
-clock's hand passes a run of pinned frames at once, by a tree of bits (core/bit_tree.stet).
+| What | What it takes of the host | Where the report has it |
+|-|-|-|
+| The table | 32 bytes a frame | `table_bytes` |
+| The TLB | Up to 22 bytes a frame | `tlb_bytes` |
+| Swap's table and the clock | 36 bytes a page of swap, and just over 9 a frame | `paging.bytes` |
+| The links from frames to their bytes | 4 bytes a frame | |
+| A page that has been written | 4 KiB and 64 bytes | |
+| A task | 600 bytes, with room for 24 attachments | |
 
-Each task has a list of the segments that it owns and no task has attached. So ending a task finds what
-to destroy among just those and its own attachments, however many others there are (owners.stet).
+The first four are allocated at the start, and never change. A segment has a record that's smaller than a
+task's. A Memory can hold 2^32 - 1 written pages, which take 16 TiB, and one more is a panic.
 
-Written pages are kept in a pool (core/ram.stet), where freed ones wait to be reused until they're
-nearly as many as those in use. From then on, a call that frees pages also shrinks the pool by up to
-two for each, moving its last pages into the gaps. The host gets that back 32 MiB at a time, all but
-the first 32.
+### Speed
+bench/scale.stet fills memory from 10,000 tasks at random addresses, and looks them up in random order,
+where the TLB is no help. One run gave these times.
 
-The report's `table_bytes` and probes are the frame table's alone. Beside it, the TLB and paging, a
-task has a record of 600 bytes, with room for 24 attachments, and a segment has a smaller one. A frame
-has 4 bytes that lead to its contents, which are allocated when they're first written, with 64 bytes
-beside them. So the frames and swap together can hold 2^32 - 1 written pages, which take 16 TiB of the
-host. One more is a panic.
-
-## Speed
-bench/machine.stet makes a machine simulator's 60 million calls, from 10,000 tasks in 4 GiB of
-nearly full memory. They take about 3.8 s and 550 MB, most of which is the pages that it writes.
-
-bench/scale.stet fills memory from 10,000 tasks at random addresses, and looks them up in random
-order, where the TLB is no help. One run gave:
-
-| Simulated memory | Table | Longest chain | A hit | A miss |
+| Simulated memory | Table | Longest chain | A page that's found | A fault |
 |-|-|-|-|-|
 | 64 MiB | 512 KiB | 5 | 26 ns | 28 ns |
 | 4 GiB | 32 MiB | 7 | 122 ns | 85 ns |
 | 64 GiB | 512 MiB | 8 | 116 ns | 80 ns |
 
-bench/paging.stet pages 16 GiB through 4 GiB. A `load` that sends one page out and brings another in
-takes about 550 ns, and a `read` from swap 150 ns. A fault takes about as long with one frame of 2^20
-unpinned as with all of them (bench/pinned.stet).
+A machine simulator's 60 million calls, from 10,000 tasks in 4 GiB of nearly full memory, take about 3.8 s
+and 550 MB (bench/machine.stet). With 16 GiB of pages in 4 GiB of frames, a `load` that sends one page out
+and brings another in takes about 550 ns, and a `read` from swap takes 150 ns (bench/paging.stet).
 
-bench/pauses.stet ends 100,000 tasks that have each written 8 pages. The slowest call takes under 1 ms.
+## What's proved
+The compiler proves these rules for every input. They say what a call does if it returns, and they don't
+protect you from passing one Memory's Task or Segment to another.
+- **The table never grows.** Its size depends only on the number of frames. Nor do swap's table and the
+  clock grow, and `translate`, `touch`, `evict` and `destroy_segment` never allocate.
+- **A task reaches just what it has attached.** `attach` and `detach` succeed exactly when they should, and
+  no other call changes a live task's addresses. `translate` and `touch` give the one frame that holds the
+  page, whether or not the TLB has it, so tasks that share a segment get the same frame for the same offset.
+- **Bytes are never lost or leaked.** `read`, `load` and `write` move the right bytes, and no others. Until
+  a page is evicted or its segment is destroyed, only a `write` to it changes it, even as it moves to swap
+  or the pool shrinks. It's never in both a frame and swap, and never sees what its frame held before.
+- **All of the frames and swap can be used.** `read` and `load` succeed exactly when their range is
+  attached, and make no new page. `touch` and `write` refuse an attached address only if their new pages
+  wouldn't fit. Tasks and segments can be created until all 2^32 numbers are in use at once.
+- **A segment goes just when it should.** You can destroy it exactly when no task has it attached. It goes
+  by itself just when it also has an owner that has ended, and ending a live task is never refused. Other
+  segments keep their names, frames, swap, pins and bytes.
+- **A segment's number is reused only after all of its entries are gone,** in swap too. `find_segment`
+  gives just the live segment that has a name. The handle of a segment or a task that has gone is refused
+  for good, except by a `read`, `load` or `write` of no bytes, which always succeeds, at any address.
+- **A pinned page keeps its frame,** and so does every page if there's no swap, until it's evicted or its
+  segment is destroyed. `pin` adds one pin, `unpin` removes one, and only freeing the frame drops any
+  others. `pin_count` gives their number. Some frame is always unpinned, and the clock always finds one.
+- **The pool keeps few freed pages.** After any call they're at most 128, or at most 7 for every 8 written
+  pages in use. What the host then gets back is only tested.
+- **A refused call changes nothing,** not even the buffer of a `read` or a `load`, and its `Refusal` gives
+  a true reason.
 
-## What's proved, and what's tested
-The rules below are proved, with two limits. They say what a call does if it returns, and only
-`translate` and `read` are proved never to panic or hang. And they don't protect you from passing one
-Memory's Task or Segment to another.
+## What's only tested
+- Calls don't panic or hang. That's proved for `translate` and `read` alone. The others check some indexes
+  and counts as they run, and would panic if one were wrong.
+- Lookups take few probes, in swap too, for random addresses and regular strides. That's an average, and a
+  task that knows the seed can put all of its pages on one chain. Another seed spreads those out, but
+  nothing shows that the hash stands up to a task that can time its own lookups.
+- On average, a call takes about as long among 131,072 tasks, segments, attachments and pages as among 256,
+  apart from cache misses (bench/growth.stet). Bringing a page in takes about as long however many frames
+  are pinned, wherever they lie (bench/pinned.stet). No single call that frees pages pauses for more than
+  a few milliseconds beyond its own work (bench/pauses.stet), with one exception that NOTES.md gives.
+- A page that was never written takes no 4 KiB of the host. Freed pages never take more of the host than
+  the written pages still in use, plus 64 MiB, however large the Memory, and the host's peak stays near the
+  size of the written pages (bench/footprint.stet).
+- The report is accurate, and the table really takes 32 bytes a frame.
+- A page gets the free frame that it should, and the clock sends out the unpinned page that it should.
+  `load` brings its pages back, and it and `write` use them in address order.
+- `touch` and `write` fill the TLB, and a task's long run of calls is noticed. The next task's part of the
+  TLB is then prefetched, but whether that's the right part shows only in the benchmarks' times.
 
-The claims are in pagetable.stet, owners.stet, paging.stet, proved.stet and core/, and terms.stet
-defines the words that they use.
-- **The table never grows.** Its size depends only on its number of frames, and no call changes it.
-  Nor do swap's table or the clock change size. `translate` and `touch` never allocate.
-- **Sharers agree.** Tasks that have a segment attached get the same answer from `translate` for the
-  same offset. One finds the frame that another has touched, and reads a byte that another wrote.
-- **A segment's number is reused only after all of its entries and attachments are gone,** in swap
-  too. A segment can be destroyed exactly when no task has it attached.
-- **A handle is refused for good once its task or segment is gone.** The one exception is a `read`,
-  `load` or `write` of no bytes, which is never refused.
-- **Tasks and segments can be created** until all 2^32 numbers are in use at once. A segment is
-  otherwise refused exactly when its owner has ended, its size is bad or its name is taken.
-- **An owned segment never has to be destroyed by hand.** It goes as soon as its owner has ended and no
-  task has it attached, which frees its frames, swap and pins. Ending a live task is never refused.
-- **No other segment is destroyed for you.** If a segment has no owner, or its owner still lives, only
-  `destroy_segment` destroys it. Its owner never changes. Every segment that survives an `end_task` or
-  a `detach` keeps its name, frames, swap, pins and bytes.
-- **A name leads to its segment.** `find_segment` gives the one live segment that was created with
-  that name, or none if there isn't one.
-- **A task reaches just what it has attached.** `attach` and `detach` change just the addresses that
-  they should, and succeed exactly when they should. No other call changes a live task's addresses.
-- **A resident page is always found, and is in one frame only.** `translate` refuses exactly the
-  addresses that aren't attached. It and `touch` give the frame that holds the page at that address,
-  whether or not the TLB has it. The TLB is never stale.
-- **Paging never loses or changes a byte.** Until a page is evicted or its segment is destroyed, only
-  a `write` to it changes its bytes, wherever it is. It's never in both a frame and swap. No two pages
-  share written bytes, and a free frame has only zeros, so a page never sees what its frame held before.
-- **A page keeps its frame while it's pinned,** unless it's evicted or its segment is destroyed. With
-  no swap, it needn't be pinned for that. `pin` adds one pin and `unpin` removes one, and each succeeds
-  exactly when it should. Freeing a frame drops its pins, and nothing else changes them. Some frame is
-  always unpinned, and the clock always finds one. Where its hand jumps, it passes only pinned frames.
-- **`pin_count` gives the pins on a frame's page,** and 0 for a free frame.
-- **Shrinking the pool changes no byte of a page that's in use.** After any call, the freed pages that
-  are left in the pool are at most 128, or 7 for every 8 written pages in use. What the host then gets
-  back is only tested. `evict` and `destroy_segment` never allocate.
-- **`read`, `load` and `write` move the right bytes,** across pages and in swap too. `read` and `load`
-  succeed exactly when their range is attached. `load` makes no new page. `write` changes no other
-  byte, and gives frames only to the pages in its range.
-- **All of the frames and swap can be used.** `touch` and `write` refuse attached addresses only if
-  their new pages wouldn't fit in the free frames and swap together. So there's always room to bring a
-  page back from swap.
-- **A refused call changes nothing,** not even a mark, the hand, a total or the buffer of `read` or
-  `load`, and its `Refusal` gives a true reason. So `:out_of_frames` is never the answer for an
-  address that isn't attached.
+The tests also compare long runs of random calls with two slow, plain versions: an ordinary page table for
+each task (tests/model.tests), and one that has its own swap, clock, pins and owners (tests/plain.tests).
 
-The proofs stop short of these, which are only tested:
-- Lookups take few probes, in swap too, for random addresses and regular strides. That's an average,
-  and not a bound on every input: a task that knows the seed can put all of its pages on one chain.
-- A seed spreads out addresses that were picked to collide without it. Nothing shows that the hash
-  stands up to a task that can time its own lookups.
-- A call takes about as long among 131,072 tasks, segments, attachments and pages as among 256, apart
-  from cache misses (test/growth.sh). These times are averages. A fault also takes about as long however
-  many frames are pinned, wherever they lie (test/pinned.sh).
-- Each single `end_task`, `detach`, `destroy_segment` and `evict` takes time for what it detaches and
-  frees, plus at most a few milliseconds (test/pauses.sh). Among millions of segments, Stet's allocator
-  can add a longer pause, which NOTES.md describes.
-- The report is accurate, its totals and bytes included, and the table really takes 32 bytes a frame.
-- A page that was never written takes no 4 KiB of the host, in swap either.
-- Freed pages never take more of the host than the written pages still in use, plus 64 MiB, and its
-  peak stays near the size of the pages that were written (test/footprint.sh).
-- `touch` and `write` fill the TLB, and long turns are noticed. Whether the right slots are
-  prefetched shows only in the benchmarks' times. A segment's last few slots may not be, nor those
-  that wrap around the end of the TLB.
-- Which free frame a page gets, that a free one is taken first, which pages are marked, and which
-  unpinned page the clock sends out.
-- `load` brings its pages back, and it and `write` use them in address order.
-- Calls other than `translate` and `read` don't panic or hang. They check some indexes, counts and
-  other facts as they run, and would panic if one were wrong.
+## Working on the package
+While you edit, `stet test` runs the tests in a few seconds. Before you commit, run both of these:
 
-Answers are also compared with an ordinary page table for each task (tests/model.tests), and with a
-plain version (tests/plain.tests). That has sharers with more than 24 attachments, its own swap, clock,
-pins and owners, and frees enough pages to shrink the pool of blocks.
+```sh
+stet prove --thorough
+stet test --thorough --scripts
+```
+
+The first takes a few minutes on a new machine. The second also runs the benchmarks, side by side, so **it
+needs a lot of memory: allow 8 GiB.** To run just one, use its script, as in `sh test/scale.sh`. Those that
+measure the host's memory need Linux.
+
+| Where | What's there |
+|-|-|
+| pagetable.stet | It has the public types, and lists the files of the module. |
+| memory/ | These files have Memory's calls and their claims, by subject. state.stet has the rules that every call keeps, and terms.stet defines the words that the claims use. |
+| core/ | These are the structures that a Memory is made of, each with its own claims. frames.stet is the table itself. |
+| proved.stet, proofs/ | The first has the rules that span several calls. The second has lemmas, and saved proofs to commit. |
+| tests/, pagetable.tests | The first tests what a user sees, by subject. The second looks inside a Memory. |
+| bench/, test/ | Each benchmark checks its answers or its times, and the script of the same name runs it. |
